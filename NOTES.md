@@ -1,0 +1,29 @@
+# Notes
+
+## Open questions about the spec
+SPEC.md is a brief, so these were decided here. The factory's quality engineer should confirm them.
+
+1. **May good retests outweigh a clear failure?** No, whatever rule is supplied. A reading whose
+   whole range is outside a label's limits rules that label out for good. So a lens that fails
+   because of dust stays rejected after it's cleaned.
+2. **Which rules may be supplied for repeats?** `mean`, `median` and `worst`. There's no "latest" or
+   "best", since those erase failures. If a measure's readings disagree by more than their
+   uncertainty, or there are more of them than the plan allows, `worst` is used in place of the rule.
+3. **How does the bench drift during a batch?** Nobody saw, so its error is taken to be anywhere
+   between the lowest and the highest error of the reference readings just before and just after.
+   Power, cylinder and sharpness are corrected. Marker alignment and flaws have no reference.
+4. **Is a bad reading on a drifted or unchecked bench a failure?** No. It counts neither for nor
+   against the lens. The marker and flaws from that same row do count.
+5. **Does averaging shrink the uncertainty?** No. The supplied figure may be mostly systematic.
+6. **What is a surface flaw?** A count, with no uncertainty. Size and position aren't graded.
+
+## Rules that must always hold
+1. A lens gets a label only when its whole uncertainty range fits every limit of that label.
+2. Every serial number has exactly one outcome, with the measure that decided it.
+3. Retesting never erases a failure: no lens gets a label that one of its readings clearly failed,
+   and a rejected lens stays rejected however often it's measured again.
+4. Power, cylinder and sharpness count only if reference lenses were read before and after the
+   batch and the bench was within its drift limit, and then they're corrected for that drift.
+5. No good lens is wasted: one that fits a label gets the nearest label that it fits.
+
+## Other rules that a user would notice
