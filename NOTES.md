@@ -27,3 +27,5 @@ SPEC.md is a brief, so these were decided here. The factory's quality engineer s
 5. No good lens is wasted: one that fits a label gets the nearest label that it fits.
 
 ## Other rules that a user would notice
+- A plan is refused if a name is repeated, a toric label has no marker tolerance, or a tolerance is
+  smaller than its uncertainty, since no lens could then get that label.

@@ -1,0 +1,126 @@
+// The plan is all that the factory supplies apart from readings: its catalog, its reference lenses,
+// the bench's uncertainty and the rule for repeated measurements.
+import json { Json }
+import ./measures { Diopters, FlawCount, Margin, Measure, Sharpness, amount }
+import ./ranges { Amount, Limits }
+
+pub data Plan {
+  uncertainty: Uncertainty,
+  max_drift: MaxDrift,
+  repeats: Repeats,
+  references: List<Reference>,
+  catalog: List<Label>,
+}
+
+pub Plan is Json
+
+// How far from the truth one reading may be, either way, once it's corrected for drift. This is an
+// expanded uncertainty, and includes that of the reference lenses' certificates.
+pub data Uncertainty { power: Margin, cylinder: Margin, marker: Margin, sharpness: Margin }
+
+// The largest error on a reference lens that may still be corrected for.
+pub data MaxDrift { power: Margin, cylinder: Margin, sharpness: Margin }
+
+pub data Repeats { rule: Rule, max_readings: ReadingCount }
+pub type Rule = mean | median | worst
+pub type ReadingCount = Int where it >= 1
+
+pub type Name = Text where not it.is_blank(), "can't be blank"
+
+// A spherical lens, with the values on its certificate.
+pub data Reference { name: Name, power: Diopters, sharpness: Sharpness }
+
+pub data Label {
+  name: Name,
+  power: Diopters,
+  power_tolerance: Margin,
+  cylinder: Margin = 0,
+  cylinder_tolerance: Margin,
+  marker_tolerance: Margin? = none,  // A spherical lens has no marks to align.
+  min_sharpness: Sharpness,
+  max_flaws: FlawCount,
+}
+
+// Returns none if this label asks nothing of that measure.
+pub fn Label.limits(self, measure: Measure) -> Limits? {
+  match measure {
+    :power => around(amount(@power), amount(@power_tolerance))
+    :cylinder => around(amount(@cylinder), amount(@cylinder_tolerance))
+    :marker => Limits { max: amount(try @marker_tolerance) }
+    :sharpness => Limits { min: amount(@min_sharpness) }
+    :flaws => Limits { max: Amount(@max_flaws) }
+  }
+}
+
+fn around(nominal: Amount, tolerance: Amount) -> Limits {
+  Limits { min: nominal - tolerance, max: nominal + tolerance }
+}
+
+pub fn Uncertainty.of(self, measure: Measure) -> Amount {
+  match measure {
+    :power => amount(@power)
+    :cylinder => amount(@cylinder)
+    :marker => amount(@marker)
+    :sharpness => amount(@sharpness)
+    :flaws => 0
+  }
+}
+
+pub type BadPlan =
+  | empty_catalog
+  | no_references
+  | repeated_label(Text)
+  | repeated_reference(Text)
+  | no_marker_tolerance(Text)
+  | too_tight(Text, Measure)
+
+pub BadPlan is Shown {
+  fn text(self) -> Text {
+    match self {
+      :empty_catalog => "the catalog is empty"
+      :no_references => "there are no reference lenses"
+      :repeated_label(name) => "two labels are named \"{name}\""
+      :repeated_reference(name) => "two reference lenses are named \"{name}\""
+      :no_marker_tolerance(name) => "label \"{name}\" has a cylinder, but no marker_tolerance"
+      :too_tight(name, measure) =>
+        "label \"{name}\" leaves no room for the uncertainty in {measure.name}"
+    }
+  }
+}
+
+// Refuses a plan that's ambiguous, or that would scrap lenses for a mistake of its own.
+pub fn Plan.validate(self) fails BadPlan {
+  if @catalog.is_empty() { fail :empty_catalog }
+  if @references.is_empty() { fail :no_references }
+  if first_repeat(@catalog.map(label => label.name)) is some(name) { fail :repeated_label(name) }
+  if first_repeat(@references.map(lens => lens.name)) is some(name) {
+    fail :repeated_reference(name)
+  }
+
+  for label in @catalog {
+    if label.cylinder > 0 and label.marker_tolerance is none {
+      fail :no_marker_tolerance(label.name)
+    }
+
+    if label.too_tight_in(@uncertainty) is some(measure) { fail :too_tight(label.name, measure) }
+  }
+}
+
+fn first_repeat(names: [Name]) -> Text? {
+  var seen = Set<Text>()
+  for name in names {
+    if seen.has(name) { return name }
+    seen.add(name)
+  }
+
+  none
+}
+
+// Finds a measure in which even a perfect lens would miss this label.
+fn Label.too_tight_in(self, uncertainty: Uncertainty) -> Measure? {
+  if @power_tolerance < uncertainty.power { return :power }
+  if @cylinder_tolerance < uncertainty.cylinder { return :cylinder }
+  if @marker_tolerance is some(tolerance) and tolerance < uncertainty.marker { return :marker }
+  if @min_sharpness + uncertainty.sharpness > 1 { return :sharpness }
+  none
+}

@@ -1,0 +1,55 @@
+import ./samples { sample_plan, spherical, toric }
+
+fn validate_catalog(take catalog: List<Label>) { Plan { ..sample_plan(), catalog }.validate() }
+
+test "a label's limits come from its tolerances" {
+  expect toric().limits(:power) == Limits { min: 19.7, max: 20.3 }
+  expect toric().limits(:cylinder) == Limits { min: 1.7, max: 2.3 }
+  expect toric().limits(:marker) == Limits { max: 5 }
+  expect toric().limits(:sharpness) == Limits { min: 0.43 }
+  expect toric().limits(:flaws) == Limits { max: 1 }
+  expect spherical("20", 20).limits(:marker) is none
+}
+
+test "a plan that's incomplete or ambiguous is refused" {
+  plan = sample_plan()
+  plan.validate()
+  expect validate_catalog([]) fails :empty_catalog
+  expect validate_catalog([spherical("A", 20), spherical("A", 21)]) fails :repeated_label("A")
+  expect validate_catalog([Label { ..toric(), marker_tolerance: none }]) fails :no_marker_tolerance(
+    "20 T2"
+  )
+  expect Plan { ..plan, references: [] }.validate() fails :no_references
+  expect Plan {
+    ..plan,
+    references: plan.references + plan.references,
+  }.validate() fails :repeated_reference("R10")
+}
+
+test "a label that no lens could fit is refused" {
+  label = toric()
+  expect validate_catalog([Label { ..label, power_tolerance: 0.099 }]) fails :too_tight(_, :power)
+  expect validate_catalog([Label { ..label, cylinder_tolerance: 0.099 }]) fails :too_tight(
+    _, :cylinder,
+  )
+  expect validate_catalog([Label { ..label, marker_tolerance: 0.999 }]) fails :too_tight(_, :marker)
+  expect validate_catalog([Label { ..label, min_sharpness: 0.981 }]) fails :too_tight(_, :sharpness)
+  validate_catalog([
+    Label {
+      ..label,
+      power_tolerance: 0.1,
+      cylinder_tolerance: 0.1,
+      marker_tolerance: 1,
+      min_sharpness: 0.98,
+    },
+  ])
+}
+
+test "no rule for repeats keeps just the latest or the best reading" {
+  text = json.encode(sample_plan())
+  expect json.decode_strict<Plan>(text) == sample_plan()
+  expect json.decode_strict<Plan>(text.replace("mean", each("latest", "best"))) fails json.Error {
+    path: "repeats.rule",
+    ..,
+  }
+}
