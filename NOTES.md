@@ -29,3 +29,6 @@ SPEC.md is a brief, so these were decided here. The factory's quality engineer s
 ## Other rules that a user would notice
 - A plan is refused if a name is repeated, a toric label has no marker tolerance, or a tolerance is
   smaller than its uncertainty, since no lens could then get that label.
+- One reference reading is enough for a check between batches. If there are several, all of them
+  count, so reading a reference lens again doesn't clear a bad check.
+- Marker angles are taken modulo 180 degrees, and only their size counts, so +4 and -4 don't cancel.

@@ -2,6 +2,7 @@
 import ./measures { Diopters }
 import ./plans { Label, MaxDrift, Plan, Reference, Repeats, Uncertainty }
 import ./ranges { Amount, Range }
+import ./readings { Batch, LensReading, ReferenceReading, Serial }
 
 pub fn span(low: Amount, high: Amount) -> Range { Range { low, high } }
 
@@ -31,4 +32,22 @@ pub fn sample_plan() -> Plan {
     ],
     catalog: [spherical("20", 20), spherical("20.5", 20.5), toric()],
   }
+}
+
+// A flawless spherical lens.
+pub fn lens(power: Diopters, batch: Batch = 1, serial: Serial = "A1") -> LensReading {
+  LensReading {
+    serial,
+    batch,
+    power_1: power,
+    power_2: power,
+    marker: none,
+    sharpness: 0.55,
+    flaws: 0,
+  }
+}
+
+// A reading of the 20-diopter reference lens.
+pub fn reference(after_batch: Size, power: Diopters = 20) -> ReferenceReading {
+  ReferenceReading { reference: "R20", after_batch, power_1: power, power_2: power, sharpness: 0.6 }
 }

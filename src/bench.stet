@@ -1,0 +1,125 @@
+// Turns a reading into the range of true values that it allows, given the bench's drift and
+// uncertainty.
+import ./measures { Degrees, Diopters, Measure, amount }
+import ./plans { MaxDrift, Plan, Reference, Uncertainty }
+import ./ranges { Amount, Range }
+import ./readings { LensReading, ReferenceReading }
+
+// Why a reading says nothing about a measure.
+pub type Gap = not_measured | bench_unchecked | bench_drifted
+
+// What one reading says about the true value of one measure.
+pub type Estimate = known(Range) | unknown(Gap)
+
+// The errors (reading minus certificate) on all the reference lenses between two batches. The
+// cylinder's has a sign, so that drift in both directions alike adds nothing to it.
+data Errors { power: Range, cylinder: Range, sharpness: Range }
+
+fn Errors.of(reading: ReferenceReading, certified: Reference) -> Errors {
+  Errors {
+    power: Range.exactly(mean_power(reading.power_1, reading.power_2) - amount(certified.power)),
+    cylinder: Range.exactly(amount(reading.power_2) - amount(reading.power_1)),
+    sharpness: Range.exactly(amount(reading.sharpness) - amount(certified.sharpness)),
+  }
+}
+
+fn Errors.and_also(self, other: Errors) -> Errors {
+  Errors {
+    power: Range.covering([@power, other.power]),
+    cylinder: Range.covering([@cylinder, other.cylinder]),
+    sharpness: Range.covering([@sharpness, other.sharpness]),
+  }
+}
+
+pub data UnknownReference { name: Text }
+
+pub UnknownReference is Shown {
+  fn text(self) -> Text { "the plan has no reference lens named \"{@name}\"" }
+}
+
+pub type Bench {
+  uncertainty: Uncertainty,
+  max_drift: MaxDrift,
+  errors_after_batch: Map<Int, Errors>,
+}
+
+pub fn Bench.new(plan: Plan, readings: [ReferenceReading]) -> Bench {
+  var errors_after_batch = Map<Int, Errors>()
+  for reading in readings {
+    certified = plan.references.first_where(lens => lens.name == reading.reference)
+      else fail UnknownReference { name: reading.reference }
+    errors = Errors.of(reading, certified)
+    edit so_far = errors_after_batch.get_or_insert(reading.after_batch, errors)
+    so_far = so_far.and_also(errors)
+  }
+
+  Bench { uncertainty: plan.uncertainty, max_drift: plan.max_drift, errors_after_batch }
+}
+
+pub fn Bench.estimate(self, reading: LensReading, measure: Measure) -> Estimate {
+  corrected = @corrected(reading, measure) else return :unknown(:not_measured)
+  :known(range) = corrected else return corrected
+  uncertain = range.widened(@uncertainty.of(measure))
+  :known(if measure is :cylinder | :marker { uncertain.magnitude() } else { uncertain })
+}
+
+// Allows for drift alone. Returns none if the reading doesn't have that measure.
+fn Bench.corrected(self, reading: LensReading, measure: Measure) -> Estimate? {
+  before = @errors_after_batch.get(reading.batch - 1)
+  after = @errors_after_batch.get(reading.batch)
+  match measure {
+    :power => {
+      power = mean_power(try reading.power_1, try reading.power_2)
+      correct(power, before?.power, after?.power, amount(@max_drift.power))
+    }
+    :cylinder => {
+      cylinder = amount(try reading.power_2) - amount(try reading.power_1)
+      correct(cylinder, before?.cylinder, after?.cylinder, amount(@max_drift.cylinder))
+    }
+    :sharpness => {
+      sharpness = amount(try reading.sharpness)
+      correct(sharpness, before?.sharpness, after?.sharpness, amount(@max_drift.sharpness))
+    }
+    :marker => :known(Range.exactly(misalignment(try reading.marker)))
+    :flaws => :known(Range.exactly(Amount(try reading.flaws)))
+  }
+}
+
+// Corrects a value that the bench read during a batch. `before` and `after` cover the errors that
+// it made on reference lenses on either side of that batch. Nobody saw how it moved in between, so
+// every error from the lowest to the highest is allowed for.
+fn correct(value: Amount, before: Range?, after: Range?, max_drift: Amount) -> Estimate {
+  // A reading counts just when both checks were made, and neither was beyond the drift limit.
+  claim (result is :unknown(:bench_unchecked)) == (before is none or after is none)
+  claim if before is some(first) and after is some(last) {
+    (result is :known(_))
+      == (max(first.high, last.high) <= max_drift and min(first.low, last.low) >= -max_drift)
+  }
+
+  // The range holds just those true values that such an error could explain.
+  claim if result is :known(range) and before is some(first) and after is some(last) {
+    every truth: Amount {
+      range.has(truth) == (min(first.low, last.low) <= value - truth <= max(first.high, last.high))
+    }
+  }
+
+  opening = before else return :unknown(:bench_unchecked)
+  closing = after else return :unknown(:bench_unchecked)
+  error = Range.covering([opening, closing])
+  if error.magnitude().high > max_drift { return :unknown(:bench_drifted) }
+  :known(Range { low: value - error.high, high: value - error.low })
+}
+
+fn mean_power(first: Diopters, second: Diopters) -> Amount {
+  claim result * 2 == amount(first) + amount(second)
+
+  (amount(first) + amount(second)).div(2, :half_even)
+}
+
+// An axis has no direction, so marks at 178 degrees are 2 degrees off.
+fn misalignment(angle: Degrees) -> Amount {
+  claim 0 <= result <= 90
+
+  turned = amount(angle).abs() % 180
+  min(turned, 180 - turned)
+}

@@ -1,0 +1,80 @@
+import ./samples { lens, reference, sample_plan, span }
+
+const steady = [reference(0), reference(1)]
+
+fn estimate(checks: [ReferenceReading], reading: LensReading, measure: Measure) -> Estimate {
+  Bench(sample_plan(), checks).estimate(reading, measure)
+}
+
+test "on a steady bench, each range is the reading give or take its uncertainty" {
+  reading = LensReading { ..lens(19), power_2: 21.001, marker: -3, flaws: 2 }
+  expect estimate(steady, reading, :power) == :known(span(19.9005, 20.1005))
+  expect estimate(steady, reading, :cylinder) == :known(span(1.901, 2.101))
+  expect estimate(steady, reading, :marker) == :known(span(2, 4))
+  expect estimate(steady, reading, :sharpness) == :known(span(0.53, 0.57))
+  expect estimate(steady, reading, :flaws) == :known(span(2, 2))
+}
+
+test "the two directions may come in either order" {
+  expect estimate(steady, LensReading { ..lens(21), power_2: 19 }, :cylinder)
+    == :known(span(1.9, 2.1))
+}
+
+test "a bench that reads high has its readings lowered" {
+  checks = [reference(0, 20.15), reference(1, 20.15)]
+  expect estimate(checks, lens(25), :power) == :known(span(24.75, 24.95))
+
+  flattering = steady.map(check => ReferenceReading { ..check, sharpness: 0.64 })
+  expect estimate(flattering, lens(25), :sharpness) == :known(span(0.49, 0.53))
+}
+
+test "drift during a batch widens the power's range, and not the cylinder's" {
+  checks = [reference(0, 19.95), reference(1, 20.15)]
+  expect estimate(checks, lens(25), :power) == :known(span(24.75, 25.15))
+  expect estimate(checks, lens(25), :cylinder) == :known(span(0, 0.1))
+}
+
+test "drift in one direction is taken out of the cylinder" {
+  checks = steady.map(check => ReferenceReading { ..check, power_2: 20.08 })
+  expect estimate(checks, LensReading { ..lens(19), power_2: 21.08 }, :cylinder)
+    == :known(span(1.9, 2.1))
+  expect estimate(checks, LensReading { ..lens(21), power_2: 19.08 }, :cylinder)
+    == :known(span(1.9, 2.1))
+}
+
+test "every reference reading beside the batch counts, and no other" {
+  weak = ReferenceReading { ..reference(1, 9.9), reference: "R10" }
+  checks = [reference(2), weak, reference(1), reference(0, 25), reference(3, 25)]
+  expect estimate(checks, lens(25, batch: 2), :power) == :known(span(24.9, 25.2))
+}
+
+test "a batch needs a check on both sides" {
+  checks = [reference(each(0, 1))]
+  expect estimate(checks, lens(20), each(:power, :cylinder, :sharpness))
+    == :unknown(:bench_unchecked)
+  expect estimate(checks, lens(20), :flaws) == :known(span(0, 0))
+}
+
+test "drift beyond its limit isn't corrected, even if a second reference reading is good" {
+  expect estimate([reference(0, 19.8), reference(1, 20.2)], lens(20), :power) is :known(_)
+
+  checks = [reference(each(0, 1), each(19.799, 20.201)), reference(0), reference(1)]
+  expect estimate(checks, lens(20), :power) == :unknown(:bench_drifted)
+  expect estimate(checks, lens(20), :sharpness) is :known(_)
+}
+
+test "marks are the same half a turn later" {
+  reading = LensReading { ..lens(20), marker: each(2, -2, 178, 182, -178, 358) }
+  expect estimate(steady, reading, :marker) == :known(span(1, 3))
+}
+
+test "one direction alone gives neither power nor cylinder" {
+  reading = LensReading { ..lens(20), power_2: none }
+  expect estimate(steady, reading, each(:power, :cylinder, :marker)) == :unknown(:not_measured)
+}
+
+test "a reference lens has to be in the plan" {
+  expect Bench(sample_plan(), [
+    ReferenceReading { ..reference(0), reference: "R99" },
+  ]) fails UnknownReference { name: "R99" }
+}

@@ -1,0 +1,34 @@
+// What the test bench reports, before any correction.
+import ./measures { Degrees, Diopters, FlawCount, Sharpness }
+
+// Batches are numbered in the order in which they were measured.
+pub type Batch = Int where it >= 1
+
+// A space or an invisible character could make a retest look like another lens, with no failure on
+// its record. A spreadsheet might run a serial that began with a sign.
+pub type Serial = Text
+  where is_serial(it), "must begin with a letter or a digit, and be ASCII with no spaces"
+
+fn is_serial(text: Str) -> Bool {
+  first = text.get(0) else return false
+  (first.is_letter() or first.is_digit()) and text.bytes.all(byte => byte is '!'..='~')
+}
+
+// One measurement of one lens. A value is none if it wasn't measured.
+pub data LensReading {
+  serial: Serial,
+  batch: Batch,
+  power_1: Diopters?,  // These are along the lens's two principal meridians, in either order.
+  power_2: Diopters?,
+  marker: Degrees?,  // the angle from the flat meridian to the axis marks
+  sharpness: Sharpness?,
+  flaws: FlawCount?,
+}
+
+pub data ReferenceReading {
+  reference: Text,
+  after_batch: Int where it >= 0,  // This is 0 before the first batch.
+  power_1: Diopters,
+  power_2: Diopters,
+  sharpness: Sharpness,
+}
