@@ -32,3 +32,6 @@ SPEC.md is a brief, so these were decided here. The factory's quality engineer s
 - One reference reading is enough for a check between batches. If there are several, all of them
   count, so reading a reference lens again doesn't clear a bad check.
 - Marker angles are taken modulo 180 degrees, and only their size counts, so +4 and -4 don't cancel.
+- Repeats are combined and counted for each measure by itself. Readings that don't count use up none
+  of `max_readings`. Two identical rows are two readings.
+- Flaw counts have no uncertainty, so counts that differ disagree, and the highest stands.

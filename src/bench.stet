@@ -11,6 +11,10 @@ pub type Gap = not_measured | bench_unchecked | bench_drifted
 // What one reading says about the true value of one measure.
 pub type Estimate = known(Range) | unknown(Gap)
 
+pub fn Estimate.range(self) -> Range? {
+  if self is :known(range) { range } else { none }
+}
+
 // The errors (reading minus certificate) on all the reference lenses between two batches. The
 // cylinder's has a sign, so that drift in both directions alike adds nothing to it.
 data Errors { power: Range, cylinder: Range, sharpness: Range }
