@@ -28,8 +28,40 @@ pub type Evidence {
   pub readonly combined: Estimate,
   pub readonly is_consistent: Bool,
 }
+  claim (@combined is :unknown(_)) == @ranges.is_empty()
+  claim @is_consistent == agree(@ranges)
+  claim if @combined is :known(range) { is_fair_summary(range, @ranges) }
+  claim if @combined is :known(range) and each_must_fit(@repeats, @ranges) {
+    covers(range, @ranges)
+  }
+
+spec fn agree(ranges: [Range]) -> Bool {
+  every a in ranges {
+    every b in ranges { a.low <= b.high }
+  }
+}
+
+spec fn each_must_fit(repeats: Repeats, ranges: [Range]) -> Bool {
+  repeats.rule is :worst or ranges.size > repeats.max_readings or not agree(ranges)
+}
+
+spec fn covers(summary: Range, ranges: [Range]) -> Bool {
+  every range in ranges { summary.low <= range.low and range.high <= summary.high }
+}
+
+// Each end of the summary lies among those ends of the readings.
+spec fn is_fair_summary(summary: Range, ranges: [Range]) -> Bool {
+  (any range in ranges { range.low <= summary.low })
+    and (any range in ranges { range.low >= summary.low })
+    and (any range in ranges { range.high <= summary.high })
+    and (any range in ranges { range.high >= summary.high })
+}
 
 pub fn Evidence.new(repeats: Repeats, estimates: [Estimate]) -> Evidence {
+  // No reading is dropped, and none is made up.
+  claim result.repeats == repeats
+  claim result.ranges == estimates.filter_map(estimate => estimate.range())
+
   ranges = estimates.filter_map(estimate => estimate.range())
   is_consistent = overlap(ranges)
 
@@ -51,6 +83,16 @@ pub fn Evidence.new(repeats: Repeats, estimates: [Estimate]) -> Evidence {
 }
 
 pub fn Evidence.standing(self, limits: Limits) -> Standing {
+  claim (result is :fits) == (@combined is :known(range) and range.fits(limits))
+
+  // A clear failure always stands, whatever the rule and the other readings are.
+  claim (result is :outside_limits) == any range in @ranges { range.is_outside(limits) }
+
+  // Whichever way the readings are combined, it fits if all of them do.
+  claim if not @ranges.is_empty() and every range in @ranges { range.fits(limits) } {
+    result is :fits
+  }
+
   match @combined {
     :unknown(gap) => :unknown(gap)
     :known(range) if range.fits(limits) => :fits
@@ -62,8 +104,18 @@ pub fn Evidence.standing(self, limits: Limits) -> Standing {
   }
 }
 
+// However many more readings are taken, and whatever they show, a failure stays a failure.
+pub proof fn failure_is_final(earlier: Evidence, later: Evidence, limits: Limits) {
+  require later.repeats == earlier.repeats, later.ranges.size > earlier.ranges.size
+  require every range in earlier.ranges { later.ranges.has(range) }
+
+  claim if earlier.standing(limits).is_failure() { later.standing(limits).is_failure() }
+}
+
 // Whether some value is in all of the ranges.
 fn overlap(ranges: [Range]) -> Bool {
+  claim result == agree(ranges)
+
   highest = ranges.max_by(range => range.low) else return true
   ranges.all(range => range.high >= highest.low)
 }
@@ -77,6 +129,7 @@ fn main_gap(estimates: [Estimate]) -> Gap {
 
 fn combine(rule: Rule, ranges: [Range]) -> Range {
   require not ranges.is_empty()
+  claim is_fair_summary(result, ranges)
 
   match rule {
     :mean => mean(ranges)
@@ -88,19 +141,37 @@ fn combine(rule: Rule, ranges: [Range]) -> Range {
 // Rounds outward, so that rounding never helps a lens to fit.
 fn mean(ranges: [Range]) -> Range {
   require not ranges.is_empty()
+  claim is_fair_summary(result, ranges)
 
+  proof mean_is_among(ranges, range => range.low.units)
+  proof mean_is_among(ranges, range => range.high.units)
   Range {
     low: Amount.units(ranges.sum(range => range.low.units).floor_div(ranges.size)),
     high: Amount.units(ranges.sum(range => range.high.units).ceil_div(ranges.size)),
   }
 }
 
+proof fn mean_is_among(ranges: [Range], end: fn(Range) -> Int) {
+  require ranges.size > 0
+  claim any range in ranges { end(range) * ranges.size <= ranges.sum(end) }
+  claim any range in ranges { end(range) * ranges.size >= ranges.sum(end) }
+
+  if ranges.min_by(end) is some(least) and ranges.max_by(end) is some(most) {
+    sum_bounds(ranges, end, end(least), end(most))
+  }
+}
+
 // Takes the median of each end. With an even count, that's the mean of the middle two.
 fn median(ranges: [Range]) -> Range {
   require not ranges.is_empty()
+  claim is_fair_summary(result, ranges)
 
   lows = ranges.map(range => range.low).sorted()
   highs = ranges.map(range => range.high).sorted()
-  middle = [(ranges.size - 1) / 2, ranges.size / 2]
-  mean(middle.map(at => Range { low: lows[at], high: highs[at] }))
+  lower = (ranges.size - 1) / 2
+  upper = ranges.size / 2
+  mean([
+    Range { low: lows[lower], high: highs[lower] },
+    Range { low: lows[upper], high: highs[upper] },
+  ])
 }
