@@ -35,3 +35,11 @@ SPEC.md is a brief, so these were decided here. The factory's quality engineer s
 - Repeats are combined and counted for each measure by itself. Readings that don't count use up none
   of `max_readings`. Two identical rows are two readings.
 - Flaw counts have no uncertainty, so counts that differ disagree, and the highest stands.
+- The nearest label is the one with the smallest error in the worse of the two directions, measured
+  from the middle of the lens's ranges. A tie goes to the earlier label in the catalog.
+- A lens is remeasured if it fits no label but hasn't failed them all. Its deciding measure, like a
+  rejected lens's, is the worst against the nearest such label, in the order of README.md's reasons.
+- A labeled lens's deciding measure is the one with the least room to a limit, counted in
+  uncertainties. Ties go to the first of power, cylinder, marker, sharpness and flaws.
+- A plan is for one lens model, so any lens may get any label in it. A label with no
+  `marker_tolerance` ignores the marks.

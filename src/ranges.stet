@@ -68,3 +68,10 @@ pub fn Range.is_outside(self, limits: Limits) -> Bool {
 
   (limits.min is some(least) and @high < least) or (limits.max is some(most) and @low > most)
 }
+
+// How far a range that fits is from its nearer limit. Returns none if there are no limits.
+pub fn Range.room_within(self, limits: Limits) -> Amount? {
+  below = limits.min.map(least => @low - least)
+  above = limits.max.map(most => most - @high)
+  if below is some(a) and above is some(b) { min(a, b) } else { below else above }
+}

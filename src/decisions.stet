@@ -1,0 +1,152 @@
+// Compares one lens with the catalog, and decides what becomes of it.
+import ./bench { Bench }
+import ./measures { Measure, amount }
+import ./plans { Label, Plan, Repeats, Uncertainty }
+import ./ranges { Amount, Limits, Range }
+import ./readings { LensReading }
+import ./repeats { Evidence, Standing }
+
+// All that's known about one lens.
+pub data Lens {
+  power: Evidence,
+  cylinder: Evidence,
+  marker: Evidence,
+  sharpness: Evidence,
+  flaws: Evidence,
+}
+
+pub fn Lens.new(bench: Bench, repeats: Repeats, readings: [LensReading]) -> Lens {
+  Lens {
+    power: gather(bench, repeats, readings, :power),
+    cylinder: gather(bench, repeats, readings, :cylinder),
+    marker: gather(bench, repeats, readings, :marker),
+    sharpness: gather(bench, repeats, readings, :sharpness),
+    flaws: gather(bench, repeats, readings, :flaws),
+  }
+}
+
+fn gather(bench: Bench, repeats: Repeats, readings: [LensReading], measure: Measure) -> Evidence {
+  Evidence(repeats, readings.map(reading => bench.estimate(reading, measure)))
+}
+
+pub fn Lens.evidence(self, measure: Measure) -> read Evidence {
+  match measure {
+    :power => @power
+    :cylinder => @cylinder
+    :marker => @marker
+    :sharpness => @sharpness
+    :flaws => @flaws
+  }
+}
+
+// A measure that the label asks nothing of always fits.
+pub fn Lens.standing(self, label: Label, measure: Measure) -> Standing {
+  limits = label.limits(measure) else return :fits
+  @evidence(measure).standing(limits)
+}
+
+// A lens's hope of one label, from the best to the worst.
+type Prospect = fits | undecided | ruled_out
+
+fn Lens.prospect(self, label: Label) -> Prospect {
+  var prospect: Prospect = :fits
+  for measure in Measure.all {
+    standing = @standing(label, measure)
+    if standing.is_failure() { return :ruled_out }
+    if standing is not :fits { prospect = :undecided }
+  }
+
+  prospect
+}
+
+// Four times the larger of the errors in the two directions, if the lens had this label. It's taken
+// from the middle of each range, and leaves out a measure that's unknown.
+pub fn Lens.distance(self, label: Label) -> Amount {
+  twice_error(@power, amount(label.power)) * 2 + twice_error(@cylinder, amount(label.cylinder))
+}
+
+fn twice_error(evidence: Evidence, nominal: Amount) -> Amount {
+  range = evidence.combined.range() else return 0
+  (range.low + range.high - nominal * 2).abs()
+}
+
+pub type Outcome = label(Label) | remeasure | reject
+pub data Decision { outcome: Outcome, finding: Finding }
+
+// The measure that decided an outcome, set against the nearest label that led to that outcome.
+pub data Finding {
+  measure: Measure,
+  standing: Standing,
+  range: Range?,  // the reading that failed if it's :outside_limits, and otherwise all combined
+  limits: Limits,
+  readings: Size,  // how many readings of this measure counted
+}
+
+pub fn decide(plan: Plan, lens: Lens) -> Decision {
+  require not plan.catalog.is_empty()
+
+  best = plan.catalog.min_by(label => (Int(lens.prospect(label)), lens.distance(label)))
+    else panic("the catalog isn't empty")
+  match lens.prospect(best) {
+    :fits => Decision {
+      outcome: :label(best),
+      finding: lens.finding(best, lens.closest_call(best, plan.uncertainty)),
+    }
+    :undecided => Decision {
+      outcome: :remeasure,
+      finding: lens.finding(best, lens.main_obstacle(best)),
+    }
+    :ruled_out => Decision {
+      outcome: :reject,
+      finding: lens.finding(best, lens.main_obstacle(best)),
+    }
+  }
+}
+
+fn Lens.main_obstacle(self, label: Label) -> Measure {
+  Measure.all.max_by(measure => severity(@standing(label, measure)))
+    else panic("there are measures")
+}
+
+table severity(standing: Standing) -> Int {
+  :fits              => 0
+  :borderline        => 1
+  :unknown(_)        => 2
+  :still_borderline  => 3
+  :readings_disagree => 4
+  :outside_limits    => 5
+}
+
+// The measure with the least room to its limits. Room is counted in uncertainties, since the
+// measures have different units, and so a measure that's exact is never a close call.
+fn Lens.closest_call(self, label: Label, uncertainty: Uncertainty) -> Measure {
+  var closest: Measure = :power, least_room = 1, least_uncertainty = 0
+  for measure in Measure.all {
+    limits = label.limits(measure) else continue
+    range = @evidence(measure).combined.range() else panic("a measure that fits is known")
+    room = range.room_within(limits) else continue
+    unit = uncertainty.of(measure).units
+    if room.units * least_uncertainty < least_room * unit {
+      closest = measure
+      least_room = room.units
+      least_uncertainty = unit
+    }
+  }
+
+  closest
+}
+
+fn Lens.finding(self, label: Label, measure: Measure) -> Finding {
+  evidence = @evidence(measure)
+  limits = label.limits(measure) else panic("a measure with no limits decides nothing")
+  failed = evidence.ranges
+    .filter(range => range.is_outside(limits))
+    .min_by(range => (range.low, range.high))
+  Finding {
+    measure,
+    standing: evidence.standing(limits),
+    range: failed else evidence.combined.range(),
+    limits,
+    readings: evidence.ranges.size,
+  }
+}
