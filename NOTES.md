@@ -43,3 +43,5 @@ SPEC.md is a brief, so these were decided here. The factory's quality engineer s
   uncertainties. Ties go to the first of power, cylinder, marker, sharpness and flaws.
 - A plan is for one lens model, so any lens may get any label in it. A label with no
   `marker_tolerance` ignores the marks.
+- A serial is printable ASCII with no spaces, and begins with a letter or a digit. Two serials that
+  differ only in case stop the run, since they may be one lens.

@@ -1,0 +1,42 @@
+// The library's entry point, which gives each lens its outcome.
+import ./bench { Bench }
+import ./decisions { Decision, Lens, decide }
+import ./plans { Plan }
+import ./readings { LensReading, ReferenceReading, Serial }
+
+// These may be two lenses, or one whose retest was mistyped. Either guess could mislabel a lens.
+pub data AmbiguousSerials { first: Text, second: Text }
+
+pub AmbiguousSerials is Shown {
+  fn text(self) -> Text { "the serials {@first} and {@second} differ only in case" }
+}
+
+// Returns a decision for each serial number, in the order in which they first appear.
+//
+// Careful: nothing is remembered between calls, so pass every reading that was ever taken of these
+// lenses. The order of the readings doesn't affect any decision.
+pub fn label_lenses(
+  plan: Plan,
+  references: [ReferenceReading],
+  readings: [LensReading],
+) -> Map<Serial, Decision> {
+  plan.validate()
+  bench = Bench(plan, references)
+  histories = readings.group_by(reading => reading.serial)
+  refuse_ambiguous(histories.keys())
+
+  var decisions = Map<Serial, Decision>()
+  for serial, history in histories {
+    decisions[serial] = decide(plan, Lens(bench, plan.repeats, history))
+  }
+
+  decisions
+}
+
+fn refuse_ambiguous(serials: [Serial]) {
+  var spellings = Map<Text, Serial>()
+  for serial in serials {
+    first = spellings.get_or_insert(serial.upper_ascii(), serial)
+    if first != serial { fail AmbiguousSerials { first, second: serial } }
+  }
+}
