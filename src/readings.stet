@@ -1,4 +1,5 @@
 // What the test bench reports, before any correction.
+import csv { Csv }
 import ./measures { Degrees, Diopters, FlawCount, Sharpness }
 
 // Batches are numbered in the order in which they were measured.
@@ -25,10 +26,20 @@ pub data LensReading {
   flaws: FlawCount?,
 }
 
+pub LensReading is Csv
+
 pub data ReferenceReading {
   reference: Text,
   after_batch: Int where it >= 0,  // This is 0 before the first batch.
   power_1: Diopters,
   power_2: Diopters,
   sharpness: Sharpness,
+}
+
+pub ReferenceReading is Csv
+
+// Reads either kind of reading from CSV with a header. One bad row fails it all, because leaving a
+// row out could erase a failure.
+pub fn from_csv<Reading: Csv + Owned>(text: Str) -> List<Reading> {
+  csv.decode<Reading>(text, ',', csv.RecordOptions { trim_cells: true })
 }
