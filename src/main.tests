@@ -28,7 +28,7 @@ fn refusal(file: Str, contents: Str) -> Text {
 
 test "the example" with scenarios {
   rows = """
-    L001,label,+20.5 D,cylinder,fits,0,0.16,-0.25,0.25,1
+    L001,label,+20.5 D,cylinder,fits,0,0.16,,0.25,1
     L002,label,+20.0 D cyl 1.50,marker,fits,1.5,3.5,,5,1
     L003,remeasure,,power,borderline,20.16,20.34,19.7,20.3,1
     L004,label,+20.0 D,power,fits,20.11,20.29,19.7,20.3,2

@@ -45,6 +45,10 @@ pub data Label {
 pub fn Label.limits(self, measure: Measure) -> Limits? {
   match measure {
     :power => around(amount(@power), amount(@power_tolerance))
+    // A cylinder is never negative, so a lower limit that reaches 0 is no limit.
+    :cylinder if @cylinder <= @cylinder_tolerance => Limits {
+      max: amount(@cylinder + @cylinder_tolerance),
+    }
     :cylinder => around(amount(@cylinder), amount(@cylinder_tolerance))
     :marker => Limits { max: amount(try @marker_tolerance) }
     :sharpness => Limits { min: amount(@min_sharpness) }

@@ -8,6 +8,7 @@ test "a label's limits come from its tolerances" {
   expect toric().limits(:marker) == Limits { max: 5 }
   expect toric().limits(:sharpness) == Limits { min: 0.43 }
   expect toric().limits(:flaws) == Limits { max: 1 }
+  expect spherical("20", 20).limits(:cylinder) == Limits { max: 0.3 }
   expect spherical("20", 20).limits(:marker) is none
 }
 
