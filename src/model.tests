@@ -1,0 +1,255 @@
+// Compares the library with a slow model on random lots. The model is written from the words of
+// README.md and NOTES.md, in whole ten-thousandths, and calls none of the library's functions.
+import random
+import ./labeling { label_lenses }
+import ./measures { Measure, Number }
+import ./plans { Label, Plan, Repeats, Rule }
+import ./readings { LensReading, ReferenceReading }
+import ./samples { sample_plan, spherical, toric }
+import ./decisions
+
+data Lot { plan: Plan, references: List<ReferenceReading>, readings: List<LensReading> }
+
+// The steps are coarse, so that values often land exactly on a limit or a tie.
+fn near(edit rng: random.Rng, center: Number, step: Number, steps: Int) -> Number {
+  center + step * (rng.below(2 * steps + 1) - steps)
+}
+
+fn random_lot(seed: u64) -> Lot {
+  var rng = random.new(seed)
+  catalog: List<Label> = [
+    spherical("20", 20),
+    Label { ..spherical("20.25", 20.25), min_sharpness: 0.46, max_flaws: 0 },
+    Label { ..toric(), cylinder: 0.5 },
+  ]
+  repeats = Repeats { rule: Rule.all[rng.below(3)], max_readings: 1 + rng.below(4) }
+
+  var references = List<ReferenceReading>()
+  for after_batch in 0..=4 {
+    for _ in 0..(if rng.below(10) == 0 { 0 } else { 1 + rng.below(2) }) {
+      power: Number = if rng.below(2) == 0 { 10 } else { 20 }
+      steps = if rng.below(8) == 0 { 10 } else { 1 }
+      power_1 = near(edit rng, power, 0.025, steps)
+      references.push(ReferenceReading {
+        reference: if power == 10 { "R10" } else { "R20" },
+        after_batch,
+        power_1,
+        power_2: near(edit rng, power_1, 0.015, steps),
+        sharpness: near(edit rng, 0.6, 0.01, steps),
+      })
+    }
+  }
+
+  var readings = List<LensReading>()
+  for number in 0..12 {
+    flat = near(edit rng, 20, 0.05, 6)
+    steep = flat + if rng.below(2) == 0 { near(edit rng, 0.5, 0.05, 2) } else { 0 }
+    for _ in 0..=rng.below(4) {
+      readings.push(LensReading {
+        serial: "S{number}",
+        batch: 1 + rng.below(4),
+        power_1: near(edit rng, flat, 0.025, 4),
+        power_2: if rng.below(20) == 0 { none } else { near(edit rng, steep, 0.025, 4) },
+        marker: if rng.below(5) == 0 {
+          none
+        } else {
+          near(edit rng, Number(180 * rng.below(2)), 0.5, 10)
+        },
+        sharpness: near(edit rng, 0.52, 0.01, if rng.below(4) == 0 { 12 } else { 2 }),
+        flaws: if rng.below(10) == 0 { rng.below(3) } else { 0 },
+      })
+    }
+  }
+
+  rng.shuffle(edit readings)
+  Lot { plan: Plan { ..sample_plan(), catalog, repeats }, references, readings }
+}
+
+fn fine(number: Number) -> Int { number.units * 10 }
+
+fn raw_value(reading: LensReading, measure: Measure) -> Int? {
+  match measure {
+    :power => (fine(try reading.power_1) + fine(try reading.power_2)) / 2
+    :cylinder => fine(try reading.power_2) - fine(try reading.power_1)
+    :marker => {
+      angle = fine(try reading.marker)
+      [-2, -1, 0, 1, 2].map(turns => (angle + turns * 1_800_000).abs()).min()
+    }
+    :sharpness => fine(try reading.sharpness)
+    :flaws => (try reading.flaws) * 10_000
+  }
+}
+
+// The sample plan's reference lenses, uncertainties and drift limits are written out here.
+fn bench_error(reading: ReferenceReading, measure: Measure) -> Int {
+  certified = if reading.reference == "R10" { 100_000 } else { 200_000 }
+  match measure {
+    :power => (fine(reading.power_1) + fine(reading.power_2)) / 2 - certified
+    :cylinder => fine(reading.power_2) - fine(reading.power_1)
+    else => fine(reading.sharpness) - 6000
+  }
+}
+
+table allowances(measure: Measure) -> (Int, Int?) {
+  :power     => (1000, 2000)
+  :cylinder  => (1000, 1000)
+  :marker    => (10_000, none)
+  :sharpness => (200, 500)
+  :flaws     => (0, none)
+}
+
+fn model_range(lot: Lot, reading: LensReading, measure: Measure) -> (Int, Int)? {
+  value = try raw_value(reading, measure)
+  (uncertainty, max_drift) = allowances(measure)
+  var errors: List<Int> = [0]
+  if max_drift is some(most) {
+    before = lot.references.filter(check => check.after_batch == reading.batch - 1)
+    after = lot.references.filter(check => check.after_batch == reading.batch)
+    errors = (before + after).map(check => bench_error(check, measure))
+    if before.is_empty() or after.is_empty() or errors.any(error => error.abs() > most) {
+      return none
+    }
+  }
+
+  var ends = errors.flat_map(error => [value - error - uncertainty, value - error + uncertainty])
+  if measure is :cylinder | :marker {
+    if ends.any(end => end < 0) and ends.any(end => end > 0) { ends.push(0) }
+    ends = ends.map(end => end.abs())
+  }
+
+  (try ends.min(), try ends.max())
+}
+
+fn model_combined(repeats: Repeats, ranges: [(Int, Int)]) -> (Int, Int)? {
+  if ranges.is_empty() { return none }
+  lows = ranges.map(range => range.0).sorted()
+  highs = ranges.map(range => range.1).sorted()
+  n = ranges.size
+  if repeats.rule is :worst or n > repeats.max_readings or lows[n - 1] > highs[0] {
+    return (lows[0], highs[n - 1])
+  }
+
+  if repeats.rule is :mean { return (lows.sum().floor_div(n), highs.sum().ceil_div(n)) }
+  if n % 2 == 1 { return (lows[n / 2], highs[n / 2]) }
+  ((lows[n / 2 - 1] + lows[n / 2]).floor_div(2), (highs[n / 2 - 1] + highs[n / 2]).ceil_div(2))
+}
+
+fn model_limits(label: Label, measure: Measure) -> (Int, Int)? {
+  far = 1_000_000_000
+  match measure {
+    :power => (fine(label.power - label.power_tolerance), fine(label.power + label.power_tolerance))
+    :cylinder => (
+      fine(label.cylinder - label.cylinder_tolerance),
+      fine(label.cylinder + label.cylinder_tolerance),
+    )
+    :marker => (-far, fine(try label.marker_tolerance))
+    :sharpness => (fine(label.min_sharpness), far)
+    :flaws => (-far, label.max_flaws * 10_000)
+  }
+}
+
+fn model_ranges(lot: Lot, serial: Str, measure: Measure) -> List<(Int, Int)> {
+  lot.readings
+    .filter(reading => reading.serial == serial)
+    .filter_map(reading => model_range(lot, reading, measure))
+}
+
+// From the best to the worst.
+type Grade = fits | borderline | unknown | still_borderline | readings_disagree | outside_limits
+
+fn model_grade(lot: Lot, serial: Str, label: Label, measure: Measure) -> Grade {
+  (least, most) = model_limits(label, measure) else return :fits
+  repeats = lot.plan.repeats
+  ranges = model_ranges(lot, serial, measure)
+  if ranges.any(range => range.1 < least or range.0 > most) { return :outside_limits }
+  (low, high) = model_combined(repeats, ranges) else return :unknown
+  if least <= low and high <= most { return :fits }
+  if ranges.any(a => ranges.any(b => a.1 < b.0)) { return :readings_disagree }
+  if repeats.rule is :worst or ranges.size >= repeats.max_readings {
+    :still_borderline
+  } else {
+    :borderline
+  }
+}
+
+// The error in the worse of the two directions.
+fn model_distance(lot: Lot, serial: Str, label: Label) -> Int {
+  errors = [(Measure.power, label.power), (Measure.cylinder, label.cylinder)].map(
+    ((measure, nominal)) => {
+      (low, high) =
+        model_combined(lot.plan.repeats, model_ranges(lot, serial, measure)) else return 0
+      (low + high) * 2 - fine(nominal) * 4
+    }
+  )
+  max((errors[0] - errors[1] / 2).abs(), (errors[0] + errors[1] / 2).abs())
+}
+
+fn model_outcome(lot: Lot, serial: Str) -> Text {
+  catalog = lot.plan.catalog.sorted_by(label => model_distance(lot, serial, label))
+  for (outcome, worst_allowed) in [
+    ("label", Grade.fits),
+    ("remeasure", Grade.unknown),
+    ("reject", Grade.outside_limits),
+  ] {
+    for label in catalog {
+      grades = Measure.all.map(measure => (measure, model_grade(lot, serial, label, measure)))
+      (measure, grade) = grades.sorted_by(pair => -Int(pair.1))[0]
+      if Int(grade) > Int(worst_allowed) { continue }
+      return if grade is :fits { "label {label.name}" } else { "{outcome} {measure} {grade}" }
+    }
+  }
+
+  panic("any grade is allowed in a rejection")
+}
+
+fn outcome_text(decision: decisions.Decision) -> Text {
+  if decision.outcome is :label(label) { return "label {label.name}" }
+  finding = decision.finding
+  grade = if finding.standing is :unknown(_) { "unknown" } else { "{finding.standing}" }
+  "{decision.outcome} {finding.measure} {grade}"
+}
+
+fn decided(lot: Lot) -> Map<readings.Serial, decisions.Decision> {
+  label_lenses(lot.plan, lot.references, lot.readings)
+}
+
+test "every outcome is the model's" (seed: u64) {
+  lot = random_lot(seed)
+  expect decided(lot).size == 12
+  for serial, decision in decided(lot) {
+    expect outcome_text(decision) == model_outcome(lot, serial)
+  }
+}
+
+test "the random lots reach every label, and every kind of obstacle" {
+  var seen = Set<Text>()
+  for seed in 0..100 {
+    for _, decision in decided(random_lot(u64(seed))) { seen.add(outcome_text(decision)) }
+  }
+
+  for label in ["20", "20.25", "20 T2"] { expect seen.has("label {label}") }
+  for grade in Grade.all[1..] { expect seen.any(outcome => outcome.ends_with(" {grade}")) }
+  for measure in Measure.all {
+    expect seen.any(outcome => outcome.starts_with("reject {measure}"))
+  }
+}
+
+test "the order of the rows changes no decision" (seed: u64) {
+  lot = random_lot(seed)
+  backward = Lot { ..lot, references: lot.references.reversed(), readings: lot.readings.reversed() }
+  expect decided(backward) == decided(lot)
+}
+
+test "a rejected lens stays rejected as its readings come in" (seed: u64) {
+  lot = random_lot(seed)
+  var rejected = Set<Text>()
+  for count in 1..=lot.readings.size {
+    for serial, decision in label_lenses(lot.plan, lot.references, lot.readings[..count]) {
+      if decision.outcome is :reject {
+        rejected.add(serial)
+      } else {
+        expect not rejected.has(serial)
+      }
+    }
+  }
+}
