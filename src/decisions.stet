@@ -49,6 +49,10 @@ pub fn Lens.standing(self, label: Label, measure: Measure) -> Standing {
 type Prospect = fits | undecided | ruled_out
 
 fn Lens.prospect(self, label: Label) -> Prospect {
+  claim (result is :fits) == every measure: Measure { @standing(label, measure) is :fits }
+  claim (result is :fits) == @meets(label)
+  claim (result is :ruled_out) == @has_failed(label)
+
   var prospect: Prospect = :fits
   for measure in Measure.all {
     standing = @standing(label, measure)
@@ -82,8 +86,57 @@ pub data Finding {
   readings: Size,  // how many readings of this measure counted
 }
 
+// Whether the whole of each range is within what the label promises. This is written from the
+// label's own fields, so that it shares no mistake with `Label.limits`.
+pub spec fn Lens.meets(self, label: Label) -> Bool {
+  @power.combined is :known(power)
+    and power.low >= amount(label.power) - amount(label.power_tolerance)
+    and power.high <= amount(label.power) + amount(label.power_tolerance)
+    and @cylinder.combined is :known(cylinder)
+    and max(cylinder.low, 0) >= amount(label.cylinder) - amount(label.cylinder_tolerance)
+    and cylinder.high <= amount(label.cylinder) + amount(label.cylinder_tolerance)
+    and (if label.marker_tolerance is some(tolerance) {
+      @marker.combined is :known(marker) and marker.high <= amount(tolerance)
+    })
+    and @sharpness.combined is :known(sharpness)
+    and sharpness.low >= amount(label.min_sharpness)
+    and @flaws.combined is :known(flaws)
+    and flaws.high <= Amount(label.max_flaws)
+}
+
+pub spec fn Lens.has_failed(self, label: Label) -> Bool {
+  any measure: Measure { @standing(label, measure).is_failure() }
+}
+
 pub fn decide(plan: Plan, lens: Lens) -> Decision {
   require not plan.catalog.is_empty()
+
+  // A label is given just when the lens meets one, and it's the nearest of those.
+  claim (result.outcome is :label(_)) == any label in plan.catalog { lens.meets(label) }
+  claim if result.outcome is :label(given) { plan.catalog.has(given) and lens.meets(given) }
+  claim if result.outcome is :label(given) {
+    every label in plan.catalog {
+      if lens.meets(label) { lens.distance(given) <= lens.distance(label) }
+    }
+  }
+
+  // No lens gets a label that one of its readings clearly failed.
+  claim if result.outcome is :label(given) {
+    every measure: Measure {
+      if given.limits(measure) is some(limits) {
+        every range in lens.evidence(measure).ranges { not range.is_outside(limits) }
+      }
+    }
+  }
+
+  // A lens is scrapped just when it has failed every label.
+  claim (result.outcome is :reject) == every label in plan.catalog { lens.has_failed(label) }
+
+  // The measure that's named bears the outcome out.
+  claim result.finding.standing
+    == lens.evidence(result.finding.measure).standing(result.finding.limits)
+  claim (result.finding.standing is :fits) == (result.outcome is :label(_))
+  claim result.finding.standing.is_failure() == (result.outcome is :reject)
 
   best = plan.catalog.min_by(label => (Int(lens.prospect(label)), lens.distance(label)))
     else panic("the catalog isn't empty")
@@ -104,6 +157,10 @@ pub fn decide(plan: Plan, lens: Lens) -> Decision {
 }
 
 fn Lens.main_obstacle(self, label: Label) -> Measure {
+  claim every measure: Measure {
+    severity(@standing(label, measure)) <= severity(@standing(label, result))
+  }
+
   Measure.all.max_by(measure => severity(@standing(label, measure)))
     else panic("there are measures")
 }
