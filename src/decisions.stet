@@ -4,7 +4,7 @@ import ./measures { Measure, amount }
 import ./plans { Label, Plan, Repeats, Uncertainty }
 import ./ranges { Amount, Limits, Range }
 import ./readings { LensReading }
-import ./repeats { Evidence, Standing }
+import ./repeats { Evidence, Standing, failure_is_final }
 
 // All that's known about one lens.
 pub data Lens {
@@ -15,7 +15,20 @@ pub data Lens {
   flaws: Evidence,
 }
 
+// Whether each measure has the range of every one of these readings that counts, and no others.
+pub spec fn Lens.is_from(self, bench: Bench, repeats: Repeats, readings: [LensReading]) -> Bool {
+  every measure: Measure {
+    @evidence(measure).repeats == repeats
+      and @evidence(measure).ranges
+        == readings
+          .map(reading => bench.estimate(reading, measure))
+          .filter_map(estimate => estimate.range())
+  }
+}
+
 pub fn Lens.new(bench: Bench, repeats: Repeats, readings: [LensReading]) -> Lens {
+  claim result.is_from(bench, repeats, readings)
+
   Lens {
     power: gather(bench, repeats, readings, :power),
     cylinder: gather(bench, repeats, readings, :cylinder),
@@ -152,6 +165,26 @@ pub fn decide(plan: Plan, lens: Lens) -> Decision {
     :ruled_out => Decision {
       outcome: :reject,
       finding: lens.finding(best, lens.main_obstacle(best)),
+    }
+  }
+}
+
+// A rejected lens stays rejected, whatever readings are added to its record.
+pub proof fn rejection_is_final(plan: Plan, earlier: Lens, later: Lens) {
+  require not plan.catalog.is_empty()
+  require every measure: Measure { later.evidence(measure).extends(earlier.evidence(measure)) }
+
+  claim if decide(plan, earlier).outcome is :reject { decide(plan, later).outcome is :reject }
+
+  prove every label in plan.catalog {
+    every measure: Measure {
+      if earlier.standing(label, measure).is_failure() {
+        later.standing(label, measure).is_failure()
+      }
+    }
+  } by {
+    if label.limits(measure) is some(limits) {
+      failure_is_final(earlier.evidence(measure), later.evidence(measure), limits)
     }
   }
 }

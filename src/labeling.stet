@@ -20,6 +20,31 @@ pub fn label_lenses(
   references: [ReferenceReading],
   readings: [LensReading],
 ) -> Map<Serial, Decision> {
+  // Every serial that was read has a decision, and no other does. A Map has each key just once.
+  claim if succeeds {
+    every reading in readings { result.has(reading.serial) }
+  }
+
+  claim if succeeds {
+    every serial, _ in result {
+      any reading in readings { reading.serial == serial }
+    }
+  }
+
+  // Each decision is made from all of that serial's readings, and from no other lens's.
+  claim if succeeds {
+    every serial, decision in result {
+      decision == decide(
+        plan,
+        Lens(
+          Bench(plan, references),
+          plan.repeats,
+          readings.filter(reading => reading.serial == serial),
+        ),
+      )
+    }
+  }
+
   plan.validate()
   bench = Bench(plan, references)
   histories = readings.group_by(reading => reading.serial)

@@ -104,10 +104,17 @@ pub fn Evidence.standing(self, limits: Limits) -> Standing {
   }
 }
 
+// Whether this is the same evidence as `earlier`, or has its readings and more.
+pub spec fn Evidence.extends(self, earlier: Evidence) -> Bool {
+  self == earlier
+    or (@repeats == earlier.repeats
+      and @ranges.size > earlier.ranges.size
+      and every range in earlier.ranges { @ranges.has(range) })
+}
+
 // However many more readings are taken, and whatever they show, a failure stays a failure.
 pub proof fn failure_is_final(earlier: Evidence, later: Evidence, limits: Limits) {
-  require later.repeats == earlier.repeats, later.ranges.size > earlier.ranges.size
-  require every range in earlier.ranges { later.ranges.has(range) }
+  require later.extends(earlier)
 
   claim if earlier.standing(limits).is_failure() { later.standing(limits).is_failure() }
 }
