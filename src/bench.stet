@@ -48,6 +48,18 @@ pub type Bench {
 }
 
 pub fn Bench.new(plan: Plan, readings: [ReferenceReading]) -> Bench {
+  claim if succeeds {
+    result.uncertainty == plan.uncertainty and result.max_drift == plan.max_drift
+  }
+
+  // The bench counts as checked just where a reference lens was read.
+  claim if succeeds {
+    every batch: Int {
+      result.errors_after_batch.has(batch)
+        == any reading in readings { reading.after_batch == batch }
+    }
+  }
+
   var errors_after_batch = Map<Int, Errors>()
   for reading in readings {
     certified = plan.references.first_where(lens => lens.name == reading.reference)
@@ -61,6 +73,26 @@ pub fn Bench.new(plan: Plan, readings: [ReferenceReading]) -> Bench {
 }
 
 pub fn Bench.estimate(self, reading: LensReading, measure: Measure) -> Estimate {
+  claim if measure is :power | :cylinder | :sharpness and result is :known(_) {
+    @errors_after_batch.has(reading.batch - 1) and @errors_after_batch.has(reading.batch)
+  }
+
+  // The range reaches the lowest and the highest power that drift and uncertainty together allow.
+  claim if measure is :power and result is :known(range) {
+    reading.power_1 is some(first)
+      and reading.power_2 is some(second)
+      and @errors_after_batch.get(reading.batch - 1) is some(before)
+      and @errors_after_batch.get(reading.batch) is some(after)
+      and range.low
+        == mean_power(first, second)
+          - max(before.power.high, after.power.high)
+          - amount(@uncertainty.power)
+      and range.high
+        == mean_power(first, second)
+          - min(before.power.low, after.power.low)
+          + amount(@uncertainty.power)
+  }
+
   corrected = @corrected(reading, measure) else return :unknown(:not_measured)
   :known(range) = corrected else return corrected
   uncertain = range.widened(@uncertainty.of(measure))
