@@ -40,7 +40,7 @@ SPEC.md is a brief, so these were decided here. The factory's quality engineer s
 - A lens is remeasured if it fits no label but hasn't failed them all. Its deciding measure, like a
   rejected lens's, is the worst against the nearest such label, in the order of README.md's reasons.
 - A labeled lens's deciding measure is the one with the least room to a limit, counted in
-  uncertainties. Ties go to the first of power, cylinder, marker, sharpness and flaws.
+  uncertainties, so it's never flaws. Ties go to the first of power, cylinder, marker and sharpness.
 - A plan is for one lens model, so any lens may get any label in it. A label with no
   `marker_tolerance` ignores the marks.
 - A serial is printable ASCII with no spaces, and begins with a letter or a digit. Two serials that

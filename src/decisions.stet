@@ -210,12 +210,14 @@ table severity(standing: Standing) -> Int {
 // The measure with the least room to its limits. Room is counted in uncertainties, since the
 // measures have different units, and so a measure that's exact is never a close call.
 fn Lens.closest_call(self, label: Label, uncertainty: Uncertainty) -> Measure {
+  // The ratios are compared by cross-multiplying, and the least starts as 1/0, or infinity.
   var closest: Measure = :power, least_room = 1, least_uncertainty = 0
   for measure in Measure.all {
+    unit = uncertainty.of(measure).units
+    if unit == 0 { continue }
     limits = label.limits(measure) else continue
     range = @evidence(measure).combined.range() else panic("a measure that fits is known")
     room = range.room_within(limits) else continue
-    unit = uncertainty.of(measure).units
     if room.units * least_uncertainty < least_room * unit {
       closest = measure
       least_room = room.units

@@ -42,3 +42,37 @@ test "a bad plan decides nothing" {
     lens(20),
   ]) fails plans.BadPlan.empty_catalog
 }
+
+test "the largest numbers that may be supplied are decided exactly" {
+  label = plans.Label {
+    name: "any",
+    power: 1000,
+    power_tolerance: 1000,
+    cylinder: 1000,
+    cylinder_tolerance: 1000,
+    marker_tolerance: 1000,
+    min_sharpness: 0,
+    max_flaws: 1_000_000_000,
+  }
+
+  uncertainty = plans.Uncertainty { power: 1000, cylinder: 1000, marker: 900, sharpness: 0.5 }
+  plan = Plan { ..sample_plan(), uncertainty, catalog: [label] }
+  decided = label_lenses(plan, checks, [LensReading { ..lens(1000), power_1: 0, marker: -360 }])
+  expect decided["A1"].outcome is :remeasure
+
+  perfect = Plan { ..plan, catalog: [plans.Label { ..label, cylinder: 0 }] }
+  expect label_lenses(perfect, checks, [LensReading { ..lens(1000), marker: 360 }])["A1"].outcome
+    is :label(_)
+}
+
+test "any readings at all give one outcome" (
+  readings: List<LensReading>,
+  references: List<ReferenceReading>,
+  max_drift: plans.MaxDrift,
+  repeats: plans.Repeats,
+) {
+  plan = Plan { ..sample_plan(), max_drift, repeats }
+  known = references.map(check => ReferenceReading { ..check, reference: "R20" })
+  one_lens = readings.map(reading => LensReading { ..reading, serial: "A1" })
+  expect label_lenses(plan, known + checks, one_lens).size == min(readings.size, 1)
+}
