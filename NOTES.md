@@ -13,7 +13,8 @@ SPEC.md is a brief, so these were decided here. The factory's quality engineer s
    between the lowest and the highest error of the reference readings just before and just after.
    Power, cylinder and sharpness are corrected. Marker alignment and flaws have no reference.
 4. **Is a bad reading on a drifted or unchecked bench a failure?** No. It counts neither for nor
-   against the lens. The marker and flaws from that same row do count.
+   against the lens. The marker and flaws from that same row do count. So a reference reading that's
+   added later, and shows drift, can undo a label or a rejection from the batches beside it.
 5. **Does averaging shrink the uncertainty?** No. The supplied figure may be mostly systematic.
 6. **What is a surface flaw?** A count, with no uncertainty. Size and position aren't graded.
 
@@ -45,3 +46,4 @@ SPEC.md is a brief, so these were decided here. The factory's quality engineer s
   `marker_tolerance` ignores the marks.
 - A serial is printable ASCII with no spaces, and begins with a letter or a digit. Two serials that
   differ only in case stop the run, since they may be one lens.
+- One malformed row stops the whole run. Columns are found by name, and extra ones are ignored.
