@@ -162,10 +162,6 @@ proof fn mean_is_among(ranges: [Range], end: fn(Range) -> Int) {
   require ranges.size > 0
   claim any range in ranges { end(range) * ranges.size <= ranges.sum(end) }
   claim any range in ranges { end(range) * ranges.size >= ranges.sum(end) }
-
-  if ranges.min_by(end) is some(least) and ranges.max_by(end) is some(most) {
-    sum_bounds(ranges, end, end(least), end(most))
-  }
 }
 
 // Takes the median of each end. With an even count, that's the mean of the middle two.
