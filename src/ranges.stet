@@ -62,8 +62,13 @@ pub fn Range.fits(self, limits: Limits) -> Bool {
 
 // Whether the range is wholly beyond one of the limits, which is a clear failure.
 pub fn Range.is_outside(self, limits: Limits) -> Bool {
+  // It's outside just when none of its values is allowed.
   claim if result {
     every value: Amount { not (@has(value) and limits.allows(value)) }
+  }
+
+  claim every allowed: Amount {
+    if not result and limits.allows(allowed) { limits.allows(min(max(allowed, @low), @high)) }
   }
 
   (limits.min is some(least) and @high < least) or (limits.max is some(most) and @low > most)
