@@ -17,6 +17,10 @@ SPEC.md is a brief, so these were decided here. The factory's quality engineer s
    added later, and shows drift, can undo a label or a rejection from the batches beside it.
 5. **Does averaging shrink the uncertainty?** No. The supplied figure may be mostly systematic.
 6. **What is a surface flaw?** A count, with no uncertainty. Size and position aren't graded.
+7. **Are the two directions fixed on the bench?** Yes: `power_1` and `power_2` are taken to be the
+   same two directions in every lens row and reference row. If the bench sorts them, a lens can get
+   a label that it doesn't fit, unless the plan allows for that as README.md says. Allowing for
+   either order in every run would leave the cylinder uncorrected, and scrap good lenses.
 
 ## Rules that must always hold
 1. A lens gets a label only when its whole uncertainty range fits every limit of that label.
@@ -25,6 +29,7 @@ SPEC.md is a brief, so these were decided here. The factory's quality engineer s
    and a rejected lens stays rejected however often it's measured again.
 4. Power, cylinder and sharpness count only if reference lenses were read before and after the
    batch and the bench was within its drift limit, and then they're corrected for that drift.
+   Each direction is corrected by the reference readings in that same direction.
 5. No good lens is wasted: one that fits a label gets the nearest label that it fits.
 
 ## Other rules that a user would notice

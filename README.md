@@ -60,6 +60,12 @@ that its first batch has an opening check of its own.
 order. `marker` is the angle from the flat meridian to the axis marks, and `flaws` is a count. Leave
 a cell empty if it wasn't measured.
 
+**`power_1` and `power_2` are the bench's two fixed directions,** such as horizontal and vertical,
+and have to be the same two in every row of both files. Either may be the stronger, but don't sort
+them into flat and steep. Each direction has its own drift, so a swapped pair is corrected the wrong
+way, and its cylinder can be off by twice `max_drift.cylinder`. The program can't detect that. If
+your bench doesn't keep the directions apart, add that much to `uncertainty.cylinder`.
+
 **Add retests to the same files, and run them again.** Nothing is remembered between runs, so a
 failure that's left out of the file isn't seen.
 

@@ -15,7 +15,7 @@ test "on a steady bench, each range is the reading give or take its uncertainty"
   expect estimate(steady, reading, :flaws) == :known(span(2, 2))
 }
 
-test "the two directions may come in either order" {
+test "either direction may be the stronger" {
   expect estimate(steady, LensReading { ..lens(21), power_2: 19 }, :cylinder)
     == :known(span(1.9, 2.1))
 }

@@ -63,6 +63,29 @@ test "the reasons that the example lacks" with scenarios {
   })
 }
 
+// The bench reads 0.09 higher in its second direction, so A's cylinder is 1.85 and B's is 1.67.
+const skewed_references = """
+  reference,after_batch,power_1,power_2,sharpness
+  REF-15,0,14.957,15.047,0.6
+  REF-15,1,14.957,15.047,0.6
+  """
+const crossed_lenses = lens_header + "A,1,20.88,19.12,0,0.55,0\nB,1,19.12,20.88,0,0.55,0\n"
+
+test "each power column is one direction of the bench, in both files" with scenarios {
+  rows = """
+    A,remeasure,,cylinder,borderline,1.75,1.95,1.2,1.8,1
+    B,label,+20.0 D cyl 1.50,cylinder,fits,1.57,1.77,1.2,1.8,1
+    """
+  with_example(() => {
+    // It doesn't matter which direction is called the first, as long as the files agree.
+    for columns in ["power_1,power_2", "power_2,power_1"] {
+      write_file("references", skewed_references.replace("power_1,power_2", columns))
+      write_file("lenses", crossed_lenses.replace("power_1,power_2", columns))
+      expect run_command(arguments) == CommandResult { stdout: "{report_header}{rows}\n" }
+    }
+  })
+}
+
 test "a spreadsheet's export is read" with scenarios {
   with_example(() => {
     write_file(

@@ -16,10 +16,14 @@ fn is_serial(text: Str) -> Bool {
 }
 
 // One measurement of one lens. A value is none if it wasn't measured.
+//
+// Careful: `power_1` and `power_2` are the bench's two fixed directions, the same as in a
+// ReferenceReading. Either may be the stronger, but don't sort or swap them, or the cylinder is
+// corrected the wrong way.
 pub data LensReading {
   serial: Serial,
   batch: Batch,
-  power_1: Diopters?,  // These are along the lens's two principal meridians, in either order.
+  power_1: Diopters?,  // The lens's principal meridians lie along these two directions.
   power_2: Diopters?,
   marker: Degrees?,  // the angle from the flat meridian to the axis marks
   sharpness: Sharpness?,
@@ -28,6 +32,7 @@ pub data LensReading {
 
 pub LensReading is Csv
 
+// One measurement of a reference lens, in the same two directions as a LensReading.
 pub data ReferenceReading {
   reference: Text,
   after_batch: Int where it >= 0,  // This is 0 before the first batch.
