@@ -38,6 +38,7 @@ SPEC.md is a brief, so these were decided here. The factory's quality engineer s
 - One reference reading is enough for a check between batches. If there are several, all of them
   count, so reading a reference lens again doesn't clear a bad check.
 - Marker angles are taken modulo 180 degrees, and only their size counts, so +4 and -4 don't cancel.
+- A range stops at the ends of its scale: 0 and 90 degrees for the marker, and 0 and 1 for sharpness.
 - Repeats are combined and counted for each measure by itself. Readings that don't count use up none
   of `max_readings`. Two identical rows are two readings.
 - Flaw counts have no uncertainty, so counts that differ disagree, and the highest stands.

@@ -95,8 +95,17 @@ pub fn Bench.estimate(self, reading: LensReading, measure: Measure) -> Estimate 
 
   corrected = @corrected(reading, measure) else return :unknown(:not_measured)
   :known(range) = corrected else return corrected
-  uncertain = range.widened(@uncertainty.of(measure))
-  :known(if measure is :cylinder | :marker { uncertain.magnitude() } else { uncertain })
+  :known(within_scale(range.widened(@uncertainty.of(measure)), measure))
+}
+
+// Keeps a range to the values that the measure can have.
+fn within_scale(range: Range, measure: Measure) -> Range {
+  match measure {
+    :power | :flaws => range
+    :cylinder => range.magnitude()
+    :marker => range.clamped(0, 90)
+    :sharpness => range.clamped(0, 1)
+  }
 }
 
 // Allows for drift alone. Returns none if the reading doesn't have that measure.

@@ -78,3 +78,21 @@ test "a reference lens has to be in the plan" {
     ReferenceReading { ..reference(0), reference: "R99" },
   ]) fails UnknownReference { name: "R99" }
 }
+
+test "no marker is more than 90 degrees off" {
+  expect estimate(steady, LensReading { ..lens(20), marker: each(90, -90, 270) }, :marker)
+    == :known(span(89, 90))
+  expect estimate(steady, LensReading { ..lens(20), marker: each(89.5, 90.5) }, :marker)
+    == :known(span(88.5, 90))
+}
+
+test "no sharpness is below 0 or above 1" {
+  expect estimate(steady, LensReading { ..lens(20), sharpness: 0 }, :sharpness)
+    == :known(span(0, 0.02))
+  expect estimate(steady, LensReading { ..lens(20), sharpness: 1 }, :sharpness)
+    == :known(span(0.98, 1))
+
+  flattering = steady.map(check => ReferenceReading { ..check, sharpness: 0.64 })
+  expect estimate(flattering, LensReading { ..lens(20), sharpness: 0 }, :sharpness)
+    == :known(span(0, 0))
+}

@@ -1,5 +1,5 @@
 import ./measures { Degrees }
-import ./samples { lens, reference, sample_plan, span, spherical }
+import ./samples { lens, reference, sample_plan, span, spherical, toric }
 
 // Batch 1 is steady, batch 2 has drifted, and batch 3 has no closing check.
 fn decided(readings: [LensReading], plan: Plan = sample_plan()) -> Decision {
@@ -43,6 +43,11 @@ test "a toric lens needs its marks aligned" {
   expect summary([toric_lens(4.001)]) == "remeasure, marker, borderline"
   expect summary([toric_lens(each(6.001, 90))]) == "reject, marker, outside_limits"
   expect summary([toric_lens(none)]) == "remeasure, marker, unknown(not_measured)"
+}
+
+test "a label that allows any alignment takes marks at a right angle" {
+  plan = Plan { ..sample_plan(), catalog: [Label { ..toric(), marker_tolerance: 90 }] }
+  expect summary([toric_lens(90)], plan) == "20 T2, marker, fits"
 }
 
 test "each other measure can decide" {

@@ -33,6 +33,12 @@ pub fn Range.widened(self, margin: Amount) -> Range {
   Range { low: @low - margin, high: @high + margin }
 }
 
+pub fn Range.clamped(self, least: Amount, most: Amount) -> Range {
+  require least <= most
+
+  Range { low: @low.clamp(least, most), high: @high.clamp(least, most) }
+}
+
 // The range of a value's size, whatever its sign.
 pub fn Range.magnitude(self) -> Range {
   claim every value: Amount {
