@@ -152,9 +152,13 @@ fn mean(ranges: [Range]) -> Range {
 
   proof mean_is_among(ranges, range => range.low.units)
   proof mean_is_among(ranges, range => range.high.units)
+
+  // A plan may allow any number of readings, so their total may not fit in an Int.
+  lows = ranges.sum(range => i128(range.low.units))
+  highs = ranges.sum(range => i128(range.high.units))
   Range {
-    low: Amount.units(ranges.sum(range => range.low.units).floor_div(ranges.size)),
-    high: Amount.units(ranges.sum(range => range.high.units).ceil_div(ranges.size)),
+    low: Amount.units(Int(lows.floor_div(ranges.size))),
+    high: Amount.units(Int((highs + ranges.size - 1).floor_div(ranges.size))),
   }
 }
 

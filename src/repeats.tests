@@ -21,6 +21,13 @@ test "a mean is rounded outward, on either side of zero" {
   expect evidence(:mean, [-20, -20, -20.001]).combined == :known(span(-20.1004, -19.9003))
 }
 
+test "a mean doesn't overflow when its readings' total would" {
+  // Two of these add up to more than a million readings of the largest flaw count do.
+  huge: Amount = each(900_000_000_000_000, -900_000_000_000_000)
+  expect evidence(each(:mean, :median), [huge, huge]).combined
+    == :known(span(huge - 0.1, huge + 0.1))
+}
+
 test "a retest can settle a borderline reading" {
   rule: Rule = each(:mean, :median)
   expect evidence(rule, [20.25]).standing(limits) == :borderline

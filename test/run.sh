@@ -39,3 +39,13 @@ awk 'BEGIN {
 
 "$PROGRAM" plan.json references.csv lenses.csv > report.csv
 cut -d, -f1-3 report.csv | cmp - expected
+
+# One lens is read a million times with the largest flaw count, and the plan averages them all.
+sed 's/"median", "max_readings": 3/"mean", "max_readings": 1000000/' plan.json > endless.json
+awk 'BEGIN {
+  print "serial,batch,power_1,power_2,marker,sharpness,flaws"
+  for (i = 0; i < 1000000; i++) print "S,1,,,,,1000000000"
+}' > lenses.csv
+
+"$PROGRAM" endless.json references.csv lenses.csv > report.csv
+test "$(tail -n +2 report.csv)" = S,reject,,flaws,outside_limits,1000000000,1000000000,,1,1000000
