@@ -3,9 +3,9 @@
 import random
 import ./labeling { label_lenses }
 import ./measures { Measure, Number }
-import ./plans { Label, Plan, Repeats, Rule }
-import ./readings { LensReading, ReferenceReading }
-import ./samples { sample_plan, spherical, toric }
+import ./plans { Label, MaxDrift, Plan, Reference, Repeats, Rule, Uncertainty }
+import ./readings { LensReading, ReferenceReading, Serial }
+import ./samples { spherical, toric }
 import ./decisions
 
 data Lot { plan: Plan, references: List<ReferenceReading>, readings: List<LensReading> }
@@ -15,54 +15,100 @@ fn near(edit rng: random.Rng, center: Number, step: Number, steps: Int) -> Numbe
   center + step * (rng.below(2 * steps + 1) - steps)
 }
 
-fn random_lot(seed: u64) -> Lot {
-  var rng = random.new(seed)
-  catalog: List<Label> = [
+fn one_of(edit rng: random.Rng, choices: [Number]) -> Number { choices[rng.below(choices.size)] }
+
+// Each number is drawn by itself, so using one measure's figure for another changes some outcome.
+fn random_plan(edit rng: random.Rng) -> Plan {
+  var catalog: List<Label> = [
     spherical("20", 20),
     Label { ..spherical("20.25", 20.25), min_sharpness: 0.46, max_flaws: 0 },
     Label { ..toric(), cylinder: 0.5 },
   ]
-  repeats = Repeats { rule: Rule.all[rng.below(3)], max_readings: 1 + rng.below(4) }
+  for edit label in catalog {
+    label.power_tolerance = one_of(edit rng, [0.2, 0.3, 0.4])
+    label.cylinder_tolerance = one_of(edit rng, [0.25, 0.3, 0.5])
+  }
 
+  rng.shuffle(edit catalog)
+  Plan {
+    uncertainty: Uncertainty {
+      power: one_of(edit rng, [0, 0.05, 0.1, 0.125]),
+      cylinder: one_of(edit rng, [0, 0.05, 0.1, 0.15]),
+      marker: one_of(edit rng, [0, 1, 2]),
+      sharpness: one_of(edit rng, [0, 0.02, 0.03]),
+    },
+    max_drift: MaxDrift {
+      power: one_of(edit rng, [0.025, 0.1, 0.2]),
+      cylinder: one_of(edit rng, [0.015, 0.06, 0.15]),
+      sharpness: one_of(edit rng, [0.01, 0.03, 0.05]),
+    },
+    repeats: Repeats { rule: Rule.all[rng.below(3)], max_readings: 1 + rng.below(4) },
+    references: [
+      Reference { name: "R10", power: near(edit rng, 10, 0.001, 5), sharpness: 0.7 },
+      Reference { name: "R20", power: 20, sharpness: near(edit rng, 0.6, 0.001, 5) },
+    ],
+    catalog,
+  }
+}
+
+fn random_references(edit rng: random.Rng, plan: Plan) -> List<ReferenceReading> {
   var references = List<ReferenceReading>()
   for after_batch in 0..=4 {
     for _ in 0..(if rng.below(10) == 0 { 0 } else { 1 + rng.below(2) }) {
-      power: Number = if rng.below(2) == 0 { 10 } else { 20 }
+      certified = plan.references[rng.below(2)]
       steps = if rng.below(8) == 0 { 10 } else { 1 }
-      power_1 = near(edit rng, power, 0.025, steps)
+      power_1 = near(edit rng, certified.power, 0.025, steps)
       references.push(ReferenceReading {
-        reference: if power == 10 { "R10" } else { "R20" },
+        reference: certified.name,
         after_batch,
         power_1,
         power_2: near(edit rng, power_1, 0.015, steps),
-        sharpness: near(edit rng, 0.6, 0.01, steps),
+        sharpness: near(edit rng, certified.sharpness, 0.01, steps),
       })
     }
   }
 
+  references
+}
+
+// The readings of one lens. A few are at the very ends of the marker's and sharpness's scales.
+fn random_history(edit rng: random.Rng, serial: Serial) -> List<LensReading> {
+  var first = near(edit rng, 20, 0.05, 6)
+  var second = first + if rng.below(2) == 0 { near(edit rng, 0.5, 0.05, 2) } else { 0 }
+  if rng.below(2) == 0 { swap(edit first, edit second) }
+  marker = if rng.below(10) == 0 { one_of(edit rng, [-90, 90, 270]) } else { 0 }
+  sharpness = if rng.below(10) == 0 { one_of(edit rng, [0.02, 0.98]) } else { 0.52 }
+
+  var history = List<LensReading>()
+  for _ in 0..=rng.below(4) {
+    half_turns = if marker == 0 { rng.below(3) - 1 } else { 0 }
+    steps = if sharpness == 0.52 and rng.below(4) == 0 { 12 } else { 2 }
+    history.push(LensReading {
+      serial,
+      batch: 1 + rng.below(4),
+      power_1: if rng.below(30) == 0 { none } else { near(edit rng, first, 0.025, 4) },
+      power_2: if rng.below(20) == 0 { none } else { near(edit rng, second, 0.025, 4) },
+      marker: if rng.below(5) == 0 {
+        none
+      } else {
+        near(edit rng, marker + Number(180 * half_turns), 0.5, 10)
+      },
+      sharpness: if rng.below(20) == 0 { none } else { near(edit rng, sharpness, 0.01, steps) },
+      flaws: if rng.below(20) == 0 { none } else if rng.below(10) == 0 { rng.below(3) } else { 0 },
+    })
+  }
+
+  history
+}
+
+fn random_lot(seed: u64) -> Lot {
+  var rng = random.new(seed)
+  plan = random_plan(edit rng)
+  references = random_references(edit rng, plan)
   var readings = List<LensReading>()
-  for number in 0..12 {
-    flat = near(edit rng, 20, 0.05, 6)
-    steep = flat + if rng.below(2) == 0 { near(edit rng, 0.5, 0.05, 2) } else { 0 }
-    for _ in 0..=rng.below(4) {
-      readings.push(LensReading {
-        serial: "S{number}",
-        batch: 1 + rng.below(4),
-        power_1: near(edit rng, flat, 0.025, 4),
-        power_2: if rng.below(20) == 0 { none } else { near(edit rng, steep, 0.025, 4) },
-        marker: if rng.below(5) == 0 {
-          none
-        } else {
-          near(edit rng, Number(180 * rng.below(2)), 0.5, 10)
-        },
-        sharpness: near(edit rng, 0.52, 0.01, if rng.below(4) == 0 { 12 } else { 2 }),
-        flaws: if rng.below(10) == 0 { rng.below(3) } else { 0 },
-      })
-    }
-  }
-
+  for number in 0..12 { readings.append(random_history(edit rng, "S{number}")) }
   rng.shuffle(edit readings)
-  Lot { plan: Plan { ..sample_plan(), catalog, repeats }, references, readings }
+  Lot { plan, references, readings }
 }
 
 fn fine(number: Number) -> Int { number.units * 10 }
@@ -80,32 +126,34 @@ fn raw_value(reading: LensReading, measure: Measure) -> Int? {
   }
 }
 
-// The sample plan's reference lenses, uncertainties and drift limits are written out here.
-fn bench_error(reading: ReferenceReading, measure: Measure) -> Int {
-  certified = if reading.reference == "R10" { 100_000 } else { 200_000 }
+fn bench_error(plan: Plan, reading: ReferenceReading, measure: Measure) -> Int {
+  certified = plan.references.filter(lens => lens.name == reading.reference)[0]
   match measure {
-    :power => (fine(reading.power_1) + fine(reading.power_2)) / 2 - certified
+    :power => (fine(reading.power_1) + fine(reading.power_2)) / 2 - fine(certified.power)
     :cylinder => fine(reading.power_2) - fine(reading.power_1)
-    else => fine(reading.sharpness) - 6000
+    else => fine(reading.sharpness) - fine(certified.sharpness)
   }
 }
 
-table allowances(measure: Measure) -> (Int, Int?) {
-  :power     => (1000, 2000)
-  :cylinder  => (1000, 1000)
-  :marker    => (10_000, none)
-  :sharpness => (200, 500)
-  :flaws     => (0, none)
+// A measure's uncertainty and its drift limit.
+fn allowances(plan: Plan, measure: Measure) -> (Int, Int?) {
+  match measure {
+    :power => (fine(plan.uncertainty.power), fine(plan.max_drift.power))
+    :cylinder => (fine(plan.uncertainty.cylinder), fine(plan.max_drift.cylinder))
+    :marker => (fine(plan.uncertainty.marker), none)
+    :sharpness => (fine(plan.uncertainty.sharpness), fine(plan.max_drift.sharpness))
+    :flaws => (0, none)
+  }
 }
 
 fn model_range(lot: Lot, reading: LensReading, measure: Measure) -> (Int, Int)? {
   value = try raw_value(reading, measure)
-  (uncertainty, max_drift) = allowances(measure)
+  (uncertainty, max_drift) = allowances(lot.plan, measure)
   var errors: List<Int> = [0]
   if max_drift is some(most) {
     before = lot.references.filter(check => check.after_batch == reading.batch - 1)
     after = lot.references.filter(check => check.after_batch == reading.batch)
-    errors = (before + after).map(check => bench_error(check, measure))
+    errors = (before + after).map(check => bench_error(lot.plan, check, measure))
     if before.is_empty() or after.is_empty() or errors.any(error => error.abs() > most) {
       return none
     }
@@ -117,6 +165,8 @@ fn model_range(lot: Lot, reading: LensReading, measure: Measure) -> (Int, Int)? 
     ends = ends.map(end => end.abs())
   }
 
+  if measure is :marker { ends = ends.map(end => min(end, 900_000)) }
+  if measure is :sharpness { ends = ends.map(end => max(0, min(end, 10_000))) }
   (try ends.min(), try ends.max())
 }
 
@@ -209,7 +259,7 @@ fn outcome_text(decision: decisions.Decision) -> Text {
   "{decision.outcome} {finding.measure} {grade}"
 }
 
-fn decided(lot: Lot) -> Map<readings.Serial, decisions.Decision> {
+fn decided(lot: Lot) -> Map<Serial, decisions.Decision> {
   label_lenses(lot.plan, lot.references, lot.readings)
 }
 
