@@ -48,6 +48,9 @@ SPEC.md is a brief, so these were decided here. The factory's quality engineer s
   rejected lens's, is the worst against the nearest such label, in the order of README.md's reasons.
 - A labeled lens's deciding measure is the one with the least room to a limit, counted in
   uncertainties, so it's never flaws. Ties go to the first of power, cylinder, marker and sharpness.
+  A measure with no uncertainty is passed over, and if none has any, it's power.
+- If no reading of a measure counts, the reason is `bench_drifted` if that's so of any of them, and
+  else `bench_unchecked` if any was taken. If several readings clearly fail, the lowest is shown.
 - A plan is for one lens model, so any lens may get any label in it. A label with no
   `marker_tolerance` ignores the marks.
 - A serial is printable ASCII with no spaces, and begins with a letter or a digit. Two serials that

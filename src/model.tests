@@ -7,6 +7,7 @@ import ./plans { Label, MaxDrift, Plan, Reference, Repeats, Rule, Uncertainty }
 import ./readings { LensReading, ReferenceReading, Serial }
 import ./samples { spherical, toric }
 import ./decisions
+import ./report
 
 data Lot { plan: Plan, references: List<ReferenceReading>, readings: List<LensReading> }
 
@@ -184,12 +185,17 @@ fn model_combined(repeats: Repeats, ranges: [(Int, Int)]) -> (Int, Int)? {
   ((lows[n / 2 - 1] + lows[n / 2]).floor_div(2), (highs[n / 2 - 1] + highs[n / 2]).ceil_div(2))
 }
 
+const far = 1_000_000_000  // This stands for no limit.
+
 fn model_limits(label: Label, measure: Measure) -> (Int, Int)? {
-  far = 1_000_000_000
   match measure {
     :power => (fine(label.power - label.power_tolerance), fine(label.power + label.power_tolerance))
     :cylinder => (
-      fine(label.cylinder - label.cylinder_tolerance),
+      if label.cylinder > label.cylinder_tolerance {
+        fine(label.cylinder - label.cylinder_tolerance)
+      } else {
+        -far
+      },
       fine(label.cylinder + label.cylinder_tolerance),
     )
     :marker => (-far, fine(try label.marker_tolerance))
@@ -234,7 +240,55 @@ fn model_distance(lot: Lot, serial: Str, label: Label) -> Int {
   max((errors[0] - errors[1] / 2).abs(), (errors[0] + errors[1] / 2).abs())
 }
 
-fn model_outcome(lot: Lot, serial: Str) -> Text {
+// Why no reading of this measure counts.
+fn model_gap(lot: Lot, serial: Str, measure: Measure) -> Str {
+  measured = lot.readings.filter(reading => {
+    reading.serial == serial and raw_value(reading, measure) is not none
+  })
+
+  checked = lot.references.map(check => check.after_batch)
+  if measured.is_empty() { return "not_measured" }
+  if measured.any(reading => checked.has(reading.batch - 1) and checked.has(reading.batch)) {
+    "bench_drifted"
+  } else {
+    "bench_unchecked"
+  }
+}
+
+// The measure with the least room to a limit, counted in uncertainties.
+fn model_closest(lot: Lot, serial: Str, label: Label) -> Measure {
+  rooms = Measure.all.filter_map(measure => {
+    (least, most) = try model_limits(label, measure)
+    (low, high) = try model_combined(lot.plan.repeats, model_ranges(lot, serial, measure))
+    (uncertainty, _) = allowances(lot.plan, measure)
+    if uncertainty == 0 { return none }
+    (F64(min(low - least, most - high)) / F64(uncertainty), measure)
+  })
+
+  rooms.sorted_by(pair => pair.0).first()?.1 else :power
+}
+
+fn model_cell(value: Int?) -> Text {
+  if value is some(number) and number.abs() != far { "{F64(number) / 10_000.0}" } else { "" }
+}
+
+// The report's cells from `measure` on.
+fn model_finding(lot: Lot, serial: Str, label: Label, measure: Measure) -> Text {
+  grade = model_grade(lot, serial, label, measure)
+  reason = if grade is :unknown { model_gap(lot, serial, measure) } else { grade.name }
+  (least, most) = model_limits(label, measure) else panic("only a limit can decide")
+  ranges = model_ranges(lot, serial, measure)
+  shown = if grade is :outside_limits {
+    ranges.filter(range => range.1 < least or range.0 > most).min()
+  } else {
+    model_combined(lot.plan.repeats, ranges)
+  }
+
+  cells = [shown?.0, shown?.1, some(least), some(most)].map(model_cell).join(",")
+  "{measure},{reason},{cells},{ranges.size}"
+}
+
+fn model_row(lot: Lot, serial: Str) -> Text {
   catalog = lot.plan.catalog.sorted_by(label => model_distance(lot, serial, label))
   for (outcome, worst_allowed) in [
     ("label", Grade.fits),
@@ -243,44 +297,62 @@ fn model_outcome(lot: Lot, serial: Str) -> Text {
   ] {
     for label in catalog {
       grades = Measure.all.map(measure => (measure, model_grade(lot, serial, label, measure)))
-      (measure, grade) = grades.sorted_by(pair => -Int(pair.1))[0]
+      (worst, grade) = grades.sorted_by(pair => -Int(pair.1))[0]
       if Int(grade) > Int(worst_allowed) { continue }
-      return if grade is :fits { "label {label.name}" } else { "{outcome} {measure} {grade}" }
+      name = if grade is :fits { label.name } else { "" }
+      measure = if grade is :fits { model_closest(lot, serial, label) } else { worst }
+      return "{serial},{outcome},{name},{model_finding(lot, serial, label, measure)}"
     }
   }
 
   panic("any grade is allowed in a rejection")
 }
 
-fn outcome_text(decision: decisions.Decision) -> Text {
-  if decision.outcome is :label(label) { return "label {label.name}" }
-  finding = decision.finding
-  grade = if finding.standing is :unknown(_) { "unknown" } else { "{finding.standing}" }
-  "{decision.outcome} {finding.measure} {grade}"
-}
-
 fn decided(lot: Lot) -> Map<Serial, decisions.Decision> {
   label_lenses(lot.plan, lot.references, lot.readings)
 }
 
-test "every outcome is the model's" (seed: u64) {
-  lot = random_lot(seed)
-  expect decided(lot).size == 12
-  for serial, decision in decided(lot) {
-    expect outcome_text(decision) == model_outcome(lot, serial)
-  }
+// Returns the report's rows, once each has been compared with the model's.
+fn checked_rows(lot: Lot) -> List<Text> {
+  var serials = List<Text>()
+  for reading in lot.readings { serials.push_unique(reading.serial) }
+  rows: List<Text> = report.to_csv(decided(lot)).lines()[1..].map(row => "{row}")
+  expect rows.size == 12
+  for at, serial in serials { expect rows[at] == model_row(lot, serial) }
+  rows
 }
 
-test "the random lots reach every label, and every kind of obstacle" {
-  var seen = Set<Text>()
-  for seed in 0..100 {
-    for _, decision in decided(random_lot(u64(seed))) { seen.add(outcome_text(decision)) }
+test "every cell of the report is the model's" (seed: u64) { _ = checked_rows(random_lot(seed)) }
+
+test "fixed lots agree too, and reach every label, deciding measure and reason" {
+  set_time_limit(120s)
+  rows = List.filled_by(400, seed => checked_rows(random_lot(u64(seed)))).flat_map(lot => lot)
+  for measure in [Measure.power, :cylinder, :sharpness] {
+    for label in ["20", "20.25", "20 T2"] {
+      expect rows.any(row => row.contains(",label,{label},{measure},fits,"))
+    }
+
+    for gap in ["bench_drifted", "bench_unchecked", "not_measured"] {
+      // If the cylinder is unchecked or wasn't measured then so is the power, which is named first.
+      if measure is :cylinder and gap != "bench_drifted" { continue }
+      expect rows.any(row => row.contains(",remeasure,,{measure},{gap},"))
+    }
   }
 
-  for label in ["20", "20.25", "20 T2"] { expect seen.has("label {label}") }
-  for grade in Grade.all[1..] { expect seen.any(outcome => outcome.ends_with(" {grade}")) }
-  for measure in Measure.all {
-    expect seen.any(outcome => outcome.starts_with("reject {measure}"))
+  for measure in [Measure.power, :cylinder, :marker, :sharpness] {
+    expect rows.any(row => row.contains(",remeasure,,{measure},borderline,"))
+    for grade in [Grade.still_borderline, :readings_disagree, :outside_limits] {
+      expect rows.any(row => row.contains(",reject,,{measure},{grade},"))
+    }
+  }
+
+  for cells in [
+    "label,20 T2,marker,fits",
+    "marker,not_measured",
+    "flaws,not_measured",
+    "reject,,flaws,outside_limits",
+  ] {
+    expect rows.any(row => row.contains(cells))
   }
 }
 
