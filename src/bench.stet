@@ -1,6 +1,7 @@
 // Turns a reading into the range of true values that it allows, given the bench's drift and
 // uncertainty.
 import ./measures { Degrees, Diopters, Measure, amount }
+import ./physics { bench_error }
 import ./plans { MaxDrift, Plan, Reference, Uncertainty }
 import ./ranges { Amount, Range }
 import ./readings { LensReading, ReferenceReading }
@@ -47,7 +48,46 @@ pub type Bench {
   errors_after_batch: Map<Int, Errors>,
 }
 
+// Whether the errors at each check run from the lowest to the highest of its reference readings.
+spec fn are_errors_of(found: Map<Int, Errors>, plan: Plan, checks: [ReferenceReading]) -> Bool {
+  (every check in checks {
+    found.get(check.after_batch) is some(errors) and every measure: Measure {
+      errors.range(measure).low.units
+        <= bench_error(plan, check, measure)
+        <= errors.range(measure).high.units
+    }
+  })
+    and every batch, errors in found {
+      every measure: Measure {
+        is_error_at(plan, checks, batch, measure, errors.range(measure).low.units)
+          and is_error_at(plan, checks, batch, measure, errors.range(measure).high.units)
+      }
+    }
+}
+
+spec fn is_error_at(
+  plan: Plan,
+  checks: [ReferenceReading],
+  batch: Int,
+  measure: Measure,
+  error: Int,
+) -> Bool {
+  any check in checks {
+    check.after_batch == batch and bench_error(plan, check, measure) == error
+  }
+}
+
+spec fn Errors.range(self, measure: Measure) -> Range {
+  match measure {
+    :power => @power
+    :cylinder => @cylinder
+    :sharpness => @sharpness
+    :marker | :flaws => Range { low: 0, high: 0 }
+  }
+}
+
 pub fn Bench.new(plan: Plan, readings: [ReferenceReading]) -> Bench {
+  claim if succeeds { are_errors_of(result.errors_after_batch, plan, readings) }
   claim if succeeds {
     result.uncertainty == plan.uncertainty and result.max_drift == plan.max_drift
   }
@@ -61,7 +101,9 @@ pub fn Bench.new(plan: Plan, readings: [ReferenceReading]) -> Bench {
   }
 
   var errors_after_batch = Map<Int, Errors>()
-  for reading in readings {
+  for at, reading in readings {
+    invariant are_errors_of(errors_after_batch, plan, readings[..at])
+
     certified = plan.references.first_where(lens => lens.name == reading.reference)
       else fail UnknownReference { name: reading.reference }
     errors = Errors.of(reading, certified)
