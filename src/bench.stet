@@ -1,7 +1,7 @@
 // Turns a reading into the range of true values that it allows, given the bench's drift and
 // uncertainty.
 import ./measures { Degrees, Diopters, Measure, amount }
-import ./physics { bench_error }
+import ./physics { bench_error, could_be, counts, drift_limit, is_checked, shown }
 import ./plans { MaxDrift, Plan, Reference, Uncertainty }
 import ./ranges { Amount, Range }
 import ./readings { LensReading, ReferenceReading }
@@ -86,11 +86,14 @@ spec fn Errors.range(self, measure: Measure) -> Range {
   }
 }
 
+pub spec fn Bench.is_from(self, plan: Plan, checks: [ReferenceReading]) -> Bool {
+  @uncertainty == plan.uncertainty
+    and @max_drift == plan.max_drift
+    and are_errors_of(@errors_after_batch, plan, checks)
+}
+
 pub fn Bench.new(plan: Plan, readings: [ReferenceReading]) -> Bench {
-  claim if succeeds { are_errors_of(result.errors_after_batch, plan, readings) }
-  claim if succeeds {
-    result.uncertainty == plan.uncertainty and result.max_drift == plan.max_drift
-  }
+  claim if succeeds { result.is_from(plan, readings) }
 
   // The bench counts as checked just where a reference lens was read.
   claim if succeeds {
@@ -138,6 +141,44 @@ pub fn Bench.estimate(self, reading: LensReading, measure: Measure) -> Estimate 
   corrected = @corrected(reading, measure) else return :unknown(:not_measured)
   :known(range) = corrected else return corrected
   :known(within_scale(range.widened(@uncertainty.of(measure)), measure))
+}
+
+// A reading counts just when it was taken and, if its measure has a reference, the bench was
+// checked on both sides of the batch and no reference reading there was past that measure's own
+// limit.
+pub proof fn counts_on_a_good_bench(
+  bench: Bench,
+  plan: Plan,
+  checks: [ReferenceReading],
+  reading: LensReading,
+  measure: Measure,
+) {
+  require bench.is_from(plan, checks)
+
+  claim (bench.estimate(reading, measure) is :known(_)) == counts(plan, checks, reading, measure)
+  claim (bench.estimate(reading, measure) is :unknown(:not_measured))
+    == (shown(reading, measure) is none)
+  claim (bench.estimate(reading, measure) is :unknown(:bench_unchecked))
+    == (shown(reading, measure) is not none
+      and drift_limit(plan, measure) is not none
+      and not is_checked(checks, reading.batch))
+}
+
+// In every measure, a reading's range has all the true values that could have given it, and no
+// others.
+pub proof fn range_is_exact(
+  bench: Bench,
+  plan: Plan,
+  checks: [ReferenceReading],
+  reading: LensReading,
+  measure: Measure,
+  truth: Amount,
+) {
+  require bench.is_from(plan, checks)
+
+  claim if bench.estimate(reading, measure) is :known(range) {
+    range.has(truth) == could_be(plan, checks, reading, measure, truth.units)
+  }
 }
 
 // Keeps a range to the values that the measure can have.

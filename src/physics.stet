@@ -3,7 +3,9 @@
 // Every value is a whole number of ten-thousandths, like an Amount's units.
 import ./measures { Measure, Number }
 import ./plans { Plan }
-import ./readings { ReferenceReading }
+import ./readings { LensReading, ReferenceReading }
+
+const one = 10_000
 
 spec fn fine(number: Number) -> Int { number.units * 10 }
 
@@ -17,5 +19,136 @@ pub spec fn bench_error(plan: Plan, check: ReferenceReading, measure: Measure) -
     :cylinder => second - first
     :sharpness => fine(check.sharpness) - fine(certified.sharpness)
     :marker | :flaws => 0
+  }
+}
+
+// What the bench showed, before any correction. It's none if that measure wasn't taken.
+pub spec fn shown(reading: LensReading, measure: Measure) -> Int? {
+  match measure {
+    :power => (fine(try reading.power_1) + fine(try reading.power_2)) / 2
+    :cylinder => fine(try reading.power_2) - fine(try reading.power_1)
+    :marker => fine(try reading.marker)
+    :sharpness => fine(try reading.sharpness)
+    :flaws => (try reading.flaws) * one
+  }
+}
+
+spec fn uncertainty(plan: Plan, measure: Measure) -> Int {
+  match measure {
+    :power => fine(plan.uncertainty.power)
+    :cylinder => fine(plan.uncertainty.cylinder)
+    :marker => fine(plan.uncertainty.marker)
+    :sharpness => fine(plan.uncertainty.sharpness)
+    :flaws => 0
+  }
+}
+
+// It's none for a measure that has no reference.
+pub spec fn drift_limit(plan: Plan, measure: Measure) -> Int? {
+  match measure {
+    :power => fine(plan.max_drift.power)
+    :cylinder => fine(plan.max_drift.cylinder)
+    :sharpness => fine(plan.max_drift.sharpness)
+    :marker | :flaws => none
+  }
+}
+
+spec fn is_beside(check: ReferenceReading, batch: Int) -> Bool {
+  check.after_batch == batch - 1 or check.after_batch == batch
+}
+
+pub spec fn is_checked(checks: [ReferenceReading], batch: Int) -> Bool {
+  (any check in checks { check.after_batch == batch - 1 })
+    and (any check in checks { check.after_batch == batch })
+}
+
+pub spec fn has_drifted(
+  plan: Plan,
+  checks: [ReferenceReading],
+  batch: Int,
+  measure: Measure,
+) -> Bool {
+  drift_limit(plan, measure) is some(limit) and any check in checks {
+    is_beside(check, batch) and not (-limit <= bench_error(plan, check, measure) <= limit)
+  }
+}
+
+// Whether a reading is evidence of that measure, for or against its lens.
+pub spec fn counts(
+  plan: Plan,
+  checks: [ReferenceReading],
+  reading: LensReading,
+  measure: Measure,
+) -> Bool {
+  shown(reading, measure) is not none
+    and (drift_limit(plan, measure) is none or is_checked(checks, reading.batch))
+    and not has_drifted(plan, checks, reading.batch, measure)
+}
+
+// Whether a lens whose true value is `truth` could have given this reading. That allows for the
+// uncertainty, and for any error from the lowest to the highest that was found beside the batch.
+pub spec fn could_be(
+  plan: Plan,
+  checks: [ReferenceReading],
+  reading: LensReading,
+  measure: Measure,
+  truth: Int,
+) -> Bool {
+  value = shown(reading, measure) else return true
+  margin = uncertainty(plan, measure)
+  batch = reading.batch
+  match measure {
+    :power => could_err_by(plan, checks, batch, measure, value - truth)
+    // Either direction may be the stronger.
+    :cylinder => truth >= 0
+      and (could_err_by(plan, checks, batch, measure, value - truth)
+        or could_err_by(plan, checks, batch, measure, value + truth))
+    // The marks may be off to either side, and look the same after each half turn.
+    :marker => 0 <= truth <= 90 * one and any half_turns in -2..=2 {
+      -margin <= value - half_turns * 180 * one - truth <= margin
+        or -margin <= value - half_turns * 180 * one + truth <= margin
+    }
+    // An end of the scale also stands for whatever is beyond it.
+    :sharpness => 0 <= truth <= one
+      and (truth == one or could_err_up_to(plan, checks, batch, measure, value - truth))
+      and (truth == 0 or could_err_down_to(plan, checks, batch, measure, value - truth))
+    :flaws => truth == value
+  }
+}
+
+spec fn could_err_by(
+  plan: Plan,
+  checks: [ReferenceReading],
+  batch: Int,
+  measure: Measure,
+  error: Int,
+) -> Bool {
+  could_err_up_to(plan, checks, batch, measure, error)
+    and could_err_down_to(plan, checks, batch, measure, error)
+}
+
+spec fn could_err_up_to(
+  plan: Plan,
+  checks: [ReferenceReading],
+  batch: Int,
+  measure: Measure,
+  error: Int,
+) -> Bool {
+  any check in checks {
+    is_beside(check, batch)
+      and error <= bench_error(plan, check, measure) + uncertainty(plan, measure)
+  }
+}
+
+spec fn could_err_down_to(
+  plan: Plan,
+  checks: [ReferenceReading],
+  batch: Int,
+  measure: Measure,
+  error: Int,
+) -> Bool {
+  any check in checks {
+    is_beside(check, batch)
+      and error >= bench_error(plan, check, measure) - uncertainty(plan, measure)
   }
 }
