@@ -34,6 +34,9 @@ pub type Evidence {
   claim if @combined is :known(range) and each_must_fit(@repeats, @ranges) {
     covers(range, @ranges)
   }
+  claim if @combined is :known(range) and not each_must_fit(@repeats, @ranges) {
+    follows(@repeats.rule, range, @ranges)
+  }
 
 spec fn agree(ranges: [Range]) -> Bool {
   every a in ranges {
@@ -55,6 +58,38 @@ spec fn is_fair_summary(summary: Range, ranges: [Range]) -> Bool {
     and (any range in ranges { range.low >= summary.low })
     and (any range in ranges { range.high <= summary.high })
     and (any range in ranges { range.high >= summary.high })
+}
+
+spec fn follows(rule: Rule, summary: Range, ranges: [Range]) -> Bool {
+  match rule {
+    :mean => is_mean(summary, ranges)
+    :median => is_median(summary, ranges)
+    :worst => covers(summary, ranges)
+  }
+}
+
+// Each end is the mean of those ends, rounded outward by less than one ten-thousandth.
+spec fn is_mean(summary: Range, ranges: [Range]) -> Bool {
+  count = ranges.size
+  0 <= ranges.sum(range => range.low.units) - summary.low.units * count < count
+    and 0 <= summary.high.units * count - ranges.sum(range => range.high.units) < count
+}
+
+// Each end is the median of those ends, rounded in the same way.
+spec fn is_median(summary: Range, ranges: [Range]) -> Bool {
+  0 <= twice_median(ranges.map(range => range.low)) - summary.low.units * 2 < 2
+    and 0 <= summary.high.units * 2 - twice_median(ranges.map(range => range.high)) < 2
+}
+
+spec fn twice_median(values: [Amount]) -> Int {
+  if values.is_empty() { return 0 }
+  rising = values.sorted()
+  half = values.size / 2
+  if values.size % 2 == 1 {
+    rising[half].units * 2
+  } else {
+    rising[half - 1].units + rising[half].units
+  }
 }
 
 pub fn Evidence.new(repeats: Repeats, estimates: [Estimate]) -> Evidence {
@@ -137,6 +172,7 @@ fn main_gap(estimates: [Estimate]) -> Gap {
 fn combine(rule: Rule, ranges: [Range]) -> Range {
   require not ranges.is_empty()
   claim is_fair_summary(result, ranges)
+  claim follows(rule, result, ranges)
 
   match rule {
     :mean => mean(ranges)
@@ -149,6 +185,7 @@ fn combine(rule: Rule, ranges: [Range]) -> Range {
 fn mean(ranges: [Range]) -> Range {
   require not ranges.is_empty()
   claim is_fair_summary(result, ranges)
+  claim is_mean(result, ranges)
 
   proof mean_is_among(ranges, range => range.low.units)
   proof mean_is_among(ranges, range => range.high.units)
@@ -172,6 +209,7 @@ proof fn mean_is_among(ranges: [Range], end: fn(Range) -> Int) {
 fn median(ranges: [Range]) -> Range {
   require not ranges.is_empty()
   claim is_fair_summary(result, ranges)
+  claim is_median(result, ranges)
 
   lows = ranges.map(range => range.low).sorted()
   highs = ranges.map(range => range.high).sorted()
