@@ -1,6 +1,7 @@
 // Compares one lens with the catalog, and decides what becomes of it.
 import ./bench { Bench }
 import ./measures { Measure, amount }
+import ./physics { fine }
 import ./plans { Label, Plan, Repeats, Uncertainty }
 import ./ranges { Amount, Limits, Range }
 import ./readings { LensReading }
@@ -79,6 +80,8 @@ fn Lens.prospect(self, label: Label) -> Prospect {
 // Four times the larger of the errors in the two directions, if the lens had this label. It's taken
 // from the middle of each range, and leaves out a measure that's unknown.
 pub fn Lens.distance(self, label: Label) -> Amount {
+  claim if @meets(label) { result.units == @worse_error(label) }
+
   twice_error(@power, amount(label.power)) * 2 + twice_error(@cylinder, amount(label.cylinder))
 }
 
@@ -117,6 +120,18 @@ pub spec fn Lens.meets(self, label: Label) -> Bool {
     and flaws.high <= Amount(label.max_flaws)
 }
 
+// Four times the error in the worse of the lens's two meridians, from the middle of its ranges.
+// This is written from the meridians themselves, so that it shares no mistake with `Lens.distance`.
+pub spec fn Lens.worse_error(self, label: Label) -> Int {
+  :known(power) = @power.combined else return 0
+  :known(cylinder) = @cylinder.combined else return 0
+  middle = (power.low.units + power.high.units) * 2
+  spread = cylinder.low.units + cylinder.high.units
+  flat = middle - spread - (fine(label.power) * 4 - fine(label.cylinder) * 2)
+  steep = middle + spread - (fine(label.power) * 4 + fine(label.cylinder) * 2)
+  max(max(flat, -flat), max(steep, -steep))
+}
+
 pub spec fn Lens.has_failed(self, label: Label) -> Bool {
   any measure: Measure { @standing(label, measure).is_failure() }
 }
@@ -129,7 +144,16 @@ pub fn decide(plan: Plan, lens: Lens) -> Decision {
   claim if result.outcome is :label(given) { plan.catalog.has(given) and lens.meets(given) }
   claim if result.outcome is :label(given) {
     every label in plan.catalog {
-      if lens.meets(label) { lens.distance(given) <= lens.distance(label) }
+      if lens.meets(label) { lens.worse_error(given) <= lens.worse_error(label) }
+    }
+  }
+
+  // A tie goes to the earlier label.
+  claim if result.outcome is :label(given) {
+    every at, label in plan.catalog {
+      if lens.meets(label) and lens.worse_error(label) == lens.worse_error(given) {
+        plan.catalog[..at + 1].has(given)
+      }
     }
   }
 

@@ -7,7 +7,7 @@ import ./readings { LensReading, ReferenceReading }
 
 const one = 10_000
 
-spec fn fine(number: Number) -> Int { number.units * 10 }
+pub spec fn fine(number: Number) -> Int { number.units * 10 }
 
 // How much too high the bench read on a reference lens, which is spherical.
 pub spec fn bench_error(plan: Plan, check: ReferenceReading, measure: Measure) -> Int {
