@@ -139,12 +139,12 @@ pub fn Evidence.standing(self, limits: Limits) -> Standing {
   }
 }
 
-// Whether this is the same evidence as `earlier`, or has its readings and more.
+// Whether this has the same readings as `earlier` in any order, or has those and more.
 pub spec fn Evidence.extends(self, earlier: Evidence) -> Bool {
-  self == earlier
-    or (@repeats == earlier.repeats
-      and @ranges.size > earlier.ranges.size
-      and every range in earlier.ranges { @ranges.has(range) })
+  @repeats == earlier.repeats
+    and (is_permutation(@ranges, earlier.ranges)
+      or (@ranges.size > earlier.ranges.size
+        and every range in earlier.ranges { @ranges.has(range) }))
 }
 
 // However many more readings are taken, and whatever they show, a failure stays a failure.
@@ -152,6 +152,53 @@ pub proof fn failure_is_final(earlier: Evidence, later: Evidence, limits: Limits
   require later.extends(earlier)
 
   claim if earlier.standing(limits).is_failure() { later.standing(limits).is_failure() }
+
+  if is_permutation(later.ranges, earlier.ranges) { order_is_ignored(earlier, later) }
+}
+
+proof fn order_is_ignored(a: Evidence, b: Evidence) {
+  require a.repeats == b.repeats, is_permutation(b.ranges, a.ranges)
+
+  claim a.is_consistent == b.is_consistent
+  claim a.combined.range() == b.combined.range()
+
+  permutation_has_same_items(b.ranges, a.ranges)
+  permutation_sum(b.ranges, a.ranges, range => range.low.units)
+  permutation_sum(b.ranges, a.ranges, range => range.high.units)
+  same_median(b.ranges, a.ranges, range => range.low)
+  same_median(b.ranges, a.ranges, range => range.high)
+  prove each_must_fit(a.repeats, a.ranges) == each_must_fit(b.repeats, b.ranges)
+  if a.combined is :known(first) and b.combined is :known(second) {
+    if each_must_fit(a.repeats, a.ranges) {
+      prove first == second
+    } else if a.repeats.rule is :mean {
+      prove is_mean(first, a.ranges) and is_mean(second, a.ranges)
+      one_mean(first, second, a.ranges)
+    } else {
+      prove first == second
+    }
+  }
+}
+
+proof fn one_mean(a: Range, b: Range, ranges: [Range]) {
+  require is_mean(a, ranges), is_mean(b, ranges)
+
+  claim a == b
+}
+
+proof fn same_median(a: [Range], b: [Range], end: fn(Range) -> Amount) {
+  require is_permutation(a, b)
+
+  claim twice_median(a.map(end)) == twice_median(b.map(end))
+
+  permutation_map(a, b, end)
+  same_order(a.map(end), b.map(end))
+}
+
+proof fn same_order(a: [Amount], b: [Amount]) {
+  require is_permutation(a, b)
+
+  claim a.sorted() == b.sorted()
 }
 
 // Whether some value is in all of the ranges.
