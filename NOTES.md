@@ -13,8 +13,9 @@ SPEC.md is a brief, so these were decided here. The factory's quality engineer s
    between the lowest and the highest error of the reference readings just before and just after.
    Power, cylinder and sharpness are corrected. Marker alignment and flaws have no reference.
 4. **Is a bad reading on a drifted or unchecked bench a failure?** No. It counts neither for nor
-   against the lens. The marker and flaws from that same row do count. So a reference reading that's
-   added later, and shows drift, can undo a label or a rejection from the batches beside it.
+   against the lens. The marker and flaws from that same row do count. So a further reference reading
+   at an old check can undo a label or a rejection from the batches beside it, even if the drift that
+   it shows is within the limit. That and a change of plan are the exceptions to rule 3.
 5. **Does averaging shrink the uncertainty?** No. The supplied figure may be mostly systematic.
 6. **What is a surface flaw?** A count, with no uncertainty. Size and position aren't graded.
 7. **Are the two directions fixed on the bench?** Yes: `power_1` and `power_2` are taken to be the

@@ -1,7 +1,7 @@
 // Turns a reading into the range of true values that it allows, given the bench's drift and
 // uncertainty.
 import ./measures { Degrees, Diopters, Measure, amount }
-import ./physics { bench_error, could_be, counts, drift_limit, is_checked, shown }
+import ./physics { bench_error, could_be, counts, drift_limit, is_checked, only_adds_checks, shown }
 import ./plans { MaxDrift, Plan, Reference, Uncertainty }
 import ./ranges { Amount, Range }
 import ./readings { LensReading, ReferenceReading }
@@ -178,6 +178,56 @@ pub proof fn range_is_exact(
 
   claim if bench.estimate(reading, measure) is :known(range) {
     range.has(truth) == could_be(plan, checks, reading, measure, truth.units)
+  }
+}
+
+// New checks of the bench change nothing about a reading that already counts.
+pub proof fn estimate_is_kept(
+  plan: Plan,
+  bench: Bench,
+  checks: [ReferenceReading],
+  later: Bench,
+  later_checks: [ReferenceReading],
+  reading: LensReading,
+  measure: Measure,
+) {
+  require bench.is_from(plan, checks), later.is_from(plan, later_checks)
+  require only_adds_checks(checks, later_checks)
+
+  claim if bench.estimate(reading, measure) is :known(_) {
+    later.estimate(reading, measure) == bench.estimate(reading, measure)
+  }
+
+  errors_are_kept(
+    plan,
+    bench.errors_after_batch,
+    checks,
+    later.errors_after_batch,
+    later_checks,
+    reading.batch - 1,
+  )
+  errors_are_kept(
+    plan, bench.errors_after_batch, checks, later.errors_after_batch, later_checks, reading.batch,
+  )
+}
+
+proof fn errors_are_kept(
+  plan: Plan,
+  found: Map<Int, Errors>,
+  checks: [ReferenceReading],
+  later: Map<Int, Errors>,
+  later_checks: [ReferenceReading],
+  batch: Int,
+) {
+  require are_errors_of(found, plan, checks), are_errors_of(later, plan, later_checks)
+  require only_adds_checks(checks, later_checks)
+
+  claim if found.has(batch) { later.get(batch) == found.get(batch) }
+
+  if found.get(batch) is some(was) {
+    prove is_error_at(plan, checks, batch, :power, was.range(:power).low.units)
+    prove later.has(batch)
+    prove every measure: Measure { later[batch].range(measure) == was.range(measure) }
   }
 }
 

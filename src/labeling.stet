@@ -34,14 +34,23 @@ pub fn label_lenses(
   // Each decision is made from all of that serial's readings, and from no other lens's.
   claim if succeeds {
     every serial, decision in result {
-      decision == decide(
-        plan,
-        Lens(
-          Bench(plan, references),
-          plan.repeats,
-          readings.filter(reading => reading.serial == serial),
-        ),
-      )
+      decision
+        == decide(plan, Lens(Bench(plan, references), plan.repeats, rows_of(serial, readings)))
+    }
+  }
+
+  // Those calls all return, which lets other proofs make them again.
+  claim if succeeds {
+    not plan.catalog.is_empty() and Bench(plan, references) returns _
+  }
+
+  claim if succeeds {
+    every serial, _ in result {
+      Lens(Bench(plan, references), plan.repeats, rows_of(serial, readings)) returns _
+        and decide(
+          plan,
+          Lens(Bench(plan, references), plan.repeats, rows_of(serial, readings)),
+        ) returns _
     }
   }
 
@@ -56,6 +65,10 @@ pub fn label_lenses(
   }
 
   decisions
+}
+
+pub spec fn rows_of(serial: Serial, readings: [LensReading]) -> [LensReading] {
+  readings.filter(reading => reading.serial == serial)
 }
 
 fn refuse_ambiguous(serials: [Serial]) {

@@ -27,6 +27,20 @@ test "each serial gets one outcome, from all of its readings and no others" {
 
 expect outcomes([]) == ""
 
+test "a new check leaves a rejection alone, but another reading at an old one can undo it" {
+  rows = [lens(20.95), lens(20.5, batch: 4)]
+  retested = checks[..] + [reference(3), reference(4)]
+  expect label_lenses(sample_plan(), retested, rows)["A1"].outcome is :reject
+
+  // Batch 1 turns out to have been measured on a bench that had drifted (question 4 of NOTES.md).
+  expect label_lenses(sample_plan(), retested + [reference(1, 20.45)], rows)["A1"].outcome
+    is :label(plans.Label { name: "20.5", .. })
+
+  // Drift within its limit widens the range, so the failure is no longer a clear one.
+  expect label_lenses(sample_plan(), checks[..] + [reference(1, 20.1)], rows[..1])["A1"].outcome
+    is :remeasure
+}
+
 test "a retest can't escape its record by another spelling" {
   expect outcomes([lens(22, serial: "A1"), lens(20, serial: "a1")]) fails AmbiguousSerials {
     first: "A1",

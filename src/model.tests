@@ -375,3 +375,20 @@ test "a rejected lens stays rejected as its readings come in" (seed: u64) {
     }
   }
 }
+
+test "a rejected lens stays rejected as each batch and its checks come in" (seed: u64) {
+  lot = random_lot(seed)
+  var rejected = Set<Serial>()
+  for batch in 1..=4 {
+    // The closing check comes later than the lenses do.
+    for checked in [batch - 1, batch] {
+      references = lot.references.filter(check => check.after_batch <= checked)
+      readings = lot.readings.filter(reading => reading.batch <= batch)
+      run = label_lenses(lot.plan, references, readings)
+      expect rejected.all(serial => run[serial].outcome is :reject)
+      for serial, decision in run {
+        if decision.outcome is :reject { rejected.add(serial) }
+      }
+    }
+  }
+}

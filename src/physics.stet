@@ -152,3 +152,11 @@ spec fn could_err_down_to(
       and error >= bench_error(plan, check, measure) - uncertainty(plan, measure)
   }
 }
+
+// Whether `later` has all of these reference readings, and any others are from places between
+// batches that had none. A further reading at an old check is left out, since it can show drift.
+pub spec fn only_adds_checks(checks: [ReferenceReading], later: [ReferenceReading]) -> Bool {
+  (every check in checks { later.has(check) }) and every check in later {
+    checks.has(check) or every old_check in checks { old_check.after_batch != check.after_batch }
+  }
+}

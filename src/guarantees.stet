@@ -1,0 +1,153 @@
+// What a caller of `label_lenses` can rely on, in terms of the plan and the rows that it passes.
+// None of this runs.
+import ./bench { Bench, Estimate, estimate_is_kept }
+import ./decisions { Lens, decide, rejection_is_final }
+import ./labeling { label_lenses, rows_of }
+import ./measures { Measure }
+import ./physics { only_adds_checks }
+import ./plans { Plan }
+import ./ranges { Range }
+import ./readings { LensReading, ReferenceReading, Serial }
+
+// A rejected lens stays rejected in a later run, whatever lens rows were added, wherever they were
+// put, and whatever new checks of the bench came with them.
+pub proof fn rejection_survives_retests(
+  plan: Plan,
+  checks: [ReferenceReading],
+  rows: [LensReading],
+  later_checks: [ReferenceReading],
+  later_rows: [LensReading],
+  added: [LensReading],
+  serial: Serial,
+) {
+  require only_adds_checks(checks, later_checks)
+  require is_permutation(later_rows, rows + added)
+
+  claim if label_lenses(plan, checks, rows) returns earlier {
+    if label_lenses(plan, later_checks, later_rows) returns later {
+      if earlier.get(serial)?.outcome is some(:reject) {
+        later.get(serial)?.outcome is some(:reject)
+      }
+    }
+  }
+
+  if label_lenses(plan, checks, rows) returns earlier and earlier.has(serial) {
+    if label_lenses(plan, later_checks, later_rows) returns later {
+      history = rows_of(serial, rows)
+      retests = rows_of(serial, added)
+      later_history = rows_of(serial, later_rows)
+      permutation_has_same_items(later_rows, rows + added)
+      prove later.has(serial)
+      permutation_filter(later_rows, rows + added, row => row.serial == serial)
+      filter_join(rows, added, row => row.serial == serial)
+      prove is_permutation(later_history, history + retests)
+      prove Bench(plan, checks) returns _
+      prove Bench(plan, later_checks) returns _
+      bench = Bench(plan, checks)
+      later_bench = Bench(plan, later_checks)
+      prove bench.is_from(plan, checks) and later_bench.is_from(plan, later_checks)
+      prove Lens(bench, plan.repeats, history) returns _
+      prove Lens(later_bench, plan.repeats, later_history) returns _
+      lens = Lens(bench, plan.repeats, history)
+      later_lens = Lens(later_bench, plan.repeats, later_history)
+      prove lens.is_from(bench, plan.repeats, history)
+      prove later_lens.is_from(later_bench, plan.repeats, later_history)
+      prove earlier[serial] == decide(plan, lens)
+      prove later[serial] == decide(plan, later_lens)
+      prove every measure: Measure {
+        later_lens.evidence(measure).extends(lens.evidence(measure))
+      } by {
+        estimates_are_kept(plan, bench, checks, later_bench, later_checks, history, measure)
+        record_grows(
+          history,
+          retests,
+          later_history,
+          row => bench.estimate(row, measure),
+          row => later_bench.estimate(row, measure),
+        )
+      }
+
+      rejection_is_final(plan, lens, later_lens)
+    }
+  }
+}
+
+proof fn estimates_are_kept(
+  plan: Plan,
+  bench: Bench,
+  checks: [ReferenceReading],
+  later: Bench,
+  later_checks: [ReferenceReading],
+  history: [LensReading],
+  measure: Measure,
+) {
+  require bench.is_from(plan, checks), later.is_from(plan, later_checks)
+  require only_adds_checks(checks, later_checks)
+
+  claim every row in history {
+    if bench.estimate(row, measure) is :known(_) {
+      later.estimate(row, measure) == bench.estimate(row, measure)
+    }
+  } by {
+    estimate_is_kept(plan, bench, checks, later, later_checks, row, measure)
+  }
+}
+
+spec fn known(estimates: [Estimate]) -> [Range] {
+  estimates.filter_map(estimate => estimate.range())
+}
+
+proof fn record_grows(
+  history: [LensReading],
+  retests: [LensReading],
+  later_history: [LensReading],
+  was: fn(LensReading) -> Estimate,
+  now: fn(LensReading) -> Estimate,
+) {
+  require is_permutation(later_history, history + retests)
+  require every row in history {
+    if was(row) is :known(_) { now(row) == was(row) }
+  }
+
+  claim is_permutation(known(later_history.map(now)), known(history.map(was)))
+    or (known(later_history.map(now)).size > known(history.map(was)).size
+      and every range in known(history.map(was)) { known(later_history.map(now)).has(range) })
+
+  permutation_map(later_history, history + retests, now)
+  map_join(history, retests, now)
+  known_reordered(later_history.map(now), history.map(now) + retests.map(now))
+  known_joined(history.map(now), retests.map(now))
+  known_kept(history.map(was), history.map(now))
+  permutation_has_same_items(
+    known(later_history.map(now)),
+    known(history.map(now)) + known(retests.map(now)),
+  )
+}
+
+proof fn known_reordered(a: [Estimate], b: [Estimate]) {
+  require is_permutation(a, b)
+
+  claim is_permutation(known(a), known(b))
+
+  prove every range: Range { known(a).count_of(range) == known(b).count_of(range) } by {
+    known_count(a, range)
+    known_count(b, range)
+    permutation_count_of(a, b, :known(range))
+  }
+}
+
+proof fn known_count(estimates: [Estimate], range: Range) {
+  claim known(estimates).count_of(range) == estimates.count_of(:known(range))
+}
+
+proof fn known_joined(a: [Estimate], b: [Estimate]) { claim known(a + b) == known(a) + known(b) }
+
+proof fn known_kept(was: [Estimate], now: [Estimate]) {
+  require was.size == now.size
+  require every at in 0..was.size {
+    if was[at] is :known(_) { now[at] == was[at] }
+  }
+
+  claim known(now) == known(was) or known(now).size > known(was).size
+  claim every range in known(was) { known(now).has(range) }
+}
