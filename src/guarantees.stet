@@ -1,13 +1,76 @@
 // What a caller of `label_lenses` can rely on, in terms of the plan and the rows that it passes.
 // None of this runs.
-import ./bench { Bench, Estimate, estimate_is_kept }
+import ./bench { Bench, Estimate, counts_on_a_good_bench, estimate_is_kept, range_is_exact }
 import ./decisions { Lens, decide, rejection_is_final }
 import ./labeling { label_lenses, rows_of }
 import ./measures { Measure }
-import ./physics { only_adds_checks }
-import ./plans { Plan }
-import ./ranges { Range }
+import ./physics { could_be, counts, keeps_promise, only_adds_checks }
+import ./plans { Label, Plan }
+import ./ranges { Amount, Range }
 import ./readings { LensReading, ReferenceReading, Serial }
+
+// No patient gets a lens that isn't what its label says, as long as each reading that counts was
+// as near to the truth as the plan says.
+pub proof fn label_is_true(
+  plan: Plan,
+  checks: [ReferenceReading],
+  rows: [LensReading],
+  serial: Serial,
+  measure: Measure,
+  truth: Amount,
+) {
+  require every row in rows {
+    if row.serial == serial and counts(plan, checks, row, measure) {
+      could_be(plan, checks, row, measure, truth.units)
+    }
+  }
+
+  claim if label_lenses(plan, checks, rows) returns decided {
+    if decided.get(serial)?.outcome is some(:label(label)) {
+      keeps_promise(label, measure, truth.units)
+    }
+  }
+
+  if label_lenses(plan, checks, rows) returns decided and decided.has(serial) {
+    bench = Bench(plan, checks)
+    history = rows_of(serial, rows)
+    lens = Lens(bench, plan.repeats, history)
+    prove decided[serial] == decide(plan, lens)
+    if decided[serial].outcome is :label(label) {
+      prove lens.meets(label)
+      prove lens.is_from(bench, plan.repeats, history)
+      ranges_hold_truth(plan, bench, checks, history, measure, truth)
+      prove every range in lens.evidence(measure).ranges {
+        range.has(truth) and (if measure is :cylinder { truth >= 0 })
+      }
+
+      prove keeps_promise(label, measure, truth.units) by { cases measure }
+    }
+  }
+}
+
+proof fn ranges_hold_truth(
+  plan: Plan,
+  bench: Bench,
+  checks: [ReferenceReading],
+  history: [LensReading],
+  measure: Measure,
+  truth: Amount,
+) {
+  require bench.is_from(plan, checks)
+  require every row in history {
+    if counts(plan, checks, row, measure) { could_be(plan, checks, row, measure, truth.units) }
+  }
+
+  claim every row in history {
+    if bench.estimate(row, measure) is :known(range) {
+      range.has(truth) and (if measure is :cylinder { truth >= 0 })
+    }
+  } by {
+    counts_on_a_good_bench(bench, plan, checks, row, measure)
+    range_is_exact(bench, plan, checks, row, measure, truth)
+  }
+}
 
 // A rejected lens stays rejected in a later run, whatever lens rows were added, wherever they were
 // put, and whatever new checks of the bench came with them.

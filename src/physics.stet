@@ -2,7 +2,7 @@
 // this runs. It calls none of the library's functions, so that it shares no mistake with them.
 // Every value is a whole number of ten-thousandths, like an Amount's units.
 import ./measures { Measure, Number }
-import ./plans { Plan }
+import ./plans { Label, Plan }
 import ./readings { LensReading, ReferenceReading }
 
 const one = 10_000
@@ -159,4 +159,19 @@ pub spec fn only_adds_checks(checks: [ReferenceReading], later: [ReferenceReadin
   (every check in checks { later.has(check) }) and every check in later {
     checks.has(check) or every old_check in checks { old_check.after_batch != check.after_batch }
   }
+}
+
+// Whether a lens whose true value is `truth` is what the label promises in that measure.
+pub spec fn keeps_promise(label: Label, measure: Measure, truth: Int) -> Bool {
+  match measure {
+    :power => is_within(truth, label.power, label.power_tolerance)
+    :cylinder => is_within(truth, label.cylinder, label.cylinder_tolerance)
+    :marker => label.marker_tolerance is not some(tolerance) or truth <= fine(tolerance)
+    :sharpness => truth >= fine(label.min_sharpness)
+    :flaws => truth <= label.max_flaws * one
+  }
+}
+
+spec fn is_within(truth: Int, nominal: Number, tolerance: Number) -> Bool {
+  -fine(tolerance) <= truth - fine(nominal) <= fine(tolerance)
 }
