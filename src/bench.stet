@@ -93,6 +93,10 @@ pub spec fn Bench.is_from(self, plan: Plan, checks: [ReferenceReading]) -> Bool 
 }
 
 pub fn Bench.new(plan: Plan, readings: [ReferenceReading]) -> Bench {
+  claim succeeds == every reading in readings {
+    any lens in plan.references { lens.name == reading.reference }
+  }
+
   claim if succeeds { result.is_from(plan, readings) }
 
   // The bench counts as checked just where a reference lens was read.

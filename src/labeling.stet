@@ -20,6 +20,16 @@ pub fn label_lenses(
   references: [ReferenceReading],
   readings: [LensReading],
 ) -> Map<Serial, Decision> {
+  // It refuses a bad plan, an unknown reference lens and ambiguous serials, and nothing else.
+  claim succeeds
+    == (plan.is_usable()
+      and (every check in references {
+        any lens in plan.references { lens.name == check.reference }
+      })
+      and every a in readings {
+        every b in readings { not differ_only_in_case(a.serial, b.serial) }
+      })
+
   // Every serial that was read has a decision, and no other does. A Map has each key just once.
   claim if succeeds {
     every reading in readings { result.has(reading.serial) }
@@ -71,9 +81,22 @@ pub spec fn rows_of(serial: Serial, readings: [LensReading]) -> [LensReading] {
   readings.filter(reading => reading.serial == serial)
 }
 
+spec fn differ_only_in_case(a: Serial, b: Serial) -> Bool {
+  a != b and a.upper_ascii() == b.upper_ascii()
+}
+
 fn refuse_ambiguous(serials: [Serial]) {
+  claim succeeds == every a in serials {
+    every b in serials { not differ_only_in_case(a, b) }
+  }
+
   var spellings = Map<Text, Serial>()
-  for serial in serials {
+  for at, serial in serials {
+    invariant every earlier in serials[..at] { spellings.get(earlier.upper_ascii()) == earlier }
+    invariant every key, spelling in spellings {
+      serials.has(spelling) and key == spelling.upper_ascii()
+    }
+
     first = spellings.get_or_insert(serial.upper_ascii(), serial)
     if first != serial { fail AmbiguousSerials { first, second: serial } }
   }

@@ -139,6 +139,32 @@ test "a bad plan or reference stops the run" with scenarios {
   })
 }
 
+test "each fault of a plan is named" with scenarios {
+  plan = json.decode_strict<Plan>(plan_json)
+  with_example(() => {
+    expect refusal("plan", json.encode(Plan { ..plan, catalog: [] })) == "the catalog is empty"
+    expect refusal("plan", json.encode(Plan { ..plan, references: [] }))
+      == "there are no reference lenses"
+    expect refusal("plan", plan_json.replace("+20.5 D", "+21.0 D"))
+      == `two labels are named "+21.0 D"`
+    expect refusal("plan", plan_json.replace("REF-25", "REF-15"))
+      == `two reference lenses are named "REF-15"`
+    expect refusal("plan", plan_json.replace(`"marker_tolerance": 5,`, ""))
+      == `label "+20.0 D cyl 1.50" has a cylinder, but no marker_tolerance`
+  })
+}
+
+// Reading on in any of these cases could drop the five flaws.
+test "a file that could hide a failure stops the run" with scenarios {
+  noted = lens_header.replace("\n", ",note\n")
+  with_example(() => {
+    expect refusal("lenses", noted.replace("note", "flaws") + "A,1,20,20,,0.55,0,5\n")
+      == "lenses: two columns have the same name, on line 1"
+    expect refusal("lenses", noted + "A,1,20,20,,0.55,0,\"dust\nA,1,20,20,,0.55,5,\n")
+      == "lenses: a quote isn't closed, on line 2"
+  })
+}
+
 test "a report that nobody received is an error" with scenarios {
   with_example(() => {
     process = start_command(arguments)

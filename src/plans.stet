@@ -92,8 +92,27 @@ pub BadPlan is Shown {
   }
 }
 
+pub spec fn Plan.is_usable(self) -> Bool {
+  not @catalog.is_empty()
+    and not @references.is_empty()
+    and @catalog.all_distinct(label => label.name)
+    and @references.all_distinct(lens => lens.name)
+    and every label in @catalog {
+      label.power_tolerance >= @uncertainty.power
+        and label.cylinder_tolerance >= @uncertainty.cylinder
+        and (if label.marker_tolerance is some(tolerance) {
+          tolerance >= @uncertainty.marker
+        } else {
+          label.cylinder == 0
+        })
+        and label.min_sharpness <= 1 - @uncertainty.sharpness
+    }
+}
+
 // Refuses a plan that's ambiguous, or that would scrap lenses for a mistake of its own.
 pub fn Plan.validate(self) fails BadPlan {
+  claim succeeds == @is_usable()
+
   if @catalog.is_empty() { fail :empty_catalog }
   if @references.is_empty() { fail :no_references }
   if first_repeat(@catalog.map(label => label.name)) is some(name) { fail :repeated_label(name) }
@@ -111,8 +130,14 @@ pub fn Plan.validate(self) fails BadPlan {
 }
 
 fn first_repeat(names: [Name]) -> Text? {
+  claim (result is none) == names.all_distinct(name => name)
+
   var seen = Set<Text>()
-  for name in names {
+  for at, name in names {
+    invariant every text in seen { names[..at].has(text) }
+    invariant every text in names[..at] { seen.has(text) }
+    invariant names[..at].all_distinct(each => each)
+
     if seen.has(name) { return name }
     seen.add(name)
   }
