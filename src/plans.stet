@@ -2,6 +2,7 @@
 // the bench's uncertainty and the rule for repeated measurements.
 import json { Json }
 import ./measures { Diopters, FlawCount, Margin, Measure, Sharpness, amount }
+import ./physics { keeps_promise }
 import ./ranges { Amount, Limits }
 
 pub data Plan {
@@ -43,6 +44,14 @@ pub data Label {
 
 // Returns none if this label asks nothing of that measure.
 pub fn Label.limits(self, measure: Measure) -> Limits? {
+  // The limits allow just what the label promises. A cylinder is never negative.
+  claim every truth: Amount {
+    if measure is not :cylinder or truth >= 0 {
+      (result is not some(limits) or limits.allows(truth))
+        == keeps_promise(self, measure, truth.units)
+    }
+  }
+
   match measure {
     :power => around(amount(@power), amount(@power_tolerance))
     // A cylinder is never negative, so a lower limit that reaches 0 is no limit.

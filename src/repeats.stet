@@ -123,6 +123,13 @@ pub fn Evidence.standing(self, limits: Limits) -> Standing {
   // A clear failure always stands, whatever the rule and the other readings are.
   claim (result is :outside_limits) == any range in @ranges { range.is_outside(limits) }
 
+  // Short of that, a label is lost only if the combined range doesn't fit and no retest may count.
+  claim result.is_failure()
+    == ((any range in @ranges { range.is_outside(limits) })
+      or (@combined is :known(range)
+        and not range.fits(limits)
+        and (each_must_fit(@repeats, @ranges) or @ranges.size == @repeats.max_readings)))
+
   // Whichever way the readings are combined, it fits if all of them do.
   claim if not @ranges.is_empty() and every range in @ranges { range.fits(limits) } {
     result is :fits
