@@ -72,6 +72,28 @@ proof fn ranges_hold_truth(
   }
 }
 
+// README.md's advice for a bench that doesn't keep its directions apart. `row` and `checks` are
+// what a bench with fixed directions would have given, and the others are what was written down.
+pub proof fn margin_covers_swapped_directions(
+  plan: Plan,
+  checks: [ReferenceReading],
+  row: LensReading,
+  wider: Plan,
+  written_checks: [ReferenceReading],
+  written: LensReading,
+  truth: Int,
+) {
+  require written == row
+    or written == LensReading { ..row, power_1: row.power_2, power_2: row.power_1 }
+  require wider.max_drift == plan.max_drift
+  require wider.uncertainty.cylinder >= plan.uncertainty.cylinder + plan.max_drift.cylinder * 2
+  require counts(plan, checks, row, :cylinder), counts(wider, written_checks, written, :cylinder)
+
+  claim if could_be(plan, checks, row, :cylinder, truth) {
+    could_be(wider, written_checks, written, :cylinder, truth)
+  }
+}
+
 // A rejected lens stays rejected in a later run, whatever lens rows were added, wherever they were
 // put, and whatever new checks of the bench came with them.
 pub proof fn rejection_survives_retests(

@@ -86,6 +86,20 @@ test "each power column is one direction of the bench, in both files" with scena
   })
 }
 
+test "twice the drift limit in the uncertainty allows for swapped directions" with scenarios {
+  rows = """
+    A,remeasure,,cylinder,borderline,1.55,2.15,1.2,1.8,1
+    B,remeasure,,cylinder,borderline,1.37,1.97,1.2,1.8,1
+    """
+  with_example(() => {
+    wider = plan_json.replace(`"cylinder": 0.1, "marker"`, `"cylinder": 0.3, "marker"`)
+    write_file("plan", wider.replace(`"cylinder_tolerance": 0.25`, `"cylinder_tolerance": 0.3`))
+    write_file("references", skewed_references)
+    write_file("lenses", crossed_lenses)
+    expect run_command(arguments) == CommandResult { stdout: "{report_header}{rows}\n" }
+  })
+}
+
 test "a spreadsheet's export is read" with scenarios {
   with_example(() => {
     write_file(
