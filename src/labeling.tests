@@ -90,3 +90,31 @@ test "any readings at all give one outcome" (
   one_lens = readings.map(reading => LensReading { ..reading, serial: "A1" })
   expect label_lenses(plan, known + checks, one_lens).size == min(readings.size, 1)
 }
+
+test "any usable plan gives one outcome, on a bench that was checked" (
+  readings: List<LensReading>,
+  opening: ReferenceReading,
+  closing: ReferenceReading,
+  certified: plans.Reference,
+  label: plans.Label,
+  max_drift: plans.MaxDrift,
+  repeats: plans.Repeats,
+) {
+  // These are the largest uncertainties that the label leaves room for.
+  marker = label.marker_tolerance else 1000
+  uncertainty = plans.Uncertainty {
+    power: label.power_tolerance,
+    cylinder: label.cylinder_tolerance,
+    marker,
+    sharpness: 1 - label.min_sharpness,
+  }
+
+  catalog: List<plans.Label> = [plans.Label { ..label, marker_tolerance: marker }]
+  plan = Plan { uncertainty, max_drift, repeats, references: [certified], catalog }
+  references = [
+    ReferenceReading { ..opening, reference: certified.name, after_batch: 0 },
+    ReferenceReading { ..closing, reference: certified.name, after_batch: 1 },
+  ]
+  one_lens = readings.map(reading => LensReading { ..reading, serial: "A1", batch: 1 })
+  expect label_lenses(plan, references, one_lens).size == min(readings.size, 1)
+}
