@@ -39,36 +39,15 @@ pub proof fn label_is_true(
     if decided[serial].outcome is :label(label) {
       prove lens.meets(label)
       prove lens.is_from(bench, plan.repeats, history)
-      ranges_hold_truth(plan, bench, checks, history, measure, truth)
-      prove every range in lens.evidence(measure).ranges {
-        range.has(truth) and (if measure is :cylinder { truth >= 0 })
-      }
-
+      estimates_hold_truth(plan, bench, checks, history, measure, truth)
+      known_all(
+        history,
+        row => bench.estimate(row, measure),
+        range => holds_truth(range, measure, truth),
+      )
+      prove every range in lens.evidence(measure).ranges { holds_truth(range, measure, truth) }
       prove keeps_promise(label, measure, truth.units) by { cases measure }
     }
-  }
-}
-
-proof fn ranges_hold_truth(
-  plan: Plan,
-  bench: Bench,
-  checks: [ReferenceReading],
-  history: [LensReading],
-  measure: Measure,
-  truth: Amount,
-) {
-  require bench.is_from(plan, checks)
-  require every row in history {
-    if counts(plan, checks, row, measure) { could_be(plan, checks, row, measure, truth.units) }
-  }
-
-  claim every row in history {
-    if bench.estimate(row, measure) is :known(range) {
-      range.has(truth) and (if measure is :cylinder { truth >= 0 })
-    }
-  } by {
-    counts_on_a_good_bench(bench, plan, checks, row, measure)
-    range_is_exact(bench, plan, checks, row, measure, truth)
   }
 }
 
@@ -157,6 +136,33 @@ pub proof fn rejection_survives_retests(
   }
 }
 
+// The rest of this file holds the steps of those proofs.
+
+spec fn holds_truth(range: Range, measure: Measure, truth: Amount) -> Bool {
+  range.has(truth) and (measure is not :cylinder or truth >= 0)
+}
+
+proof fn estimates_hold_truth(
+  plan: Plan,
+  bench: Bench,
+  checks: [ReferenceReading],
+  history: [LensReading],
+  measure: Measure,
+  truth: Amount,
+) {
+  require bench.is_from(plan, checks)
+  require every row in history {
+    if counts(plan, checks, row, measure) { could_be(plan, checks, row, measure, truth.units) }
+  }
+
+  claim every row in history {
+    if bench.estimate(row, measure) is :known(range) { holds_truth(range, measure, truth) }
+  } by {
+    counts_on_a_good_bench(bench, plan, checks, row, measure)
+    range_is_exact(bench, plan, checks, row, measure, truth)
+  }
+}
+
 proof fn estimates_are_kept(
   plan: Plan,
   bench: Bench,
@@ -182,6 +188,19 @@ spec fn known(estimates: [Estimate]) -> [Range] {
   estimates.filter_map(estimate => estimate.range())
 }
 
+proof fn known_all(
+  history: [LensReading],
+  estimate: fn(LensReading) -> Estimate,
+  is_good: fn(Range) -> Bool,
+) {
+  require every row in history {
+    if estimate(row) is :known(range) { is_good(range) }
+  }
+
+  claim every range in known(history.map(estimate)) { is_good(range) }
+}
+
+// `was` and `now` give what a row says in the earlier run and in the later one.
 proof fn record_grows(
   history: [LensReading],
   retests: [LensReading],
@@ -198,15 +217,8 @@ proof fn record_grows(
     or (known(later_history.map(now)).size > known(history.map(was)).size
       and every range in known(history.map(was)) { known(later_history.map(now)).has(range) })
 
-  permutation_map(later_history, history + retests, now)
-  map_join(history, retests, now)
   known_reordered(later_history.map(now), history.map(now) + retests.map(now))
-  known_joined(history.map(now), retests.map(now))
   known_kept(history.map(was), history.map(now))
-  permutation_has_same_items(
-    known(later_history.map(now)),
-    known(history.map(now)) + known(retests.map(now)),
-  )
 }
 
 proof fn known_reordered(a: [Estimate], b: [Estimate]) {
@@ -216,16 +228,12 @@ proof fn known_reordered(a: [Estimate], b: [Estimate]) {
 
   prove every range: Range { known(a).count_of(range) == known(b).count_of(range) } by {
     known_count(a, range)
-    known_count(b, range)
-    permutation_count_of(a, b, :known(range))
   }
 }
 
 proof fn known_count(estimates: [Estimate], range: Range) {
   claim known(estimates).count_of(range) == estimates.count_of(:known(range))
 }
-
-proof fn known_joined(a: [Estimate], b: [Estimate]) { claim known(a + b) == known(a) + known(b) }
 
 proof fn known_kept(was: [Estimate], now: [Estimate]) {
   require was.size == now.size

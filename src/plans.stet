@@ -145,7 +145,6 @@ fn first_repeat(names: [Name]) -> Text? {
   for at, name in names {
     invariant every text in seen { names[..at].has(text) }
     invariant every text in names[..at] { seen.has(text) }
-    invariant names[..at].all_distinct(each => each)
 
     if seen.has(name) { return name }
     seen.add(name)

@@ -176,21 +176,10 @@ proof fn order_is_ignored(a: Evidence, b: Evidence) {
   same_median(b.ranges, a.ranges, range => range.high)
   prove each_must_fit(a.repeats, a.ranges) == each_must_fit(b.repeats, b.ranges)
   if a.combined is :known(first) and b.combined is :known(second) {
-    if each_must_fit(a.repeats, a.ranges) {
-      prove first == second
-    } else if a.repeats.rule is :mean {
+    if not each_must_fit(a.repeats, a.ranges) and a.repeats.rule is :mean {
       prove is_mean(first, a.ranges) and is_mean(second, a.ranges)
-      one_mean(first, second, a.ranges)
-    } else {
-      prove first == second
     }
   }
-}
-
-proof fn one_mean(a: Range, b: Range, ranges: [Range]) {
-  require is_mean(a, ranges), is_mean(b, ranges)
-
-  claim a == b
 }
 
 proof fn same_median(a: [Range], b: [Range], end: fn(Range) -> Amount) {
@@ -198,7 +187,6 @@ proof fn same_median(a: [Range], b: [Range], end: fn(Range) -> Amount) {
 
   claim twice_median(a.map(end)) == twice_median(b.map(end))
 
-  permutation_map(a, b, end)
   same_order(a.map(end), b.map(end))
 }
 
