@@ -92,21 +92,51 @@ A reading goes through src/bench.stet (drift and uncertainty), src/repeats.stet 
 src/decisions.stet (the catalog).
 
 ## What's proved, and what's tested
-These are proved for every call of the library that returns decisions:
-- A lens gets a label exactly when its whole combined range, in every measure, is within some
-  label's limits. It gets the nearest such label, though the formula for nearness is only tested.
-- Every serial that was read has exactly one decision, made from all of its readings and no others.
-  The deciding measure fits for a label, fails for a rejection, and does neither for a remeasurement.
-- No lens gets a label if a reading that counts is wholly outside that label's limits.
-- A lens is rejected only if it has failed every label. It stays rejected when more ranges are added
-  to its record. That a retest's row adds to the record in just that way is only tested.
-- Each end of a combined range lies among those ends of its readings, so repeats of one reading
-  never narrow it. That it's exactly their mean or median is only tested.
-- Power, cylinder and sharpness count only if a reference lens was read on both sides of the batch.
-  The power's range then allows for the uncertainty, and for every error from the lowest to the
-  highest that was found there. Finding those errors is only tested.
+These are proved of `label_lenses`, for every call that doesn't crash. The claims' terms are defined
+in src/physics.stet, and the promises that span the whole library are in src/guarantees.stet.
 
-The rest is only tested: the ranges of the other four measures, that each is held to its own drift
-limit, which measure is named when several could be, which plans and serials are refused, that valid
-input doesn't crash it, reading the files and writing the report. Outcomes are also compared with a
-separate, slow model on random lots. The bounds on input numbers are checked as they're read.
+**Labels**
+- A labeled lens truly is within its label's limits in every measure, provided that each reading
+  that counts was as near to the truth as the plan and the reference readings allow.
+- A lens gets a label exactly when its whole combined range, in every measure, is within some
+  label's limits. It gets the one with the least error in the worse direction, and the earlier in a tie.
+- Every serial that was read has exactly one decision, made from all of its readings and no others.
+- A run is refused exactly when the plan is faulty, a reference lens isn't in the plan, or two
+  serials differ only in case.
+
+**The bench**
+- Power, cylinder and sharpness each count exactly when they were measured, a reference lens was
+  read on both sides of the batch, and no reading there was past that measure's own drift limit.
+  The marker and flaws count whenever they were measured.
+- In every measure, a reading's range has all the true values that could have given it, and no
+  others. That allows for the measure's own uncertainty, and for every error from the lowest to the
+  highest on the reference readings beside the batch. A sharpness beyond 0 or 1 is taken as that end.
+- Twice `max_drift.cylinder` more uncertainty is enough to keep the true cylinder in the range, if
+  the two directions were swapped in any rows.
+
+**Retests**
+- Each end of a combined range is the mean or the median of those ends, as the plan says, rounded
+  outward to 0.0001. Under `worst`, or if the readings disagree or are too many, it spans them all.
+- No lens gets a label if a reading that counts is wholly outside that label's limits.
+- A lens is rejected exactly when it has lost every label. It loses one by such a reading, or by a
+  combined range that doesn't fit when the readings disagree, the rule is `worst` or no retests are left.
+- A rejected lens stays rejected when you add lens rows anywhere and run it again, with or without
+  new checks of the bench.
+
+**Where the proofs stop**
+- They take the input on trust: the plan's uncertainties and certificates, that the bench's error
+  during a batch stayed between those found beside it, that `power_1` and `power_2` are fixed
+  directions, and that no row was left out.
+- A rejection is final only under the same plan, and only while no reference reading is added to a
+  check that already had one (question 4 in NOTES.md).
+- They cover the outcome and the label. Of the deciding measure, they show only that its reason is
+  one that fits the outcome.
+
+**Only tested**
+- Which measure and reason are named, and the report's `low`, `high`, `min`, `max` and `readings`.
+  Every cell of the report is compared with a separate, slow model's, on random lots and plans.
+- That the order of the rows changes no decision, and that valid input doesn't crash it.
+- Reading the files, writing the report, the messages and the exit codes.
+
+**Checked at run time:** the bounds on input numbers and the form of serials and names, as they're
+read, and any overflow, which would stop the run before it printed an outcome.
