@@ -15,7 +15,7 @@ SPEC.md is a brief, so these were decided here. The factory's quality engineer s
 4. **Is a bad reading on a drifted or unchecked bench a failure?** No. It counts neither for nor
    against the lens. The marker and flaws from that same row do count. So a further reference reading
    at an old check can undo a label or a rejection from the batches beside it, even if the drift that
-   it shows is within the limit. That and a change of plan are the exceptions to rule 3.
+   it shows is within the limit. No retest of the lens itself can undo a rejection.
 5. **Does averaging shrink the uncertainty?** No. The supplied figure may be mostly systematic.
 6. **What is a surface flaw?** A count, with no uncertainty. Size and position aren't graded.
 7. **Are the two directions fixed on the bench?** Yes: `power_1` and `power_2` are taken to be the
