@@ -179,6 +179,15 @@ test "a file that could hide a failure stops the run" with scenarios {
   })
 }
 
+// No label is near 35 diopters, so the good retest mustn't get this lens one.
+test "a retest can't erase a power that was read in one direction alone" with scenarios {
+  powers = each("35,", ",35")
+  with_example(() => {
+    expect refusal("lenses", lens_header + "A,1,{powers},,0.55,0\nA,2,20.05,20.05,,0.55,0\n")
+      == "lenses: power_1 and power_2 must both be given, or neither, on line 2"
+  })
+}
+
 test "a report that nobody received is an error" with scenarios {
   with_example(() => {
     process = start_command(arguments)
