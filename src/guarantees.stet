@@ -3,8 +3,10 @@
 import ./bench { Bench, Estimate, counts_on_a_good_bench, estimate_is_kept, range_is_exact }
 import ./decisions { Lens, decide, rejection_is_final }
 import ./labeling { label_lenses, rows_of }
-import ./measures { Measure }
-import ./physics { could_be, counts, keeps_promise, only_adds_checks }
+import ./measures { Diopters, Measure }
+import ./physics {
+  could_be, could_show, counts, has_drifted, is_checked, keeps_promise, only_adds_checks,
+}
 import ./plans { Label, Plan }
 import ./ranges { Amount, Range }
 import ./readings { LensReading, ReferenceReading, Serial }
@@ -47,6 +49,43 @@ pub proof fn label_is_true(
       )
       prove every range in lens.evidence(measure).ranges { holds_truth(range, measure, truth) }
       prove keeps_promise(label, measure, truth.units) by { cases measure }
+    }
+  }
+}
+
+// No lens gets a label that any one power on its record contradicts, if a good bench read it. That
+// holds whatever else is in that row, and whatever the retests show.
+pub proof fn no_power_is_overlooked(
+  plan: Plan,
+  checks: [ReferenceReading],
+  rows: [LensReading],
+  row: LensReading,
+  power: Diopters,
+) {
+  require rows.has(row), row.power_1 == power or row.power_2 == power
+  require is_checked(checks, row.batch)
+  require not has_drifted(plan, checks, row.batch, :power)
+  require not has_drifted(plan, checks, row.batch, :cylinder)
+
+  claim if label_lenses(plan, checks, rows) returns decided {
+    if decided.get(row.serial)?.outcome is some(:label(label)) { could_show(plan, label, power) }
+  }
+
+  if label_lenses(plan, checks, rows) returns decided and decided.has(row.serial) {
+    bench = Bench(plan, checks)
+    history = rows_of(row.serial, rows)
+    lens = Lens(bench, plan.repeats, history)
+    prove decided[row.serial] == decide(plan, lens)
+    if decided[row.serial].outcome is :label(label) {
+      prove lens.is_from(bench, plan.repeats, history)
+      prove history.has(row)
+      counts_on_a_good_bench(bench, plan, checks, row, :power)
+      counts_on_a_good_bench(bench, plan, checks, row, :cylinder)
+      known_has(history, other => bench.estimate(other, :power), row)
+      known_has(history, other => bench.estimate(other, :cylinder), row)
+      prove is_no_failure(bench.estimate(row, :power), label, :power)
+      prove is_no_failure(bench.estimate(row, :cylinder), label, :cylinder)
+      row_could_show(plan, bench, checks, row, label, power)
     }
   }
 }
@@ -163,6 +202,27 @@ proof fn estimates_hold_truth(
   }
 }
 
+spec fn is_no_failure(estimate: Estimate, label: Label, measure: Measure) -> Bool {
+  estimate is :known(range)
+    and label.limits(measure) is some(limits)
+    and not range.is_outside(limits)
+}
+
+proof fn row_could_show(
+  plan: Plan,
+  bench: Bench,
+  checks: [ReferenceReading],
+  row: LensReading,
+  label: Label,
+  power: Diopters,
+) {
+  require bench.is_from(plan, checks), row.power_1 == power or row.power_2 == power
+  require is_no_failure(bench.estimate(row, :power), label, :power)
+  require is_no_failure(bench.estimate(row, :cylinder), label, :cylinder)
+
+  claim could_show(plan, label, power)
+}
+
 proof fn estimates_are_kept(
   plan: Plan,
   bench: Bench,
@@ -198,6 +258,16 @@ proof fn known_all(
   }
 
   claim every range in known(history.map(estimate)) { is_good(range) }
+}
+
+proof fn known_has(
+  history: [LensReading],
+  estimate: fn(LensReading) -> Estimate,
+  row: LensReading,
+) {
+  require history.has(row)
+
+  claim if estimate(row) is :known(range) { known(history.map(estimate)).has(range) }
 }
 
 // `was` and `now` give what a row says in the earlier run and in the later one.

@@ -175,3 +175,14 @@ pub spec fn keeps_promise(label: Label, measure: Measure, truth: Int) -> Bool {
 spec fn is_within(truth: Int, nominal: Number, tolerance: Number) -> Bool {
   -fine(tolerance) <= truth - fine(nominal) <= fine(tolerance)
 }
+
+// Whether a bench within its drift limits could have read `power` in one direction, on a lens that
+// is what the label promises. Its two meridians are half a cylinder either side of its power.
+pub spec fn could_show(plan: Plan, label: Label, power: Number) -> Bool {
+  power_slack = fine(label.power_tolerance) + uncertainty(plan, :power) + fine(plan.max_drift.power)
+  cylinder_slack =
+    fine(label.cylinder_tolerance) + uncertainty(plan, :cylinder) + fine(plan.max_drift.cylinder)
+  slack = power_slack * 2 + cylinder_slack
+  off = (fine(power) - fine(label.power)) * 2
+  -slack <= off - fine(label.cylinder) <= slack or -slack <= off + fine(label.cylinder) <= slack
+}
