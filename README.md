@@ -58,7 +58,7 @@ that its first batch has an opening check of its own.
 
 **The lens readings** (example/lenses.csv) have a row for each time that a lens was measured, in any
 order. `marker` is the angle from the flat meridian to the axis marks, and `flaws` is a count. Leave
-a cell empty if it wasn't measured.
+a cell empty if it wasn't measured. A row with just one of the two powers is refused.
 
 **`power_1` and `power_2` are the bench's two fixed directions,** such as horizontal and vertical,
 and have to be the same two in every row of both files. Either may be the stronger, but don't sort
@@ -118,6 +118,9 @@ in src/physics.stet, and the promises that span the whole library are in src/gua
 - Each end of a combined range is the mean or the median of those ends, as the plan says, rounded
   outward to 0.0001. Under `worst`, or if the readings disagree or are too many, it spans them all.
 - No lens gets a label if a reading that counts is wholly outside that label's limits.
+- No lens gets a label if any one power that was read on it, on a bench that was checked and hadn't
+  drifted, is further from both of that label's meridians than its tolerances, the uncertainties and
+  the drift limits together allow.
 - A lens is rejected exactly when it has lost every label. It loses one by such a reading, or by a
   combined range that doesn't fit when the readings disagree, the rule is `worst` or no retests are left.
 - A rejected lens stays rejected when you add lens rows anywhere and run it again, with or without

@@ -68,8 +68,8 @@ test "marks are the same half a turn later" {
   expect estimate(steady, reading, :marker) == :known(span(1, 3))
 }
 
-test "one direction alone gives neither power nor cylinder" {
-  reading = LensReading { ..lens(20), power_2: none }
+test "a row with no powers gives neither power nor cylinder" {
+  reading = LensReading { ..lens(20), power_1: none, power_2: none }
   expect estimate(steady, reading, each(:power, :cylinder, :marker)) == :unknown(:not_measured)
 }
 

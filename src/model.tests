@@ -84,11 +84,12 @@ fn random_history(edit rng: random.Rng, serial: Serial) -> List<LensReading> {
   for _ in 0..=rng.below(4) {
     half_turns = if marker == 0 { rng.below(3) - 1 } else { 0 }
     steps = if sharpness == 0.52 and rng.below(4) == 0 { 12 } else { 2 }
+    has_powers = rng.below(12) > 0
     history.push(LensReading {
       serial,
       batch: 1 + rng.below(4),
-      power_1: if rng.below(30) == 0 { none } else { near(edit rng, first, 0.025, 4) },
-      power_2: if rng.below(20) == 0 { none } else { near(edit rng, second, 0.025, 4) },
+      power_1: if has_powers { near(edit rng, first, 0.025, 4) } else { none },
+      power_2: if has_powers { near(edit rng, second, 0.025, 4) } else { none },
       marker: if rng.below(5) == 0 {
         none
       } else {

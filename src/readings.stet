@@ -15,7 +15,8 @@ fn is_serial(text: Str) -> Bool {
   (first.is_letter() or first.is_digit()) and text.bytes.all(byte => byte is '!'..='~')
 }
 
-// One measurement of one lens. A value is none if it wasn't measured.
+// One measurement of one lens. A value is none if it wasn't measured. One power alone gives neither
+// the mean nor the cylinder, so it's refused, or a retest could erase a failure in that direction.
 //
 // Careful: `power_1` and `power_2` are the bench's two fixed directions, the same as in a
 // ReferenceReading. Either may be the stronger, but don't sort or swap them, or the cylinder is
@@ -28,7 +29,7 @@ pub data LensReading {
   marker: Degrees?,  // the angle from the flat meridian to the axis marks
   sharpness: Sharpness?,
   flaws: FlawCount?,
-}
+} where (power_1 is none) == (power_2 is none), "power_1 and power_2 must both be given, or neither"
 
 pub LensReading is Csv
 
