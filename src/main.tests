@@ -179,6 +179,20 @@ test "a file that could hide a failure stops the run" with scenarios {
   })
 }
 
+// To CSV, these two ditto marks are the quotes around one cell, which has the row of five flaws.
+test "ditto marks in a column of notes can't hide a row" with scenarios {
+  rows = """
+    serial,batch,power_1,power_2,marker,sharpness,flaws,note
+    A,1,20,20,,0.55,0,dusty
+    B,1,20,20,,0.55,0,"
+    A,1,20,20,,0.55,5,"
+    """
+  with_example(() => {
+    expect refusal("lenses", rows)
+      == "lenses: a quoted cell seems to have another row inside it, on line 3"
+  })
+}
+
 // No label is near 35 diopters, so the good retest mustn't get this lens one.
 test "a retest can't erase a power that was read in one direction alone" with scenarios {
   powers = each("35,", ",35")
