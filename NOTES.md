@@ -57,3 +57,5 @@ SPEC.md is a brief, so these were decided here. The factory's quality engineer s
 - A serial is printable ASCII with no spaces, and begins with a letter or a digit. Two serials that
   differ only in case stop the run, since they may be one lens.
 - One malformed row stops the whole run. Columns are found by name, and extra ones are ignored.
+- A cell with a line break and as many commas as a row has stops the run too, since stray quotes may
+  have hidden a row in it.

@@ -47,5 +47,25 @@ pub ReferenceReading is Csv
 // Reads either kind of reading from CSV with a header. One bad row fails it all, because leaving a
 // row out could erase a failure.
 pub fn from_csv<Reading: Csv + Owned>(text: Str) -> List<Reading> {
+  refuse_hidden_rows(text)
   csv.decode<Reading>(text, ',', csv.RecordOptions { trim_cells: true })
+}
+
+pub data HiddenRow { line: Int }
+
+pub HiddenRow is Shown {
+  fn text(self) -> Text {
+    "a quoted cell seems to have another row inside it, on line {@line}"
+  }
+}
+
+// Two stray quotes in a column of notes, such as ditto marks, make one cell of the rows between
+// them. That's valid CSV, but the cell then has a line break and a whole row's commas.
+fn refuse_hidden_rows(text: Str) {
+  var reader = csv.reader(text, ',')
+  while reader.next() {
+    if reader.row.any(cell => cell.has('\n') and cell.count(",") >= reader.row.size - 1) {
+      fail HiddenRow { line: reader.line }
+    }
+  }
 }
