@@ -1,6 +1,6 @@
 stet 55 sha384:26ddffcae810c9e652173bd82c143449b901fbec22662ef3d37be99e9c436ea6b13803723d2f2c6d0cbd96cded67af8a
 
 // All that this program may access. The library itself reaches no files.
-limits src/main.stet
+limits src/label-lenses/main.stet
   may read args
-  only src/main may use files
+  only src/label-lenses/main may use files

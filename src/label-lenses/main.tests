@@ -1,9 +1,9 @@
 // These tests run the real main on a simulated machine.
 import server/scenarios { CommandResult, run_command, start_command, write_file }
 
-const plan_json: Str = embed "../example/plan.json"
-const references_csv: Str = embed "../example/references.csv"
-const lenses_csv: Str = embed "../example/lenses.csv"
+const plan_json: Str = embed "../../example/plan.json"
+const references_csv: Str = embed "../../example/references.csv"
+const lenses_csv: Str = embed "../../example/lenses.csv"
 
 const arguments = "plan references lenses"
 const lens_header = "serial,batch,power_1,power_2,marker,sharpness,flaws\n"

@@ -2,11 +2,8 @@
 import cli
 import io
 import json
+import lens_labeling { LensReading, Plan, ReferenceReading, from_csv, label_lenses, to_csv }
 import system
-import ./labeling
-import ./plans { Plan }
-import ./readings { LensReading, ReferenceReading }
-import ./report
 
 // Gives each lens a label, a request for remeasurement or a rejection, and prints them as CSV.
 data Options {
@@ -28,13 +25,11 @@ fn load<T: Owned, E: Shown>(file: cli.File, parse: fn(Str) -> T fails E) -> T {
 
 fn run(options: Options) -> Text {
   plan = load(options.plan, text => json.decode_strict<Plan>(text))
-  references = load(options.references, text => readings.from_csv<ReferenceReading>(text))
-  lenses = load(options.lenses, text => readings.from_csv<LensReading>(text))
-  decisions = labeling.label_lenses(plan, references, lenses) catch e {
-    fail BadInput { message: "{e}" }
-  }
+  references = load(options.references, text => from_csv<ReferenceReading>(text))
+  lenses = load(options.lenses, text => from_csv<LensReading>(text))
+  decisions = label_lenses(plan, references, lenses) catch e { fail BadInput { message: "{e}" } }
 
-  report.to_csv(decisions)
+  to_csv(decisions)
 }
 
 fn main() -> u8 {
