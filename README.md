@@ -7,8 +7,8 @@ the measure that decided it. NOTES.md has the choices that the factory should co
 
 ## The command
 
-    stet build
-    tmp/main example/plan.json example/references.csv example/lenses.csv
+    stet build src/label-lenses/main.stet
+    tmp/label-lenses example/plan.json example/references.csv example/lenses.csv
 
 prints
 
@@ -70,14 +70,12 @@ your bench doesn't keep the directions apart, add that much to `uncertainty.cyli
 failure that's left out of the file isn't seen.
 
 ## The library
-Everything but src/main.stet works on plain values, and reaches no files. Start from
-`label_lenses` in src/labeling.stet. This example is for another module in src/:
+It works on plain values, and reaches no files. lens_labeling.stet has all that a caller can use.
+Add this folder to your Stet program with `stet add FOLDER factory/lens_labeling`, and then write:
 
 ```stet
 import json
-import ./labeling { label_lenses }
-import ./plans { Plan }
-import ./readings { LensReading, ReferenceReading, from_csv }
+import factory/lens_labeling { LensReading, Plan, ReferenceReading, from_csv, label_lenses }
 
 pub fn print_labels(plan_json: Str, references_csv: Str, lenses_csv: Str) {
   plan = json.decode_strict<Plan>(plan_json)

@@ -1,4 +1,4 @@
-// The library's entry point, which gives each lens its outcome.
+// Gives each lens in a lot its outcome.
 import ./bench { Bench }
 import ./decisions { Decision, Lens, decide }
 import ./plans { Plan }
@@ -11,10 +11,7 @@ pub AmbiguousSerials is Shown {
   fn text(self) -> Text { "the serials {@first} and {@second} differ only in case" }
 }
 
-// Returns a decision for each serial number, in the order in which they first appear.
-//
-// Careful: nothing is remembered between calls, so pass every reading that was ever taken of these
-// lenses. The order of the readings doesn't affect any decision.
+// Callers reach this through lens_labeling.stet, which says how to use it.
 pub fn label_lenses(
   plan: Plan,
   references: [ReferenceReading],

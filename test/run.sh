@@ -3,6 +3,10 @@
 # catalog of 488 labels, on a bench that reads 0.1 D high. Each lens is made for a known outcome.
 set -eu
 
+work=$(mktemp -d)
+trap 'rm -rf "$work"' EXIT
+cd "$work"
+
 awk 'BEGIN {
   print "{\"uncertainty\": {\"power\": 0.08, \"cylinder\": 0.1, \"marker\": 1, \"sharpness\": 0.02},"
   print "\"max_drift\": {\"power\": 0.15, \"cylinder\": 0.1, \"sharpness\": 0.04},"

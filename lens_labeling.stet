@@ -1,0 +1,80 @@
+// Decides which catalog power each cataract lens may be labeled with. This is all that another
+// program sees of the library. Start from `label_lenses`.
+pub module
+
+import csv
+import ./src/bench
+import ./src/decisions
+import ./src/labeling
+import ./src/measures
+import ./src/plans
+import ./src/ranges
+import ./src/readings as rows
+import ./src/repeats
+import ./src/report
+
+// Returns a decision for each serial number, in the order in which they first appear.
+//
+// Careful: nothing is remembered between calls, so pass every reading that was ever taken of these
+// lenses. The order of the readings doesn't affect any decision.
+pub fn label_lenses(
+  plan: Plan,
+  references: [ReferenceReading],
+  readings: [LensReading],
+) -> Map<Serial, Decision> fails BadPlan | UnknownReference | AmbiguousSerials {
+  claim same as labeling.label_lenses
+
+  labeling.label_lenses(plan, references, readings)
+}
+
+// Reads a LensReading or a ReferenceReading from each row of CSV with a header. One bad row fails
+// it all.
+pub fn from_csv<Reading: csv.Csv + Owned>(text: Str) -> List<Reading>
+    fails csv.ParseError | csv.RecordError | HiddenRow {
+  rows.from_csv<Reading>(text)
+}
+
+// Writes the report that the command prints.
+pub fn to_csv(decided: Map<Serial, Decision>) -> Text { report.to_csv(decided) }
+
+// The plan, which can be read from JSON.
+pub type Plan = plans.Plan
+pub type Uncertainty = plans.Uncertainty
+pub type MaxDrift = plans.MaxDrift
+pub type Repeats = plans.Repeats
+pub type Rule = plans.Rule
+pub type ReadingCount = plans.ReadingCount
+pub type Reference = plans.Reference
+pub type Label = plans.Label
+pub type Name = plans.Name
+
+// The readings.
+pub type LensReading = rows.LensReading
+pub type ReferenceReading = rows.ReferenceReading
+pub type Serial = rows.Serial
+pub type Batch = rows.Batch
+
+// The numbers in both.
+pub type Number = measures.Number
+pub type Diopters = measures.Diopters
+pub type Degrees = measures.Degrees
+pub type Sharpness = measures.Sharpness
+pub type FlawCount = measures.FlawCount
+pub type Margin = measures.Margin
+
+// What becomes of a lens, and why.
+pub type Decision = decisions.Decision
+pub type Outcome = decisions.Outcome
+pub type Finding = decisions.Finding
+pub type Measure = measures.Measure
+pub type Standing = repeats.Standing
+pub type Gap = bench.Gap
+pub type Range = ranges.Range
+pub type Limits = ranges.Limits
+pub type Amount = ranges.Amount
+
+// Why input is refused.
+pub type BadPlan = plans.BadPlan
+pub type UnknownReference = bench.UnknownReference
+pub type AmbiguousSerials = labeling.AmbiguousSerials
+pub type HiddenRow = rows.HiddenRow
