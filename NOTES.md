@@ -16,12 +16,26 @@ SPEC.md is a brief, so these were decided here. The factory's quality engineer s
    against the lens. The marker and flaws from that same row do count. So a further reference reading
    at an old check can undo a label or a rejection from the batches beside it, even if the drift that
    it shows is within the limit. No retest of the lens itself can undo a rejection.
+   This holds however bad the reading is: a lens that read 35 D when the bench was 0.22 D off is
+   labeled +20.0 D on one good retest. A labeled lens also keeps its label while a failed retest
+   waits for its closing check. The alternative is to hold back any lens with such a reading, which
+   would need a rule for how far off a bad bench can be.
 5. **Does averaging shrink the uncertainty?** No. The supplied figure may be mostly systematic.
 6. **What is a surface flaw?** A count, with no uncertainty. Size and position aren't graded.
 7. **Are the two directions fixed on the bench?** Yes: `power_1` and `power_2` are taken to be the
    same two directions in every lens row and reference row. If the bench sorts them, a lens can get
    a label that it doesn't fit, unless the plan allows for that as README.md says. Allowing for
    either order in every run would leave the cylinder uncorrected, and scrap good lenses.
+   Each lens is also taken to be turned so that its meridians lie along them. Two directions can't
+   show whether it was.
+8. **What if only one of a row's two powers was read?** The run stops, since dropping that power
+   could erase a failure. If the bench often gives such rows, the alternative is to let one power
+   rule out the labels that it contradicts, which needs an uncertainty for a single direction.
+9. **Does the marker's sign mean anything?** No, since a lens may be seated either way up. So +4.5
+   and -3 degrees agree within an uncertainty of 1, and their mean of 3.75 fits a tolerance of 5.
+   If the same side is always up, they contradict each other, and that lens should be rejected.
+10. **Are 007 and 7 one lens?** No, they're two, so a retest under one doesn't see a failure under
+    the other. If serials can lose their zeros, such a pair should stop the run, as A1 and a1 do.
 
 ## Rules that must always hold
 1. A lens gets a label only when its whole uncertainty range fits every limit of that label.
@@ -34,8 +48,8 @@ SPEC.md is a brief, so these were decided here. The factory's quality engineer s
 5. No good lens is wasted: one that fits a label gets the nearest label that it fits.
 
 ## Other rules that a user would notice
-- A plan is refused if a name is repeated, a toric label has no marker tolerance, or a tolerance is
-  smaller than its uncertainty, since no lens could then get that label.
+- A plan is refused if it has no labels or no reference lenses, a name is repeated, a toric label
+  has no marker tolerance, or a label's limits leave no room for the uncertainty.
 - One reference reading is enough for a check between batches. If there are several, all of them
   count, so reading a reference lens again doesn't clear a bad check.
 - Marker angles are taken modulo 180 degrees, and only their size counts, so +4 and -4 don't cancel.

@@ -66,8 +66,13 @@ them into flat and steep. Each direction has its own drift, so a swapped pair is
 way, and its cylinder can be off by twice `max_drift.cylinder`. The program can't detect that. If
 your bench doesn't keep the directions apart, add that much to `uncertainty.cylinder`.
 
+**Turn each lens so that its flat and steep meridians lie along those directions.** A toric lens at
+45 degrees to them reads the same in both, and would get a spherical label.
+
 **Add retests to the same files, and run them again.** Nothing is remembered between runs, so a
-failure that's left out of the file isn't seen.
+failure that's left out of the file isn't seen. Nor is one under another spelling of the serial, as
+when a spreadsheet saves 007 as 7. A row that's pasted twice counts twice. Record each batch's
+closing check first, since a retest's power, cylinder and sharpness don't count until then.
 
 ## The library
 It works on plain values, and reaches no files. lens_labeling.stet has all that a caller can use.
@@ -99,8 +104,8 @@ in src/physics.stet, and the promises that span the whole library are in src/gua
 - A lens gets a label exactly when its whole combined range, in every measure, is within some
   label's limits. It gets the one with the least error in the worse direction, and the earlier in a tie.
 - Every serial that was read has exactly one decision, made from all of its readings and no others.
-- A run is refused exactly when the plan is faulty, a reference lens isn't in the plan, or two
-  serials differ only in case.
+- Input that was read is refused exactly when the plan has one of the faults in NOTES.md, a
+  reference lens isn't in the plan, or two serials differ only in case.
 
 **The bench**
 - Power, cylinder and sharpness each count exactly when they were measured, a reference lens was
@@ -127,7 +132,10 @@ in src/physics.stet, and the promises that span the whole library are in src/gua
 **Where the proofs stop**
 - They take the input on trust: the plan's uncertainties and certificates, that the bench's error
   during a batch stayed between those found beside it, that `power_1` and `power_2` are fixed
-  directions, and that no row was left out.
+  directions with the lens's meridians along them, and that no row was left out, repeated or cut
+  short.
+- They say nothing of a power or a sharpness that was read on a drifted or unchecked bench. However
+  bad it was, another reading can get that lens a label (question 4 in NOTES.md).
 - A rejection is final only under the same plan, and only while no reference reading is added to a
   check that already had one (question 4 in NOTES.md).
 - They cover the outcome and the label. Of the deciding measure, they show only that its reason is
@@ -139,5 +147,6 @@ in src/physics.stet, and the promises that span the whole library are in src/gua
 - That the order of the rows changes no decision, and that valid input doesn't crash it.
 - Reading the files, writing the report, the messages and the exit codes.
 
-**Checked at run time:** the bounds on input numbers and the form of serials and names, as they're
-read, and any overflow, which would stop the run before it printed an outcome.
+**Checked at run time:** the bounds on input numbers, the form of serials and names, and that a row
+has both powers or neither, as they're read, and any overflow, which would stop the run before it
+printed an outcome.
