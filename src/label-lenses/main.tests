@@ -202,6 +202,73 @@ test "a retest can't erase a power that was read in one direction alone" with sc
   })
 }
 
+const reference_header = "reference,after_batch,power_1,power_2,sharpness\n"
+const good_row = "A,2,20,20,,0.5,0"
+
+fn good_check(after_batch: Int) -> Text { "REF-15,{after_batch},15.002,15.002,0.6" }
+
+// Runs these rows against the example's plan, with good checks on both sides of batch 2. Returns
+// the report without its header.
+fn report_on(more_references: [Text], lenses: [Text]) -> Text {
+  references = more_references + [good_check(1), good_check(2)]
+  write_file("references", reference_header + references.join("\n"))
+  write_file("lenses", lens_header + lenses.join("\n"))
+  ran = run_command(arguments)
+  expect ran.exit_code == 0 and ran.stderr == ""
+  ran.stdout.trim_prefix(report_header).trim_end()
+}
+
+// The bench read 0.22 D high before batch 1, so it may have been 0.37 D off either way.
+const drifted_check = "REF-15,0,15.222,15.222,0.6"
+
+test "a retest can't erase a power that no drift explains" with scenarios {
+  with_example(() => {
+    expect report_on([drifted_check], ["A,1,35,35,,0.5,0", good_row])
+      == "A,reject,,power,far_outside,34.55,35.45,19.7,20.3,1"
+  })
+}
+
+test "a wide range that touches a limit isn't outside it" with scenarios {
+  with_example(() => {
+    expect report_on([drifted_check], ["A,1,20.75,20.75,,0.5,0", good_row])
+      == "A,label,+20.0 D,cylinder,fits,0,0.1,,0.25,2"
+    expect report_on([drifted_check], ["A,1,20.751,20.751,,0.5,0", good_row])
+      == "A,reject,,power,far_outside,20.301,21.201,19.7,20.3,1"
+  })
+}
+
+test "a retest can't erase a cylinder that no drift explains" with scenarios {
+  with_example(() => {
+    expect report_on(["REF-15,0,14.902,15.102,0.6"], ["A,1,19.25,20.75,,0.5,0", good_row])
+      == "A,reject,,cylinder,far_outside,1.1,1.9,,0.25,1"
+  })
+}
+
+test "a retest can't erase a sharpness that no drift explains" with scenarios {
+  with_example(() => {
+    expect report_on([good_check(0), "REF-15,0,15.002,15.002,0.5"], ["A,1,20,20,,0.1,0", good_row])
+      == "A,reject,,sharpness,far_outside,0,0.26,0.43,,1"
+  })
+}
+
+test "a failed retest holds a lens back until its closing check is recorded" with scenarios {
+  lenses: List<Text> = [good_row, "A,3,20,20,,0.1,0"]
+  with_example(() => {
+    expect report_on([], lenses) == "A,remeasure,,sharpness,awaiting_check,0.04,0.16,0.43,,1"
+    expect report_on([good_check(3)], lenses)
+      == "A,reject,,sharpness,outside_limits,0.08,0.12,0.43,,2"
+    expect report_on(["REF-15,3,15.002,15.002,0.2"], lenses)
+      == "A,label,+20.0 D,cylinder,fits,0,0.1,,0.25,2"
+  })
+}
+
+test "a remeasured lens is reported against a label that it isn't held back from" with scenarios {
+  with_example(() => {
+    expect report_on([], ["A,2,20.24,20.24,,0.5,0", "A,3,20.6,20.6,,0.5,0"])
+      == "A,remeasure,,power,borderline,20.16,20.32,20.2,20.8,1"
+  })
+}
+
 test "a report that nobody received is an error" with scenarios {
   with_example(() => {
     process = start_command(arguments)
