@@ -5,7 +5,8 @@ import ./decisions { Lens, decide, rejection_is_final }
 import ./labeling { label_lenses, rows_of }
 import ./measures { Diopters, Measure }
 import ./physics {
-  could_be, could_show, counts, has_drifted, is_checked, keeps_promise, only_adds_checks,
+  could_be, could_roughly_be, could_show, counts, has_drifted, is_checked, keeps_promise,
+  only_adds_checks,
 }
 import ./plans { Label, Plan }
 import ./ranges { Amount, Range }
@@ -87,6 +88,28 @@ pub proof fn no_power_is_overlooked(
       prove is_no_failure(bench.estimate(row, :cylinder), label, :cylinder)
       row_could_show(plan, bench, checks, row, label, power)
     }
+  }
+}
+
+// No lens gets a label if one of its rows couldn't have come from a lens that is what the label
+// promises. That holds whether or not the row counts, and whatever the retests show.
+pub proof fn no_reading_is_forgotten(
+  plan: Plan,
+  checks: [ReferenceReading],
+  rows: [LensReading],
+  row: LensReading,
+  measure: Measure,
+  label: Label,
+) {
+  require rows.has(row)
+  require every truth: Amount {
+    if could_roughly_be(plan, checks, row, measure, truth.units) {
+      not keeps_promise(label, measure, truth.units)
+    }
+  }
+
+  claim if label_lenses(plan, checks, rows) returns decided {
+    if decided.get(row.serial)?.outcome is some(:label(given)) { given != label }
   }
 }
 

@@ -153,6 +153,41 @@ spec fn could_err_down_to(
   }
 }
 
+// Like `could_be`, but for a bench that can't be trusted. It may have been off either way by its
+// drift limit more than any error that was found beside the batch.
+pub spec fn could_roughly_be(
+  plan: Plan,
+  checks: [ReferenceReading],
+  reading: LensReading,
+  measure: Measure,
+  truth: Int,
+) -> Bool {
+  value = shown(reading, measure) else return true
+  batch = reading.batch
+  match measure {
+    :power => could_stray_by(plan, checks, batch, measure, value - truth)
+    :cylinder => truth >= 0
+      and (could_stray_by(plan, checks, batch, measure, value - truth)
+        or could_stray_by(plan, checks, batch, measure, value + truth))
+    :sharpness => 0 <= truth <= one and could_stray_by(plan, checks, batch, measure, value - truth)
+    // These have no reference, so they always count.
+    :marker | :flaws => true
+  }
+}
+
+spec fn could_stray_by(
+  plan: Plan,
+  checks: [ReferenceReading],
+  batch: Int,
+  measure: Measure,
+  error: Int,
+) -> Bool {
+  excess = max(error, -error) - uncertainty(plan, measure) - (drift_limit(plan, measure) else 0)
+  excess <= 0 or any check in checks {
+    is_beside(check, batch) and not (-excess < bench_error(plan, check, measure) < excess)
+  }
+}
+
 // Whether `later` has all of these reference readings, and any others are from places between
 // batches that had none. A further reading at an old check is left out, since it can show drift.
 pub spec fn only_adds_checks(checks: [ReferenceReading], later: [ReferenceReading]) -> Bool {
