@@ -12,14 +12,11 @@ SPEC.md is a brief, so these were decided here. The factory's quality engineer s
 3. **How does the bench drift during a batch?** Nobody saw, so its error is taken to be anywhere
    between the lowest and the highest error of the reference readings just before and just after.
    Power, cylinder and sharpness are corrected. Marker alignment and flaws have no reference.
-4. **Is a bad reading on a drifted or unchecked bench a failure?** No. It counts neither for nor
-   against the lens. The marker and flaws from that same row do count. So a further reference reading
-   at an old check can undo a label or a rejection from the batches beside it, even if the drift that
-   it shows is within the limit. No retest of the lens itself can undo a rejection.
-   This holds however bad the reading is: a lens that read 35 D when the bench was 0.22 D off is
-   labeled +20.0 D on one good retest. A labeled lens also keeps its label while a failed retest
-   waits for its closing check. The alternative is to hold back any lens with such a reading, which
-   would need a rule for how far off a bad bench can be.
+4. **Is a bad reading on a drifted or unchecked bench a failure?** It doesn't count, but a wide range
+   (README.md) that's wholly outside a label's limits loses that label if the batch has both checks,
+   and holds the lens back from it if one is missing. The marker and flaws from that same row do
+   count. A further reference reading at an old check may change the outcomes beside it, even if the
+   drift that it shows is within the limit.
 5. **Does averaging shrink the uncertainty?** No. The supplied figure may be mostly systematic.
 6. **What is a surface flaw?** A count, with no uncertainty. Size and position aren't graded.
 7. **Are the two directions fixed on the bench?** Yes: `power_1` and `power_2` are taken to be the
@@ -38,14 +35,17 @@ SPEC.md is a brief, so these were decided here. The factory's quality engineer s
     the other. If serials can lose their zeros, such a pair should stop the run, as A1 and a1 do.
 
 ## Rules that must always hold
-1. A lens gets a label only when its whole uncertainty range fits every limit of that label.
+1. A lens gets a label only when its whole uncertainty range fits every limit of that label. That
+   range is from the readings that count, so a wide range never makes up for one.
 2. Every serial number has exactly one outcome, with the measure that decided it.
-3. Retesting never erases a failure: no lens gets a label that one of its readings clearly failed,
-   and a rejected lens stays rejected however often it's measured again.
+3. Retesting never erases a failure: no lens gets a label if any of its readings has a range or a
+   wide range wholly outside that label's limits, and a rejected lens stays rejected when lens rows,
+   or checks that were missing, are added.
 4. Power, cylinder and sharpness count only if reference lenses were read before and after the
    batch and the bench was within its drift limit, and then they're corrected for that drift.
    Each direction is corrected by the reference readings in that same direction.
-5. No good lens is wasted: one that fits a label gets the nearest label that it fits.
+5. No good lens is wasted: it gets the nearest label that it fits, and has neither lost nor is held
+   back from.
 
 ## Other rules that a user would notice
 - A plan is refused if it has no labels or no reference lenses, a name is repeated, a toric label
@@ -59,13 +59,17 @@ SPEC.md is a brief, so these were decided here. The factory's quality engineer s
 - Flaw counts have no uncertainty, so counts that differ disagree, and the highest stands.
 - The nearest label is the one with the smallest error in the worse of the two directions, measured
   from the middle of the lens's ranges. A tie goes to the earlier label in the catalog.
-- A lens is remeasured if it fits no label but hasn't failed them all. Its deciding measure, like a
-  rejected lens's, is the worst against the nearest such label, in the order of README.md's reasons.
+- A lens is remeasured if it gets no label but hasn't lost them all. It's reported against the nearest
+  label that it has neither lost nor is held back from, or failing that, the nearest that it's held
+  back from. Its deciding measure, like a rejected lens's, is the worst against that label, in the
+  order of README.md's reasons.
 - A labeled lens's deciding measure is the one with the least room to a limit, counted in
   uncertainties, so it's never flaws. Ties go to the first of power, cylinder, marker and sharpness.
   A measure with no uncertainty is passed over, and if none has any, it's power.
 - If no reading of a measure counts, the reason is `bench_drifted` if that's so of any of them, and
-  else `bench_unchecked` if any was taken. If several readings clearly fail, the lowest is shown.
+  else `bench_unchecked` if any was taken.
+- If several readings are wholly outside, the lowest of those that give the reason is shown. So
+  `far_outside` never shows a range from a batch that's missing a check.
 - A plan is for one lens model, so any lens may get any label in it. A label with no
   `marker_tolerance` ignores the marks.
 - A serial is printable ASCII with no spaces, and begins with a letter or a digit. Two serials that

@@ -30,9 +30,19 @@ measure is the one that came closest to a limit.
 | `outside_limits` | reject | One reading's whole range is beyond a limit. That reading is shown. |
 | `readings_disagree` | reject | The readings' ranges don't overlap, and not all of them fit. |
 | `still_borderline` | reject | The range crosses a limit, and no retests are left or the rule is `worst`. |
+| `far_outside` | reject | On a bench that drifted, one reading's wide range is beyond a limit. That range is shown. |
+| `awaiting_check` | remeasure | The same, in a batch that's missing a check. Record the check, since no retest lifts this. |
 | `bench_drifted`, `bench_unchecked`, `not_measured` | remeasure | No reading of that measure counts. |
 | `borderline` | remeasure | The range crosses a limit, and a retest may settle it. |
 | `fits` | label | Every range is within the label's limits. |
+
+A power, cylinder or sharpness that was read on a drifted or unchecked bench doesn't count, but it has
+a **wide range**. That's like an ordinary range, but allows for a bench error either way of
+`max_drift` plus the largest error on the reference readings beside the batch. A lens never gets a
+label if a wide range is wholly outside its limits. This has two limits of its own:
+- A reading whose wide range reaches a label's limits, or just touches them, says nothing against
+  that label. The further off the bench was, the more it excuses.
+- A lens that's held back for a check that was never made has to be set aside.
 
 The command exits with 0 once every lens has an outcome, with 2 for bad input, when it prints no
 outcomes, and with 3 if the report couldn't be written. 200,000 lenses against 488 labels take
@@ -72,7 +82,8 @@ your bench doesn't keep the directions apart, add that much to `uncertainty.cyli
 **Add retests to the same files, and run them again.** Nothing is remembered between runs, so a
 failure that's left out of the file isn't seen. Nor is one under another spelling of the serial, as
 when a spreadsheet saves 007 as 7. A row that's pasted twice counts twice. Record each batch's
-closing check first, since a retest's power, cylinder and sharpness don't count until then.
+closing check first, since until then a retest's power, cylinder and sharpness can only hold a lens
+back.
 
 ## The library
 It works on plain values, and reaches no files. lens_labeling.stet has all that a caller can use.

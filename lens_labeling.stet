@@ -68,7 +68,7 @@ pub type Outcome = decisions.Outcome
 pub type Finding = decisions.Finding
 pub type Measure = measures.Measure
 pub type Standing = repeats.Standing
-pub type Gap = bench.Gap
+pub type Gap = repeats.Gap
 pub type Range = ranges.Range
 pub type Limits = ranges.Limits
 pub type Amount = ranges.Amount

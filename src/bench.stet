@@ -6,14 +6,21 @@ import ./plans { MaxDrift, Plan, Reference, Uncertainty }
 import ./ranges { Amount, Range }
 import ./readings { LensReading, ReferenceReading }
 
-// Why a reading says nothing about a measure.
-pub type Gap = not_measured | bench_unchecked | bench_drifted
+// What one reading says about the true value of one measure. On a drifted or unchecked bench it
+// doesn't count, but has a wide range, which can only tell against its lens.
+pub type Estimate = known(Range) | drifted(Range) | unchecked(Range) | not_measured
 
-// What one reading says about the true value of one measure.
-pub type Estimate = known(Range) | unknown(Gap)
-
+// The range of a reading that counts.
 pub fn Estimate.range(self) -> Range? {
   if self is :known(range) { range } else { none }
+}
+
+pub fn Estimate.drifted_range(self) -> Range? {
+  if self is :drifted(wide) { wide } else { none }
+}
+
+pub fn Estimate.unchecked_range(self) -> Range? {
+  if self is :unchecked(wide) { wide } else { none }
 }
 
 // The errors (reading minus certificate) on all the reference lenses between two batches. The
@@ -142,9 +149,14 @@ pub fn Bench.estimate(self, reading: LensReading, measure: Measure) -> Estimate 
           + amount(@uncertainty.power)
   }
 
-  corrected = @corrected(reading, measure) else return :unknown(:not_measured)
-  :known(range) = corrected else return corrected
-  :known(within_scale(range.widened(@uncertainty.of(measure)), measure))
+  corrected = @corrected(reading, measure) else return :not_measured
+  margin = @uncertainty.of(measure)
+  match corrected {
+    :known(range) => :known(within_scale(range.widened(margin), measure))
+    :drifted(wide) => :drifted(within_scale(wide.widened(margin), measure))
+    :unchecked(wide) => :unchecked(within_scale(wide.widened(margin), measure))
+    :not_measured => :not_measured
+  }
 }
 
 // A reading counts just when it was taken and, if its measure has a reference, the bench was
@@ -160,9 +172,8 @@ pub proof fn counts_on_a_good_bench(
   require bench.is_from(plan, checks)
 
   claim (bench.estimate(reading, measure) is :known(_)) == counts(plan, checks, reading, measure)
-  claim (bench.estimate(reading, measure) is :unknown(:not_measured))
-    == (shown(reading, measure) is none)
-  claim (bench.estimate(reading, measure) is :unknown(:bench_unchecked))
+  claim (bench.estimate(reading, measure) is :not_measured) == (shown(reading, measure) is none)
+  claim (bench.estimate(reading, measure) is :unchecked(_))
     == (shown(reading, measure) is not none
       and drift_limit(plan, measure) is not none
       and not is_checked(checks, reading.batch))
@@ -269,10 +280,11 @@ fn Bench.corrected(self, reading: LensReading, measure: Measure) -> Estimate? {
 
 // Corrects a value that the bench read during a batch. `before` and `after` cover the errors that
 // it made on reference lenses on either side of that batch. Nobody saw how it moved in between, so
-// every error from the lowest to the highest is allowed for.
+// every error from the lowest to the highest is allowed for. A bench that drifted or wasn't checked
+// may have been off either way, by `max_drift` more than any error that was seen.
 fn correct(value: Amount, before: Range?, after: Range?, max_drift: Amount) -> Estimate {
   // A reading counts just when both checks were made, and neither was beyond the drift limit.
-  claim (result is :unknown(:bench_unchecked)) == (before is none or after is none)
+  claim (result is :unchecked(_)) == (before is none or after is none)
   claim if before is some(first) and after is some(last) {
     (result is :known(_))
       == (max(first.high, last.high) <= max_drift and min(first.low, last.low) >= -max_drift)
@@ -285,11 +297,17 @@ fn correct(value: Amount, before: Range?, after: Range?, max_drift: Amount) -> E
     }
   }
 
-  opening = before else return :unknown(:bench_unchecked)
-  closing = after else return :unknown(:bench_unchecked)
+  worst = max(largest_size(before), largest_size(after))
+  wide = Range.exactly(value).widened(max_drift + worst)
+  opening = before else return :unchecked(wide)
+  closing = after else return :unchecked(wide)
+  if worst > max_drift { return :drifted(wide) }
   error = Range.covering([opening, closing])
-  if error.magnitude().high > max_drift { return :unknown(:bench_drifted) }
   :known(Range { low: value - error.high, high: value - error.low })
+}
+
+fn largest_size(errors: Range?) -> Amount {
+  if errors is some(range) { range.magnitude().high } else { 0 }
 }
 
 fn mean_power(first: Diopters, second: Diopters) -> Amount {

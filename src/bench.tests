@@ -50,8 +50,9 @@ test "every reference reading beside the batch counts, and no other" {
 
 test "a batch needs a check on both sides" {
   checks = [reference(each(0, 1))]
-  expect estimate(checks, lens(20), each(:power, :cylinder, :sharpness))
-    == :unknown(:bench_unchecked)
+  expect estimate(checks, lens(20), :power) == :unchecked(span(19.7, 20.3))
+  expect estimate(checks, lens(20), :cylinder) == :unchecked(span(0, 0.2))
+  expect estimate(checks, lens(20), :sharpness) == :unchecked(span(0.48, 0.62))
   expect estimate(checks, lens(20), :flaws) == :known(span(0, 0))
 }
 
@@ -59,8 +60,16 @@ test "drift beyond its limit isn't corrected, even if a second reference reading
   expect estimate([reference(0, 19.8), reference(1, 20.2)], lens(20), :power) is :known(_)
 
   checks = [reference(each(0, 1), each(19.799, 20.201)), reference(0), reference(1)]
-  expect estimate(checks, lens(20), :power) == :unknown(:bench_drifted)
+  expect estimate(checks, lens(20), :power) == :drifted(span(19.499, 20.501))
   expect estimate(checks, lens(20), :sharpness) is :known(_)
+}
+
+test "a wide range allows for the largest error beside the batch, either way" {
+  expect estimate([reference(2, 25)], lens(20), :power) == :unchecked(span(19.7, 20.3))
+  expect estimate([reference(each(0, 1), each(19, 21))], lens(20), :power)
+    == :unchecked(span(18.7, 21.3))
+  expect estimate([reference(0, 20.3), reference(1, 19.5), reference(2, 25)], lens(20), :power)
+    == :drifted(span(19.2, 20.8))
 }
 
 test "marks are the same half a turn later" {
@@ -70,7 +79,7 @@ test "marks are the same half a turn later" {
 
 test "a row with no powers gives neither power nor cylinder" {
   reading = LensReading { ..lens(20), power_1: none, power_2: none }
-  expect estimate(steady, reading, each(:power, :cylinder, :marker)) == :unknown(:not_measured)
+  expect estimate(steady, reading, each(:power, :cylinder, :marker)) == :not_measured
 }
 
 test "a reference lens has to be in the plan" {

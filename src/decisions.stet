@@ -60,7 +60,7 @@ pub fn Lens.standing(self, label: Label, measure: Measure) -> Standing {
 }
 
 // A lens's hope of one label, from the best to the worst.
-type Prospect = fits | undecided | ruled_out
+type Prospect = fits | undecided | held_back | ruled_out
 
 fn Lens.prospect(self, label: Label) -> Prospect {
   claim (result is :fits) == every measure: Measure { @standing(label, measure) is :fits }
@@ -71,7 +71,8 @@ fn Lens.prospect(self, label: Label) -> Prospect {
   for measure in Measure.all {
     standing = @standing(label, measure)
     if standing.is_failure() { return :ruled_out }
-    if standing is not :fits { prospect = :undecided }
+    if standing is :awaiting_check { prospect = :held_back }
+    if standing is not :fits and prospect is :fits { prospect = :undecided }
   }
 
   prospect
@@ -86,7 +87,7 @@ pub fn Lens.distance(self, label: Label) -> Amount {
 }
 
 fn twice_error(evidence: Evidence, nominal: Amount) -> Amount {
-  range = evidence.combined.range() else return 0
+  range = evidence.combined else return 0
   (range.low + range.high - nominal * 2).abs()
 }
 
@@ -97,7 +98,7 @@ pub data Decision { outcome: Outcome, finding: Finding }
 pub data Finding {
   measure: Measure,
   standing: Standing,
-  range: Range?,  // the reading that failed if it's :outside_limits, and otherwise all combined
+  range: Range?,  // the reading that's wholly outside if that's the reason, or else all combined
   limits: Limits,
   readings: Size,  // how many readings of this measure counted
 }
@@ -105,26 +106,26 @@ pub data Finding {
 // Whether the whole of each range is within what the label promises. This is written from the
 // label's own fields, so that it shares no mistake with `Label.limits`.
 pub spec fn Lens.meets(self, label: Label) -> Bool {
-  @power.combined is :known(power)
+  @power.combined is some(power)
     and power.low >= amount(label.power) - amount(label.power_tolerance)
     and power.high <= amount(label.power) + amount(label.power_tolerance)
-    and @cylinder.combined is :known(cylinder)
+    and @cylinder.combined is some(cylinder)
     and max(cylinder.low, 0) >= amount(label.cylinder) - amount(label.cylinder_tolerance)
     and cylinder.high <= amount(label.cylinder) + amount(label.cylinder_tolerance)
     and (if label.marker_tolerance is some(tolerance) {
-      @marker.combined is :known(marker) and marker.high <= amount(tolerance)
+      @marker.combined is some(marker) and marker.high <= amount(tolerance)
     })
-    and @sharpness.combined is :known(sharpness)
+    and @sharpness.combined is some(sharpness)
     and sharpness.low >= amount(label.min_sharpness)
-    and @flaws.combined is :known(flaws)
+    and @flaws.combined is some(flaws)
     and flaws.high <= Amount(label.max_flaws)
 }
 
 // Four times the error in the worse of the lens's two meridians, from the middle of its ranges.
 // This is written from the meridians themselves, so that it shares no mistake with `Lens.distance`.
 pub spec fn Lens.worse_error(self, label: Label) -> Int {
-  :known(power) = @power.combined else return 0
-  :known(cylinder) = @cylinder.combined else return 0
+  power = @power.combined else return 0
+  cylinder = @cylinder.combined else return 0
   middle = (power.low.units + power.high.units) * 2
   spread = cylinder.low.units + cylinder.high.units
   flat = middle - spread - (fine(label.power) * 4 - fine(label.cylinder) * 2)
@@ -182,7 +183,7 @@ pub fn decide(plan: Plan, lens: Lens) -> Decision {
       outcome: :label(best),
       finding: lens.finding(best, lens.closest_call(best, plan.uncertainty)),
     }
-    :undecided => Decision {
+    :undecided | :held_back => Decision {
       outcome: :remeasure,
       finding: lens.finding(best, lens.main_obstacle(best)),
     }
@@ -226,9 +227,11 @@ table severity(standing: Standing) -> Int {
   :fits              => 0
   :borderline        => 1
   :unknown(_)        => 2
-  :still_borderline  => 3
-  :readings_disagree => 4
-  :outside_limits    => 5
+  :awaiting_check    => 3
+  :far_outside       => 4
+  :still_borderline  => 5
+  :readings_disagree => 6
+  :outside_limits    => 7
 }
 
 // The measure with the least room to its limits. Room is counted in uncertainties, since the
@@ -240,7 +243,7 @@ fn Lens.closest_call(self, label: Label, uncertainty: Uncertainty) -> Measure {
     unit = uncertainty.of(measure).units
     if unit == 0 { continue }
     limits = label.limits(measure) else continue
-    range = @evidence(measure).combined.range() else panic("a measure that fits is known")
+    range = @evidence(measure).combined else panic("a measure that fits is known")
     room = range.room_within(limits) else continue
     if room.units * least_uncertainty < least_room * unit {
       closest = measure
@@ -255,13 +258,10 @@ fn Lens.closest_call(self, label: Label, uncertainty: Uncertainty) -> Measure {
 fn Lens.finding(self, label: Label, measure: Measure) -> Finding {
   evidence = @evidence(measure)
   limits = label.limits(measure) else panic("a measure with no limits decides nothing")
-  failed = evidence.ranges
-    .filter(range => range.is_outside(limits))
-    .min_by(range => (range.low, range.high))
   Finding {
     measure,
     standing: evidence.standing(limits),
-    range: failed else evidence.combined.range(),
+    range: evidence.deciding_range(limits),
     limits,
     readings: evidence.ranges.size,
   }

@@ -61,10 +61,19 @@ test "each other measure can decide" {
   expect summary([LensReading { ..lens(20.25), flaws: 2 }]) == "reject, flaws, outside_limits"
 }
 
-test "a bad bench neither labels nor scraps a lens for its power" {
-  expect summary([lens(each(20, 35), batch: 2)]) == "remeasure, power, unknown(bench_drifted)"
-  expect summary([lens(each(20, 35), batch: 3)]) == "remeasure, power, unknown(bench_unchecked)"
-  expect summary([lens(35, batch: 2), lens(20)]) == "20, power, fits"
+test "a bad bench labels no lens, and scraps one only for what its drift can't explain" {
+  expect summary([lens(20, batch: 2)]) == "remeasure, power, unknown(bench_drifted)"
+  expect summary([lens(20, batch: 3)]) == "remeasure, power, unknown(bench_unchecked)"
+  expect summary([lens(35, batch: 2)]) == "reject, power, far_outside"
+  expect summary([lens(35, batch: 3)]) == "remeasure, power, awaiting_check"
+  expect summary([lens(35, batch: 2), lens(20)]) == "reject, power, far_outside"
+  expect summary([lens(20.9, batch: 2), lens(20)]) == "20, power, fits"
+}
+
+test "a lens that a wide range keeps from one label may still get another" {
+  plan = Plan { ..sample_plan(), catalog: [spherical("20", 20), spherical("20.2", 20.2)] }
+  doubted = each(lens(20.901, batch: 2), lens(20.901, batch: 3))
+  expect summary([doubted, lens(20)], plan) == "20.2, power, fits"
 }
 
 test "flaws that were seen on a bad bench still count" {

@@ -148,16 +148,33 @@ fn allowances(plan: Plan, measure: Measure) -> (Int, Int?) {
   }
 }
 
+// The errors on whichever reference readings are beside the batch.
+fn model_errors(lot: Lot, batch: Int, measure: Measure) -> List<Int> {
+  lot.references
+    .filter(check => check.after_batch == batch - 1 or check.after_batch == batch)
+    .map(check => bench_error(lot.plan, check, measure))
+}
+
+type BenchState = good | drifted | unchecked
+
+fn model_bench(lot: Lot, batch: Int, measure: Measure) -> BenchState {
+  max_drift = allowances(lot.plan, measure).1 else return :good
+  checked = lot.references.map(check => check.after_batch)
+  if not checked.has(batch - 1) or not checked.has(batch) { return :unchecked }
+  if model_errors(lot, batch, measure).any(error => error.abs() > max_drift) { return :drifted }
+  :good
+}
+
+// This is the wide range unless the bench was good.
 fn model_range(lot: Lot, reading: LensReading, measure: Measure) -> (Int, Int)? {
   value = try raw_value(reading, measure)
   (uncertainty, max_drift) = allowances(lot.plan, measure)
   var errors: List<Int> = [0]
   if max_drift is some(most) {
-    before = lot.references.filter(check => check.after_batch == reading.batch - 1)
-    after = lot.references.filter(check => check.after_batch == reading.batch)
-    errors = (before + after).map(check => bench_error(lot.plan, check, measure))
-    if before.is_empty() or after.is_empty() or errors.any(error => error.abs() > most) {
-      return none
+    errors = model_errors(lot, reading.batch, measure)
+    if model_bench(lot, reading.batch, measure) is not :good {
+      widest = most + (errors.map(error => error.abs()).max() else 0)
+      errors = [-widest, widest]
     }
   }
 
@@ -205,28 +222,57 @@ fn model_limits(label: Label, measure: Measure) -> (Int, Int)? {
   }
 }
 
-fn model_ranges(lot: Lot, serial: Str, measure: Measure) -> List<(Int, Int)> {
+fn model_ranges(
+  lot: Lot,
+  serial: Str,
+  measure: Measure,
+  bench: BenchState = :good,
+) -> List<(Int, Int)> {
   lot.readings
-    .filter(reading => reading.serial == serial)
+    .filter(
+      reading => reading.serial == serial and model_bench(lot, reading.batch, measure) == bench
+    )
     .filter_map(reading => model_range(lot, reading, measure))
 }
 
+// The lowest range from such a bench that's wholly outside the label's limits.
+fn model_outside(
+  lot: Lot,
+  serial: Str,
+  label: Label,
+  measure: Measure,
+  bench: BenchState,
+) -> (Int, Int)? {
+  (least, most) = try model_limits(label, measure)
+  model_ranges(lot, serial, measure, bench).filter(range => range.1 < least or range.0 > most).min()
+}
+
 // From the best to the worst.
-type Grade = fits | borderline | unknown | still_borderline | readings_disagree | outside_limits
+type Grade =
+  | fits
+  | borderline
+  | unknown
+  | awaiting_check
+  | far_outside
+  | still_borderline
+  | readings_disagree
+  | outside_limits
 
 fn model_grade(lot: Lot, serial: Str, label: Label, measure: Measure) -> Grade {
   (least, most) = model_limits(label, measure) else return :fits
   repeats = lot.plan.repeats
   ranges = model_ranges(lot, serial, measure)
-  if ranges.any(range => range.1 < least or range.0 > most) { return :outside_limits }
-  (low, high) = model_combined(repeats, ranges) else return :unknown
-  if least <= low and high <= most { return :fits }
-  if ranges.any(a => ranges.any(b => a.1 < b.0)) { return :readings_disagree }
-  if repeats.rule is :worst or ranges.size >= repeats.max_readings {
-    :still_borderline
-  } else {
-    :borderline
+  combined = model_combined(repeats, ranges)
+  crosses = combined is some((low, high)) and (low < least or high > most)
+  if model_outside(lot, serial, label, measure, :good) is not none { return :outside_limits }
+  if crosses and ranges.any(a => ranges.any(b => a.1 < b.0)) { return :readings_disagree }
+  if crosses and (repeats.rule is :worst or ranges.size >= repeats.max_readings) {
+    return :still_borderline
   }
+
+  if model_outside(lot, serial, label, measure, :drifted) is not none { return :far_outside }
+  if model_outside(lot, serial, label, measure, :unchecked) is not none { return :awaiting_check }
+  if combined is none { :unknown } else if crosses { :borderline } else { :fits }
 }
 
 // The error in the worse of the two directions.
@@ -279,10 +325,11 @@ fn model_finding(lot: Lot, serial: Str, label: Label, measure: Measure) -> Text 
   reason = if grade is :unknown { model_gap(lot, serial, measure) } else { grade.name }
   (least, most) = model_limits(label, measure) else panic("only a limit can decide")
   ranges = model_ranges(lot, serial, measure)
-  shown = if grade is :outside_limits {
-    ranges.filter(range => range.1 < least or range.0 > most).min()
-  } else {
-    model_combined(lot.plan.repeats, ranges)
+  shown = match grade {
+    :outside_limits => model_outside(lot, serial, label, measure, :good)
+    :far_outside => model_outside(lot, serial, label, measure, :drifted)
+    :awaiting_check => model_outside(lot, serial, label, measure, :unchecked)
+    else => model_combined(lot.plan.repeats, ranges)
   }
 
   cells = [shown?.0, shown?.1, some(least), some(most)].map(model_cell).join(",")
@@ -294,6 +341,7 @@ fn model_row(lot: Lot, serial: Str) -> Text {
   for (outcome, worst_allowed) in [
     ("label", Grade.fits),
     ("remeasure", Grade.unknown),
+    ("remeasure", Grade.awaiting_check),
     ("reject", Grade.outside_limits),
   ] {
     for label in catalog {
@@ -332,6 +380,9 @@ test "fixed lots agree too, and reach every label, deciding measure and reason" 
     for label in ["20", "20.25", "20 T2"] {
       expect rows.any(row => row.contains(",label,{label},{measure},fits,"))
     }
+
+    expect rows.any(row => row.contains(",reject,,{measure},far_outside,"))
+    expect rows.any(row => row.contains(",remeasure,,{measure},awaiting_check,"))
 
     for gap in ["bench_drifted", "bench_unchecked", "not_measured"] {
       // If the cylinder is unchecked or wasn't measured then so is the power, which is named first.

@@ -1,8 +1,11 @@
 // Combines a lens's repeated readings of one measure, so that a retest can settle a doubt but can't
 // erase a failure.
-import ./bench { Estimate, Gap }
+import ./bench { Estimate }
 import ./plans { Repeats, Rule }
 import ./ranges { Amount, Limits, Range }
+
+// Why no reading of a measure counts.
+pub type Gap = not_measured | bench_unchecked | bench_drifted
 
 // How a lens stands against one of a label's limits.
 pub type Standing =
@@ -10,31 +13,33 @@ pub type Standing =
   | outside_limits     // One reading's whole range is beyond a limit.
   | readings_disagree  // The readings contradict each other, and not all of them fit.
   | still_borderline   // The range crosses a limit, and the plan lets no retest change that.
+  | far_outside        // On a bench that drifted, one reading's wide range is beyond a limit.
+  | awaiting_check     // The same on an unchecked bench, where the check may yet explain it.
   | borderline         // The range crosses a limit, and a retest may settle it.
   | unknown(Gap)       // There's no reading that counts.
 
 // Whether the lens has lost that label for good.
 pub fn Standing.is_failure(self) -> Bool {
   match self {
-    :outside_limits | :readings_disagree | :still_borderline => true
-    :fits | :borderline | :unknown(_) => false
+    :outside_limits | :readings_disagree | :still_borderline | :far_outside => true
+    :fits | :awaiting_check | :borderline | :unknown(_) => false
   }
 }
 
 // All that's known about one measure of one lens.
 pub type Evidence {
   pub readonly repeats: Repeats,
-  pub readonly ranges: List<Range>,  // one for each reading that counts
-  pub readonly combined: Estimate,
+  pub readonly ranges: List<Range>,     // one for each reading that counts
+  pub readonly drifted: List<Range>,    // the wide ranges from a bench that drifted
+  pub readonly unchecked: List<Range>,  // and those from a bench that's missing a check
+  pub readonly combined: Range?,        // of the readings that count
   pub readonly is_consistent: Bool,
 }
-  claim (@combined is :unknown(_)) == @ranges.is_empty()
+  claim (@combined is none) == @ranges.is_empty()
   claim @is_consistent == agree(@ranges)
-  claim if @combined is :known(range) { is_fair_summary(range, @ranges) }
-  claim if @combined is :known(range) and each_must_fit(@repeats, @ranges) {
-    covers(range, @ranges)
-  }
-  claim if @combined is :known(range) and not each_must_fit(@repeats, @ranges) {
+  claim if @combined is some(range) { is_fair_summary(range, @ranges) }
+  claim if @combined is some(range) and each_must_fit(@repeats, @ranges) { covers(range, @ranges) }
+  claim if @combined is some(range) and not each_must_fit(@repeats, @ranges) {
     follows(@repeats.rule, range, @ranges)
   }
 
@@ -96,8 +101,12 @@ pub fn Evidence.new(repeats: Repeats, estimates: [Estimate]) -> Evidence {
   // No reading is dropped, and none is made up.
   claim result.repeats == repeats
   claim result.ranges == estimates.filter_map(estimate => estimate.range())
+  claim result.drifted == estimates.filter_map(estimate => estimate.drifted_range())
+  claim result.unchecked == estimates.filter_map(estimate => estimate.unchecked_range())
 
   ranges = estimates.filter_map(estimate => estimate.range())
+  drifted = estimates.filter_map(estimate => estimate.drifted_range())
+  unchecked = estimates.filter_map(estimate => estimate.unchecked_range())
   is_consistent = overlap(ranges)
 
   // Averaging readings that contradict each other would hide that one of them is wrong. Averaging
@@ -108,42 +117,72 @@ pub fn Evidence.new(repeats: Repeats, estimates: [Estimate]) -> Evidence {
     :worst
   }
 
-  combined: Estimate = if ranges.is_empty() {
-    :unknown(main_gap(estimates))
-  } else {
-    :known(combine(rule, ranges))
-  }
+  combined: Range? = if ranges.is_empty() { none } else { combine(rule, ranges) }
+  Evidence { repeats, ranges, drifted, unchecked, combined, is_consistent }
+}
 
-  Evidence { repeats, ranges, combined, is_consistent }
+// Whether a reading that doesn't count is wholly outside the limits, even by its wide range.
+pub spec fn Evidence.is_far_from(self, limits: Limits) -> Bool {
+  (any wide in @drifted { wide.is_outside(limits) })
+    or (any wide in @unchecked { wide.is_outside(limits) })
 }
 
 pub fn Evidence.standing(self, limits: Limits) -> Standing {
-  claim (result is :fits) == (@combined is :known(range) and range.fits(limits))
+  claim (result is :fits)
+    == (@combined is some(range) and range.fits(limits) and not @is_far_from(limits))
 
   // A clear failure always stands, whatever the rule and the other readings are.
   claim (result is :outside_limits) == any range in @ranges { range.is_outside(limits) }
 
-  // Short of that, a label is lost only if the combined range doesn't fit and no retest may count.
+  // Short of that, a label is lost only by a wide range from a batch with both checks, or if the
+  // combined range doesn't fit and no retest may count.
   claim result.is_failure()
     == ((any range in @ranges { range.is_outside(limits) })
-      or (@combined is :known(range)
+      or (any wide in @drifted { wide.is_outside(limits) })
+      or (@combined is some(range)
         and not range.fits(limits)
         and (each_must_fit(@repeats, @ranges) or @ranges.size == @repeats.max_readings)))
 
+  // No retest lifts a hold.
+  claim (result is :awaiting_check)
+    == (not result.is_failure() and any wide in @unchecked { wide.is_outside(limits) })
+
   // Whichever way the readings are combined, it fits if all of them do.
   claim if not @ranges.is_empty() and every range in @ranges { range.fits(limits) } {
-    result is :fits
+    result is :fits or @is_far_from(limits)
   }
 
+  counted = @counted_standing(limits)
+  if counted.is_failure() { return counted }
+  if @drifted.any(wide => wide.is_outside(limits)) { return :far_outside }
+  if @unchecked.any(wide => wide.is_outside(limits)) { return :awaiting_check }
+  counted
+}
+
+// The standing by the readings that count, and no others.
+fn Evidence.counted_standing(self, limits: Limits) -> Standing {
   match @combined {
-    :unknown(gap) => :unknown(gap)
-    :known(range) if range.fits(limits) => :fits
-    :known(_) if @ranges.any(range => range.is_outside(limits)) => :outside_limits
-    :known(_) if not @is_consistent => :readings_disagree
-    :known(_) if @repeats.rule is :worst or @ranges.size >= @repeats.max_readings =>
-      :still_borderline
-    :known(_) => :borderline
+    none => :unknown(@main_gap())
+    some(range) if range.fits(limits) => :fits
+    some(_) if @ranges.any(range => range.is_outside(limits)) => :outside_limits
+    some(_) if not @is_consistent => :readings_disagree
+    some(_) if @repeats.rule is :worst or @ranges.size >= @repeats.max_readings => :still_borderline
+    some(_) => :borderline
   }
+}
+
+// The range that bears out the standing against these limits.
+pub fn Evidence.deciding_range(self, limits: Limits) -> Range? {
+  match @standing(limits) {
+    :outside_limits => lowest_outside(@ranges, limits)
+    :far_outside => lowest_outside(@drifted, limits)
+    :awaiting_check => lowest_outside(@unchecked, limits)
+    :fits | :readings_disagree | :still_borderline | :borderline | :unknown(_) => @combined
+  }
+}
+
+fn lowest_outside(ranges: [Range], limits: Limits) -> Range? {
+  ranges.filter(range => range.is_outside(limits)).min_by(range => (range.low, range.high))
 }
 
 // Whether this has the same readings as `earlier` in any order, or has those and more.
@@ -167,7 +206,7 @@ proof fn order_is_ignored(a: Evidence, b: Evidence) {
   require a.repeats == b.repeats, is_permutation(b.ranges, a.ranges)
 
   claim a.is_consistent == b.is_consistent
-  claim a.combined.range() == b.combined.range()
+  claim a.combined == b.combined
 
   permutation_has_same_items(b.ranges, a.ranges)
   permutation_sum(b.ranges, a.ranges, range => range.low.units)
@@ -175,7 +214,7 @@ proof fn order_is_ignored(a: Evidence, b: Evidence) {
   same_median(b.ranges, a.ranges, range => range.low)
   same_median(b.ranges, a.ranges, range => range.high)
   prove each_must_fit(a.repeats, a.ranges) == each_must_fit(b.repeats, b.ranges)
-  if a.combined is :known(first) and b.combined is :known(second) {
+  if a.combined is some(first) and b.combined is some(second) {
     if not each_must_fit(a.repeats, a.ranges) and a.repeats.rule is :mean {
       prove is_mean(first, a.ranges) and is_mean(second, a.ranges)
     }
@@ -205,9 +244,9 @@ fn overlap(ranges: [Range]) -> Bool {
 }
 
 // A fault of the bench is named first, since measuring again is no use until that's mended.
-fn main_gap(estimates: [Estimate]) -> Gap {
-  if estimates.has(:unknown(:bench_drifted)) { return :bench_drifted }
-  if estimates.has(:unknown(:bench_unchecked)) { return :bench_unchecked }
+fn Evidence.main_gap(self) -> Gap {
+  if not @drifted.is_empty() { return :bench_drifted }
+  if not @unchecked.is_empty() { return :bench_unchecked }
   :not_measured
 }
 

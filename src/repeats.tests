@@ -10,22 +10,21 @@ fn evidence(rule: Rule, readings: [Amount]) -> Evidence {
 
 test "each rule combines the readings in its own way" {
   readings: List<Amount> = [20.25, 20.1, 20.13]
-  expect evidence(:mean, readings).combined == :known(span(20.06, 20.26))
-  expect evidence(:median, readings).combined == :known(span(20.03, 20.23))
-  expect evidence(:worst, readings).combined == :known(span(20, 20.35))
-  expect evidence(:median, [20.25, 20.1]).combined == :known(span(20.075, 20.275))
+  expect evidence(:mean, readings).combined == span(20.06, 20.26)
+  expect evidence(:median, readings).combined == span(20.03, 20.23)
+  expect evidence(:worst, readings).combined == span(20, 20.35)
+  expect evidence(:median, [20.25, 20.1]).combined == span(20.075, 20.275)
 }
 
 test "a mean is rounded outward, on either side of zero" {
-  expect evidence(:mean, [20, 20, 20.001]).combined == :known(span(19.9003, 20.1004))
-  expect evidence(:mean, [-20, -20, -20.001]).combined == :known(span(-20.1004, -19.9003))
+  expect evidence(:mean, [20, 20, 20.001]).combined == span(19.9003, 20.1004)
+  expect evidence(:mean, [-20, -20, -20.001]).combined == span(-20.1004, -19.9003)
 }
 
 test "a mean doesn't overflow when its readings' total would" {
   // Two of these add up to more than a million readings of the largest flaw count do.
   huge: Amount = each(900_000_000_000_000, -900_000_000_000_000)
-  expect evidence(each(:mean, :median), [huge, huge]).combined
-    == :known(span(huge - 0.1, huge + 0.1))
+  expect evidence(each(:mean, :median), [huge, huge]).combined == span(huge - 0.1, huge + 0.1)
 }
 
 test "a retest can settle a borderline reading" {
@@ -56,12 +55,19 @@ test "beyond the plan's number of readings, every one has to fit" {
 
 test "readings that don't count use up no retests" {
   repeats = Repeats { rule: :mean, max_readings: 2 }
-  void: List<Estimate> = [
-    :unknown(:not_measured),
-    :unknown(:bench_drifted),
-    :unknown(:bench_unchecked),
-  ]
+  void: List<Estimate> = [:not_measured, :drifted(span(19.5, 20.5)), :unchecked(span(19.5, 20.5))]
   expect Evidence(repeats, void).standing(limits) == :unknown(:bench_drifted)
   expect Evidence(repeats, void + [:known(span(20.2, 20.4))]).standing(limits) == :borderline
   expect Evidence(repeats, []).standing(limits) == :unknown(:not_measured)
+}
+
+test "the lowest wide range that gives the reason is the one shown" {
+  repeats = Repeats { rule: :mean, max_readings: 3 }
+  held: List<Estimate> = [:known(span(20, 20.2)), :unchecked(span(30, 31)), :unchecked(span(1, 2))]
+  expect Evidence(repeats, held).standing(limits) == :awaiting_check
+  expect Evidence(repeats, held).deciding_range(limits) == span(1, 2)
+
+  lost = held + [:drifted(span(35, 36)), :drifted(span(25, 26)), :drifted(span(19, 19.7))]
+  expect Evidence(repeats, lost).standing(limits) == :far_outside
+  expect Evidence(repeats, lost).deciding_range(limits) == span(25, 26)
 }
