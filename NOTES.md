@@ -58,7 +58,9 @@ SPEC.md is a brief, so these were decided here. The factory's quality engineer s
   of `max_readings`. Two identical rows are two readings.
 - Flaw counts have no uncertainty, so counts that differ disagree, and the highest stands.
 - The nearest label is the one with the smallest error in the worse of the two directions, measured
-  from the middle of the lens's ranges. A tie goes to the earlier label in the catalog.
+  from the middle of the lens's ranges. A tie goes to the earlier label in the catalog. If no
+  reading of power, or of cylinder, counts, it's measured from halfway between the lowest and the
+  highest ends of that measure's wide ranges, if it has any.
 - A lens is remeasured if it gets no label but hasn't lost them all. It's reported against the nearest
   label that it has neither lost nor is held back from, or failing that, the nearest that it's held
   back from. Its deciding measure, like a rejected lens's, is the worst against that label, in the

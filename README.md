@@ -19,7 +19,7 @@ prints
     L004,label,+20.0 D,power,fits,20.11,20.29,19.7,20.3,2
     L005,reject,,sharpness,outside_limits,0.36,0.4,0.43,,2
     L006,reject,,marker,outside_limits,7,9,,5,1
-    L007,remeasure,,power,bench_drifted,,,19.7,20.3,0
+    L007,remeasure,,power,bench_drifted,,,20.2,20.8,0
 
 `low` to `high` is the lens's range in the deciding measure, `min` to `max` is what the label allows,
 and `readings` is how many readings of that measure counted. For a labeled lens, the deciding

@@ -79,7 +79,7 @@ fn Lens.prospect(self, label: Label) -> Prospect {
 }
 
 // Four times the larger of the errors in the two directions, if the lens had this label. It's taken
-// from the middle of each range, and leaves out a measure that's unknown.
+// from the middle of each range, and leaves out a measure that was never read.
 pub fn Lens.distance(self, label: Label) -> Amount {
   claim if @meets(label) { result.units == @worse_error(label) }
 
@@ -87,7 +87,7 @@ pub fn Lens.distance(self, label: Label) -> Amount {
 }
 
 fn twice_error(evidence: Evidence, nominal: Amount) -> Amount {
-  range = evidence.combined else return 0
+  range = evidence.best_guess else return 0
   (range.low + range.high - nominal * 2).abs()
 }
 

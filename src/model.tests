@@ -279,8 +279,11 @@ fn model_grade(lot: Lot, serial: Str, label: Label, measure: Measure) -> Grade {
 fn model_distance(lot: Lot, serial: Str, label: Label) -> Int {
   errors = [(Measure.power, label.power), (Measure.cylinder, label.cylinder)].map(
     ((measure, nominal)) => {
-      (low, high) =
-        model_combined(lot.plan.repeats, model_ranges(lot, serial, measure)) else return 0
+      wide = model_ranges(lot, serial, measure, :drifted)
+        + model_ranges(lot, serial, measure, :unchecked)
+      ends = wide.flat_map(range => [range.0, range.1])
+      (low, high) = model_combined(lot.plan.repeats, model_ranges(lot, serial, measure))
+        else (ends.min() else return 0, ends.max() else return 0)
       (low + high) * 2 - fine(nominal) * 4
     }
   )

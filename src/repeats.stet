@@ -34,9 +34,11 @@ pub type Evidence {
   pub readonly unchecked: List<Range>,  // and those from a bench that's missing a check
   pub readonly combined: Range?,        // of the readings that count
   pub readonly is_consistent: Bool,
+  pub readonly best_guess: Range?,  // `combined`, or failing that, the span of the wide ranges
 }
   claim (@combined is none) == @ranges.is_empty()
   claim @is_consistent == agree(@ranges)
+  claim if @combined is not none { @best_guess == @combined }
   claim if @combined is some(range) { is_fair_summary(range, @ranges) }
   claim if @combined is some(range) and each_must_fit(@repeats, @ranges) { covers(range, @ranges) }
   claim if @combined is some(range) and not each_must_fit(@repeats, @ranges) {
@@ -118,7 +120,12 @@ pub fn Evidence.new(repeats: Repeats, estimates: [Estimate]) -> Evidence {
   }
 
   combined: Range? = if ranges.is_empty() { none } else { combine(rule, ranges) }
-  Evidence { repeats, ranges, drifted, unchecked, combined, is_consistent }
+  best_guess = combined else span_of(drifted + unchecked)
+  Evidence { repeats, ranges, drifted, unchecked, combined, is_consistent, best_guess }
+}
+
+fn span_of(ranges: [Range]) -> Range? {
+  if ranges.is_empty() { none } else { Range.covering(ranges) }
 }
 
 // Whether a reading that doesn't count is wholly outside the limits, even by its wide range.

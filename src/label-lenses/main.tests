@@ -34,7 +34,7 @@ test "the example" with scenarios {
     L004,label,+20.0 D,power,fits,20.11,20.29,19.7,20.3,2
     L005,reject,,sharpness,outside_limits,0.36,0.4,0.43,,2
     L006,reject,,marker,outside_limits,7,9,,5,1
-    L007,remeasure,,power,bench_drifted,,,19.7,20.3,0
+    L007,remeasure,,power,bench_drifted,,,20.2,20.8,0
     """
   with_example(() => {
     expect run_command(arguments) == CommandResult { stdout: "{report_header}{rows}\n" }
@@ -259,6 +259,18 @@ test "a failed retest holds a lens back until its closing check is recorded" wit
       == "A,reject,,sharpness,outside_limits,0.08,0.12,0.43,,2"
     expect report_on(["REF-15,3,15.002,15.002,0.2"], lenses)
       == "A,label,+20.0 D,cylinder,fits,0,0.1,,0.25,2"
+  })
+}
+
+test "when no reading counts, the nearest label is found from the wide ranges" with scenarios {
+  with_example(() => {
+    expect report_on([drifted_check], ["A,1,35,35,,0.5,0"])
+      == "A,reject,,power,far_outside,34.55,35.45,20.7,21.3,0"
+    expect report_on([], ["A,3,21,21,,0.5,0"]) == "A,remeasure,,power,bench_unchecked,,,20.7,21.3,0"
+
+    // This is near the toric label, so it's blamed for its sharpness and not for its cylinder.
+    expect report_on([], ["A,3,19.25,20.75,0,0.1,0"])
+      == "A,remeasure,,sharpness,awaiting_check,0.04,0.16,0.43,,0"
   })
 }
 
