@@ -67,6 +67,9 @@ fn Lens.prospect(self, label: Label) -> Prospect {
   claim (result is :fits) == @meets(label)
   claim (result is :ruled_out) == @has_failed(label)
 
+  // Power rules out most of a catalog, and it's faster to test it before the loop.
+  if @standing(label, :power).is_failure() { return :ruled_out }
+
   var prospect: Prospect = :fits
   for measure in Measure.all {
     standing = @standing(label, measure)
