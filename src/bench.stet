@@ -1,7 +1,9 @@
 // Turns a reading into the range of true values that it allows, given the bench's drift and
 // uncertainty.
 import ./measures { Degrees, Diopters, Measure, amount }
-import ./physics { bench_error, could_be, counts, drift_limit, is_checked, only_adds_checks, shown }
+import ./physics {
+  bench_error, could_be, could_roughly_be, counts, drift_limit, is_checked, only_adds_checks, shown,
+}
 import ./plans { MaxDrift, Plan, Reference, Uncertainty }
 import ./ranges { Amount, Range }
 import ./readings { LensReading, ReferenceReading }
@@ -196,7 +198,28 @@ pub proof fn range_is_exact(
   }
 }
 
-// New checks of the bench change nothing about a reading that already counts.
+// A wide range has all the true values that a bench that can't be trusted could have read so, and
+// no others. An ordinary range has none beyond those.
+pub proof fn wide_range_is_exact(
+  bench: Bench,
+  plan: Plan,
+  checks: [ReferenceReading],
+  reading: LensReading,
+  measure: Measure,
+  truth: Amount,
+) {
+  require bench.is_from(plan, checks)
+
+  claim if bench.estimate(reading, measure) is :drifted(wide) | :unchecked(wide) {
+    wide.has(truth) == could_roughly_be(plan, checks, reading, measure, truth.units)
+  }
+
+  claim if bench.estimate(reading, measure) is :known(range) and range.has(truth) {
+    could_roughly_be(plan, checks, reading, measure, truth.units)
+  }
+}
+
+// New checks of the bench change nothing about a reading whose batch already had both.
 pub proof fn estimate_is_kept(
   plan: Plan,
   bench: Bench,
@@ -209,7 +232,7 @@ pub proof fn estimate_is_kept(
   require bench.is_from(plan, checks), later.is_from(plan, later_checks)
   require only_adds_checks(checks, later_checks)
 
-  claim if bench.estimate(reading, measure) is :known(_) {
+  claim if bench.estimate(reading, measure) is :known(_) | :drifted(_) {
     later.estimate(reading, measure) == bench.estimate(reading, measure)
   }
 

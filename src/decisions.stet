@@ -16,7 +16,8 @@ pub data Lens {
   flaws: Evidence,
 }
 
-// Whether each measure has the range of every one of these readings that counts, and no others.
+// Whether each measure has the range or the wide range of every one of these readings, and no
+// others.
 pub spec fn Lens.is_from(self, bench: Bench, repeats: Repeats, readings: [LensReading]) -> Bool {
   every measure: Measure {
     @evidence(measure).repeats == repeats
@@ -24,6 +25,14 @@ pub spec fn Lens.is_from(self, bench: Bench, repeats: Repeats, readings: [LensRe
         == readings
           .map(reading => bench.estimate(reading, measure))
           .filter_map(estimate => estimate.range())
+      and @evidence(measure).drifted
+        == readings
+          .map(reading => bench.estimate(reading, measure))
+          .filter_map(estimate => estimate.drifted_range())
+      and @evidence(measure).unchecked
+        == readings
+          .map(reading => bench.estimate(reading, measure))
+          .filter_map(estimate => estimate.unchecked_range())
   }
 }
 
@@ -64,7 +73,8 @@ type Prospect = fits | undecided | held_back | ruled_out
 
 fn Lens.prospect(self, label: Label) -> Prospect {
   claim (result is :fits) == every measure: Measure { @standing(label, measure) is :fits }
-  claim (result is :fits) == @meets(label)
+  claim (result is :fits) == @may_have(label)
+  claim (result is :held_back) == (@is_held_from(label) and not @has_failed(label))
   claim (result is :ruled_out) == @has_failed(label)
 
   // Power rules out most of a catalog, and it's faster to test it before the loop.
@@ -140,22 +150,33 @@ pub spec fn Lens.has_failed(self, label: Label) -> Bool {
   any measure: Measure { @standing(label, measure).is_failure() }
 }
 
+pub spec fn Lens.is_held_from(self, label: Label) -> Bool {
+  any measure: Measure { @standing(label, measure) is :awaiting_check }
+}
+
+// Whether the readings that count meet the label, and no wide range is wholly outside it.
+pub spec fn Lens.may_have(self, label: Label) -> Bool {
+  @meets(label) and every measure: Measure {
+    if label.limits(measure) is some(limits) { not @evidence(measure).is_far_from(limits) }
+  }
+}
+
 pub fn decide(plan: Plan, lens: Lens) -> Decision {
   require not plan.catalog.is_empty()
 
-  // A label is given just when the lens meets one, and it's the nearest of those.
-  claim (result.outcome is :label(_)) == any label in plan.catalog { lens.meets(label) }
-  claim if result.outcome is :label(given) { plan.catalog.has(given) and lens.meets(given) }
+  // A label is given just when the lens may have one, and it's the nearest of those.
+  claim (result.outcome is :label(_)) == any label in plan.catalog { lens.may_have(label) }
+  claim if result.outcome is :label(given) { plan.catalog.has(given) and lens.may_have(given) }
   claim if result.outcome is :label(given) {
     every label in plan.catalog {
-      if lens.meets(label) { lens.worse_error(given) <= lens.worse_error(label) }
+      if lens.may_have(label) { lens.worse_error(given) <= lens.worse_error(label) }
     }
   }
 
   // A tie goes to the earlier label.
   claim if result.outcome is :label(given) {
     every at, label in plan.catalog {
-      if lens.meets(label) and lens.worse_error(label) == lens.worse_error(given) {
+      if lens.may_have(label) and lens.worse_error(label) == lens.worse_error(given) {
         plan.catalog[..at + 1].has(given)
       }
     }
@@ -172,6 +193,11 @@ pub fn decide(plan: Plan, lens: Lens) -> Decision {
 
   // A lens is scrapped just when it has failed every label.
   claim (result.outcome is :reject) == every label in plan.catalog { lens.has_failed(label) }
+
+  // It's said to await a check just when no label is open to it without one.
+  claim (result.finding.standing is :awaiting_check)
+    == (result.outcome is :remeasure
+      and every label in plan.catalog { lens.has_failed(label) or lens.is_held_from(label) })
 
   // The measure that's named bears the outcome out.
   claim result.finding.standing
@@ -202,7 +228,9 @@ pub proof fn rejection_is_final(plan: Plan, earlier: Lens, later: Lens) {
   require not plan.catalog.is_empty()
   require every measure: Measure { later.evidence(measure).extends(earlier.evidence(measure)) }
 
-  claim if decide(plan, earlier).outcome is :reject { decide(plan, later).outcome is :reject }
+  claim if decide(plan, earlier) returns before and decide(plan, later) returns after {
+    if before.outcome is :reject { after.outcome is :reject }
+  }
 
   prove every label in plan.catalog {
     every measure: Measure {
@@ -214,6 +242,16 @@ pub proof fn rejection_is_final(plan: Plan, earlier: Lens, later: Lens) {
     if label.limits(measure) is some(limits) {
       failure_is_final(earlier.evidence(measure), later.evidence(measure), limits)
     }
+  }
+
+  prove every label in plan.catalog {
+    if earlier.has_failed(label) { later.has_failed(label) }
+  }
+
+  if decide(plan, earlier) returns first and first.outcome is :reject {
+    prove every label in plan.catalog { earlier.has_failed(label) }
+    prove every label in plan.catalog { later.has_failed(label) }
+    if decide(plan, later) returns second { prove second.outcome is :reject }
   }
 }
 

@@ -1,9 +1,11 @@
 // What a caller of `label_lenses` can rely on, in terms of the plan and the rows that it passes.
 // None of this runs.
-import ./bench { Bench, Estimate, counts_on_a_good_bench, estimate_is_kept, range_is_exact }
+import ./bench {
+  Bench, Estimate, counts_on_a_good_bench, estimate_is_kept, range_is_exact, wide_range_is_exact,
+}
 import ./decisions { Lens, decide, rejection_is_final }
 import ./labeling { label_lenses, rows_of }
-import ./measures { Diopters, Measure }
+import ./measures { Diopters, Measure, amount }
 import ./physics {
   could_be, could_roughly_be, could_show, counts, has_drifted, is_checked, keeps_promise,
   only_adds_checks,
@@ -110,6 +112,20 @@ pub proof fn no_reading_is_forgotten(
 
   claim if label_lenses(plan, checks, rows) returns decided {
     if decided.get(row.serial)?.outcome is some(:label(given)) { given != label }
+  }
+
+  if label_lenses(plan, checks, rows) returns decided and decided.has(row.serial) {
+    bench = Bench(plan, checks)
+    history = rows_of(row.serial, rows)
+    lens = Lens(bench, plan.repeats, history)
+    prove decided[row.serial] == decide(plan, lens)
+    if decided[row.serial].outcome is :label(given) and given == label {
+      prove lens.is_from(bench, plan.repeats, history)
+      prove history.has(row)
+      known_has(history, other => bench.estimate(other, measure), row)
+      wide_has(history, other => bench.estimate(other, measure), row)
+      row_is_outside(plan, bench, checks, row, measure, label)
+    }
   }
 }
 
@@ -246,6 +262,44 @@ proof fn row_could_show(
   claim could_show(plan, label, power)
 }
 
+proof fn row_is_outside(
+  plan: Plan,
+  bench: Bench,
+  checks: [ReferenceReading],
+  row: LensReading,
+  measure: Measure,
+  label: Label,
+) {
+  require bench.is_from(plan, checks)
+  require every truth: Amount {
+    if could_roughly_be(plan, checks, row, measure, truth.units) {
+      not keeps_promise(label, measure, truth.units)
+    }
+  }
+
+  claim bench.estimate(row, measure) is :known(range) | :drifted(range) | :unchecked(range)
+    and label.limits(measure) is some(limits)
+    and range.is_outside(limits)
+
+  // If any value in the row's range would keep the promise, the one nearest to the ideal would.
+  ideal: Amount = match measure {
+    :power => amount(label.power)
+    :cylinder => amount(label.cylinder)
+    :sharpness => 1
+    :marker | :flaws => 0
+  }
+
+  prove keeps_promise(label, measure, ideal.units)
+  prove not could_roughly_be(plan, checks, row, measure, ideal.units)
+  counts_on_a_good_bench(bench, plan, checks, row, measure)
+  if bench.estimate(row, measure) is :known(range) | :drifted(range) | :unchecked(range) {
+    nearest = min(max(ideal, range.low), range.high)
+    wide_range_is_exact(bench, plan, checks, row, measure, nearest)
+    prove could_roughly_be(plan, checks, row, measure, nearest.units)
+    prove not keeps_promise(label, measure, nearest.units)
+  }
+}
+
 proof fn estimates_are_kept(
   plan: Plan,
   bench: Bench,
@@ -259,7 +313,7 @@ proof fn estimates_are_kept(
   require only_adds_checks(checks, later_checks)
 
   claim every row in history {
-    if bench.estimate(row, measure) is :known(_) {
+    if bench.estimate(row, measure) is :known(_) | :drifted(_) {
       later.estimate(row, measure) == bench.estimate(row, measure)
     }
   } by {
@@ -293,6 +347,21 @@ proof fn known_has(
   claim if estimate(row) is :known(range) { known(history.map(estimate)).has(range) }
 }
 
+spec fn drifted(estimates: [Estimate]) -> [Range] {
+  estimates.filter_map(estimate => estimate.drifted_range())
+}
+
+spec fn unchecked(estimates: [Estimate]) -> [Range] {
+  estimates.filter_map(estimate => estimate.unchecked_range())
+}
+
+proof fn wide_has(history: [LensReading], estimate: fn(LensReading) -> Estimate, row: LensReading) {
+  require history.has(row)
+
+  claim if estimate(row) is :drifted(wide) { drifted(history.map(estimate)).has(wide) }
+  claim if estimate(row) is :unchecked(wide) { unchecked(history.map(estimate)).has(wide) }
+}
+
 // `was` and `now` give what a row says in the earlier run and in the later one.
 proof fn record_grows(
   history: [LensReading],
@@ -303,15 +372,36 @@ proof fn record_grows(
 ) {
   require is_permutation(later_history, history + retests)
   require every row in history {
-    if was(row) is :known(_) { now(row) == was(row) }
+    if was(row) is :known(_) | :drifted(_) { now(row) == was(row) }
   }
 
+  claim every wide in drifted(history.map(was)) { drifted(later_history.map(now)).has(wide) }
   claim is_permutation(known(later_history.map(now)), known(history.map(was)))
     or (known(later_history.map(now)).size > known(history.map(was)).size
       and every range in known(history.map(was)) { known(later_history.map(now)).has(range) })
 
+  drifted_kept(history.map(was), history.map(now), retests.map(now), later_history.map(now))
   known_reordered(later_history.map(now), history.map(now) + retests.map(now))
   known_kept(history.map(was), history.map(now))
+}
+
+proof fn drifted_kept(was: [Estimate], now: [Estimate], added: [Estimate], later: [Estimate]) {
+  require was.size == now.size, is_permutation(later, now + added)
+  require every at in 0..was.size {
+    if was[at] is :drifted(_) { now[at] == was[at] }
+  }
+
+  claim every wide in drifted(was) { drifted(later).has(wide) } by {
+    drifted_has(was, wide)
+    prove now.has(:drifted(wide))
+    permutation_has_same_items(later, now + added)
+    prove later.has(:drifted(wide))
+    drifted_has(later, wide)
+  }
+}
+
+proof fn drifted_has(estimates: [Estimate], wide: Range) {
+  claim drifted(estimates).has(wide) == estimates.has(:drifted(wide))
 }
 
 proof fn known_reordered(a: [Estimate], b: [Estimate]) {

@@ -192,9 +192,11 @@ fn lowest_outside(ranges: [Range], limits: Limits) -> Range? {
   ranges.filter(range => range.is_outside(limits)).min_by(range => (range.low, range.high))
 }
 
-// Whether this has the same readings as `earlier` in any order, or has those and more.
+// Whether this has the same readings as `earlier` in any order, or has those and more. That leaves
+// out the unchecked ones, which a check may have explained since.
 pub spec fn Evidence.extends(self, earlier: Evidence) -> Bool {
   @repeats == earlier.repeats
+    and (every wide in earlier.drifted { @drifted.has(wide) })
     and (is_permutation(@ranges, earlier.ranges)
       or (@ranges.size > earlier.ranges.size
         and every range in earlier.ranges { @ranges.has(range) }))
