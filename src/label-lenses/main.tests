@@ -281,6 +281,24 @@ test "a remeasured lens is reported against a label that it isn't held back from
   })
 }
 
+test "a retest can't escape its record when a spreadsheet drops its zeros" with scenarios {
+  with_example(() => {
+    write_file("references", reference_header + [0, 1, 2].map(good_check).join("\n"))
+    expect refusal("lenses", lens_header + "007,1,20,20,,0.1,0\n7,2,20,20,,0.5,0\n")
+      == "the serials 007 and 7 differ only in leading zeros"
+    expect refusal("lenses", lens_header + "0,1,20,20,,0.1,0\n000,2,20,20,,0.5,0\n")
+      == "the serials 0 and 000 differ only in leading zeros"
+  })
+}
+
+test "other serials with zeros are separate lenses, and are printed as written" with scenarios {
+  serials = ["007", "70", "A007", "A7"]
+  with_example(() => {
+    expect report_on([good_check(0)], serials.map(serial => "{serial},2,20,20,,0.5,0"))
+      == serials.map(serial => "{serial},label,+20.0 D,cylinder,fits,0,0.1,,0.25,1").join("\n")
+  })
+}
+
 test "a report that nobody received is an error" with scenarios {
   with_example(() => {
     process = start_command(arguments)
