@@ -24,7 +24,7 @@ pub fn label_lenses(
         any lens in plan.references { lens.name == check.reference }
       })
       and every a in readings {
-        every b in readings { not differ_only_in_case(a.serial, b.serial) }
+        every b in readings { not may_be_one_lens(a.serial, b.serial) }
       })
 
   // Every serial that was read has a decision, and no other does. A Map has each key just once.
@@ -78,13 +78,21 @@ pub spec fn rows_of(serial: Serial, readings: [LensReading]) -> [LensReading] {
   readings.filter(reading => reading.serial == serial)
 }
 
-spec fn differ_only_in_case(a: Serial, b: Serial) -> Bool {
-  a != b and a.upper_ascii() == b.upper_ascii()
+spec fn may_be_one_lens(a: Serial, b: Serial) -> Bool {
+  (a != b and a.upper_ascii() == b.upper_ascii()) or is_padded(a, b) or is_padded(b, a)
+}
+
+// Whether `short` is digits alone, and `long` is the same with zeros in front.
+spec fn is_padded(long: Serial, short: Serial) -> Bool {
+  zeros = long.size - short.size
+  zeros > 0
+    and (every at in 0..zeros { long[at] == '0' })
+    and every at in 0..short.size { short[at] is '0'..='9' and long[zeros + at] == short[at] }
 }
 
 fn refuse_ambiguous(serials: [Serial]) {
   claim succeeds == every a in serials {
-    every b in serials { not differ_only_in_case(a, b) }
+    every b in serials { not may_be_one_lens(a, b) }
   }
 
   var spellings = Map<Text, Serial>()

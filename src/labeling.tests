@@ -51,6 +51,34 @@ test "a retest can't escape its record by another spelling" {
   expect Serial.of("27-0109/a.1") is not none
 }
 
+test "two serials are refused just when they're one number, or one text in any case" {
+  characters = ["0", "7", "A", "a"]
+  var serials = List<Text>()
+  for first in characters {
+    for second in ["", "0", "7", "A"] {
+      for third in ["", "0", "7"] { serials.push_unique("{first}{second}{third}") }
+    }
+  }
+
+  for a in serials {
+    for b in serials {
+      is_one_number = a.to_int() is some(number) and b.to_int() == number
+      if a != b and (is_one_number or a.lower_ascii() == b.lower_ascii()) {
+        expect outcomes([lens(22, serial: a), lens(20, serial: b)]) fails AmbiguousSerials(_)
+      } else {
+        expect outcomes([lens(20, serial: a), lens(20, serial: b)]).ends_with("{b}=20")
+      }
+    }
+  }
+}
+
+test "serials too long for a number are compared digit by digit" {
+  long = "9".repeat(40)
+  expect outcomes([lens(22, serial: "00{long}"), lens(20, serial: long)]) fails AmbiguousSerials(_)
+  expect outcomes([lens(20, serial: "{long}1"), lens(20, serial: "{long}2")])
+    == "{long}1=20 {long}2=20"
+}
+
 test "a bad plan decides nothing" {
   expect label_lenses(Plan { ..sample_plan(), catalog: [] }, checks, [
     lens(20),
