@@ -31,8 +31,8 @@ SPEC.md is a brief, so these were decided here. The factory's quality engineer s
 9. **Does the marker's sign mean anything?** No, since a lens may be seated either way up. So +4.5
    and -3 degrees agree within an uncertainty of 1, and their mean of 3.75 fits a tolerance of 5.
    If the same side is always up, they contradict each other, and that lens should be rejected.
-10. **Are 007 and 7 one lens?** No, they're two, so a retest under one doesn't see a failure under
-    the other. If serials can lose their zeros, such a pair should stop the run, as A1 and a1 do.
+10. **Are 007 and 7 one lens?** They may be, so two serials of digits alone that differ only in
+    leading zeros stop the run, as A1 and a1 do. A007 and A7 are two lenses.
 
 ## Rules that must always hold
 1. A lens gets a label only when its whole uncertainty range fits every limit of that label. That

@@ -80,10 +80,10 @@ your bench doesn't keep the directions apart, add that much to `uncertainty.cyli
 45 degrees to them reads the same in both, and would get a spherical label.
 
 **Add retests to the same files, and run them again.** Nothing is remembered between runs, so a
-failure that's left out of the file isn't seen. Nor is one under another spelling of the serial, as
-when a spreadsheet saves 007 as 7. A row that's pasted twice counts twice. Record each batch's
-closing check first, since until then a retest's power, cylinder and sharpness can only hold a lens
-back.
+failure that's left out of the file isn't seen. Nor is one under another spelling of the serial,
+though the run stops if two serials differ only in case, or are digits alone and differ only in
+leading zeros, as 007 and 7 do. A row that's pasted twice counts twice. Record each batch's closing
+check first, since until then a retest's power, cylinder and sharpness can only hold a lens back.
 
 ## The library
 It works on plain values, and reaches no files. lens_labeling.stet has all that a caller can use.
@@ -116,7 +116,8 @@ in src/physics.stet, and the promises that span the whole library are in src/gua
   label's limits. It gets the one with the least error in the worse direction, and the earlier in a tie.
 - Every serial that was read has exactly one decision, made from all of its readings and no others.
 - Input that was read is refused exactly when the plan has one of the faults in NOTES.md, a
-  reference lens isn't in the plan, or two serials differ only in case.
+  reference lens isn't in the plan, or two serials differ only in case or, if they're digits alone,
+  in leading zeros.
 
 **The bench**
 - Power, cylinder and sharpness each count exactly when they were measured, a reference lens was

@@ -8,7 +8,10 @@ import ./readings { LensReading, ReferenceReading, Serial }
 pub data AmbiguousSerials { first: Text, second: Text }
 
 pub AmbiguousSerials is Shown {
-  fn text(self) -> Text { "the serials {@first} and {@second} differ only in case" }
+  fn text(self) -> Text {
+    difference = if is_number(@first) { "leading zeros" } else { "case" }
+    "the serials {@first} and {@second} differ only in {difference}"
+  }
 }
 
 // Callers reach this through lens_labeling.stet, which says how to use it.
@@ -97,12 +100,19 @@ fn refuse_ambiguous(serials: [Serial]) {
 
   var spellings = Map<Text, Serial>()
   for at, serial in serials {
-    invariant every earlier in serials[..at] { spellings.get(earlier.upper_ascii()) == earlier }
+    invariant every earlier in serials[..at] { spellings.get(plain_spelling(earlier)) == earlier }
     invariant every key, spelling in spellings {
-      serials.has(spelling) and key == spelling.upper_ascii()
+      serials.has(spelling) and key == plain_spelling(spelling)
     }
 
-    first = spellings.get_or_insert(serial.upper_ascii(), serial)
+    first = spellings.get_or_insert(plain_spelling(serial), serial)
     if first != serial { fail AmbiguousSerials { first, second: serial } }
   }
 }
+
+// What's left of a serial however it was typed, and whether or not a spreadsheet dropped its zeros.
+fn plain_spelling(serial: Serial) -> Text {
+  if is_number(serial) { serial.trim_start_chars("0") } else { serial.upper_ascii() }
+}
+
+fn is_number(serial: Str) -> Bool { serial.bytes.all(byte => byte.is_digit()) }
