@@ -44,6 +44,18 @@ awk 'BEGIN {
 "$PROGRAM" plan.json references.csv lenses.csv > report.csv
 cut -d, -f1-3 report.csv | cmp - expected
 
+# With no checks at all, every lens is remeasured, and the blurred ones are held back.
+head -n 1 references.csv > unchecked.csv
+"$PROGRAM" plan.json unchecked.csv lenses.csv > report.csv
+test "$(grep -c ',remeasure,,sharpness,awaiting_check,' report.csv)" = 20000
+test "$(grep -c ',remeasure,,power,bench_unchecked,' report.csv)" = 180000
+
+# On a bench that has drifted in sharpness, the blurred ones are rejected despite their retests.
+sed 's/,0.6$/,0.55/' references.csv > drifted.csv
+"$PROGRAM" plan.json drifted.csv lenses.csv > report.csv
+test "$(grep -c ',reject,,sharpness,far_outside,' report.csv)" = 20000
+test "$(grep -c ',remeasure,,sharpness,bench_drifted,' report.csv)" = 180000
+
 # One lens is read a million times with the largest flaw count, and the plan averages them all.
 sed 's/"median", "max_readings": 3/"mean", "max_readings": 1000000/' plan.json > endless.json
 awk 'BEGIN {
