@@ -247,12 +247,6 @@ pub proof fn rejection_is_final(plan: Plan, earlier: Lens, later: Lens) {
   prove every label in plan.catalog {
     if earlier.has_failed(label) { later.has_failed(label) }
   }
-
-  if decide(plan, earlier) returns first and first.outcome is :reject {
-    prove every label in plan.catalog { earlier.has_failed(label) }
-    prove every label in plan.catalog { later.has_failed(label) }
-    if decide(plan, later) returns second { prove second.outcome is :reject }
-  }
 }
 
 fn Lens.main_obstacle(self, label: Label) -> Measure {

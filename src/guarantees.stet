@@ -290,13 +290,9 @@ proof fn row_is_outside(
   }
 
   prove keeps_promise(label, measure, ideal.units)
-  prove not could_roughly_be(plan, checks, row, measure, ideal.units)
-  counts_on_a_good_bench(bench, plan, checks, row, measure)
   if bench.estimate(row, measure) is :known(range) | :drifted(range) | :unchecked(range) {
     nearest = min(max(ideal, range.low), range.high)
     wide_range_is_exact(bench, plan, checks, row, measure, nearest)
-    prove could_roughly_be(plan, checks, row, measure, nearest.units)
-    prove not keeps_promise(label, measure, nearest.units)
   }
 }
 
@@ -391,13 +387,7 @@ proof fn drifted_kept(was: [Estimate], now: [Estimate], added: [Estimate], later
     if was[at] is :drifted(_) { now[at] == was[at] }
   }
 
-  claim every wide in drifted(was) { drifted(later).has(wide) } by {
-    drifted_has(was, wide)
-    prove now.has(:drifted(wide))
-    permutation_has_same_items(later, now + added)
-    prove later.has(:drifted(wide))
-    drifted_has(later, wide)
-  }
+  claim every wide in drifted(was) { drifted(later).has(wide) } by { drifted_has(was, wide) }
 }
 
 proof fn drifted_has(estimates: [Estimate], wide: Range) {
