@@ -1,7 +1,7 @@
 # Notes
 
 ## Open questions about the spec
-SPEC.md is a brief, so these were decided here. The factory's quality engineer should confirm them.
+None is open. SPEC.md is a brief, and the owner has decided these:
 
 1. **May good retests outweigh a clear failure?** No, whatever rule is supplied. A reading whose
    whole range is outside a label's limits rules that label out for good. So a lens that fails
@@ -19,20 +19,17 @@ SPEC.md is a brief, so these were decided here. The factory's quality engineer s
    drift that it shows is within the limit.
 5. **Does averaging shrink the uncertainty?** No. The supplied figure may be mostly systematic.
 6. **What is a surface flaw?** A count, with no uncertainty. Size and position aren't graded.
-7. **Are the two directions fixed on the bench?** Yes: `power_1` and `power_2` are taken to be the
-   same two directions in every lens row and reference row. If the bench sorts them, a lens can get
-   a label that it doesn't fit, unless the plan allows for that as README.md says. Allowing for
-   either order in every run would leave the cylinder uncorrected, and scrap good lenses.
-   Each lens is also taken to be turned so that its meridians lie along them. Two directions can't
-   show whether it was.
+7. **Are the two directions fixed on the bench?** Yes: `power_1` and `power_2` are the same two
+   directions in every lens row and reference row, and each lens is turned so that its meridians lie
+   along them.
 8. **What if only one of a row's two powers was read?** The run stops, since dropping that power
-   could erase a failure. If the bench often gives such rows, the alternative is to let one power
-   rule out the labels that it contradicts, which needs an uncertainty for a single direction.
-9. **Does the marker's sign mean anything?** No, since a lens may be seated either way up. So +4.5
-   and -3 degrees agree within an uncertainty of 1, and their mean of 3.75 fits a tolerance of 5.
-   If the same side is always up, they contradict each other, and that lens should be rejected.
+   could erase a failure.
+9. **Does the marker's sign mean anything?** No, since either side of a lens may be up. So +4.5 and
+   -3 degrees agree within an uncertainty of 1, and their mean of 3.75 fits a tolerance of 5.
 10. **Are 007 and 7 one lens?** They may be, so two serials of digits alone that differ only in
     leading zeros stop the run, as A1 and a1 do. A007 and A7 are two lenses.
+11. **What of a row that's pasted twice, or a file that's cut short in its last number?** Neither is
+    noticed. And `borderline` may ask for a retest that can no longer pass.
 
 ## Rules that must always hold
 1. A lens gets a label only when its whole uncertainty range fits every limit of that label. That
@@ -74,8 +71,8 @@ SPEC.md is a brief, so these were decided here. The factory's quality engineer s
   `far_outside` never shows a range from a batch that's missing a check.
 - A plan is for one lens model, so any lens may get any label in it. A label with no
   `marker_tolerance` ignores the marks.
-- A serial is printable ASCII with no spaces, and begins with a letter or a digit. Two serials that
-  differ only in case stop the run, since they may be one lens.
+- A serial is printable ASCII with no spaces, and begins with a letter or a digit. It's printed as it
+  was written.
 - One malformed row stops the whole run. Columns are found by name, and extra ones are ignored.
 - A cell with a line break and as many commas as a row has stops the run too, since stray quotes may
   have hidden a row in it.

@@ -3,7 +3,7 @@
 Decides which catalog power each cataract lens may be labeled with. It corrects the test bench's
 readings for drift, allows for their uncertainty, combines repeated readings and compares each lens
 with the catalog. Every serial number gets a label, a request for remeasurement or a rejection, with
-the measure that decided it. NOTES.md has the choices that the factory should confirm.
+the measure that decided it. NOTES.md has the choices that the owner has made.
 
 ## The command
 
@@ -36,17 +36,17 @@ measure is the one that came closest to a limit.
 | `borderline` | remeasure | The range crosses a limit, and a retest may settle it. |
 | `fits` | label | Every range is within the label's limits. |
 
-A power, cylinder or sharpness that was read on a drifted or unchecked bench doesn't count, but it has
-a **wide range**. That's like an ordinary range, but allows for a bench error either way of
-`max_drift` plus the largest error on the reference readings beside the batch. A lens never gets a
-label if a wide range is wholly outside its limits. This has two limits of its own:
+A power, cylinder or sharpness that was read on a drifted or unchecked bench doesn't count, but it
+has a **wide range**. That's like an ordinary range, but allows for a bench error either way of
+`max_drift` plus the largest error on any reference readings beside the batch. A lens never gets a
+label if a wide range is wholly outside that label's limits. That rule has two limits:
 - A reading whose wide range reaches a label's limits, or just touches them, says nothing against
   that label. The further off the bench was, the more it excuses.
 - A lens that's held back for a check that was never made has to be set aside.
 
 The command exits with 0 once every lens has an outcome, with 2 for bad input, when it prints no
 outcomes, and with 3 if the report couldn't be written. 200,000 lenses against 488 labels take
-about a second.
+about a second, or three if no batch was checked.
 
 ## The input
 Numbers have at most three decimal places. Powers are in diopters, angles in degrees, and sharpness
@@ -112,8 +112,9 @@ in src/physics.stet, and the promises that span the whole library are in src/gua
 **Labels**
 - A labeled lens truly is within its label's limits in every measure, provided that each reading
   that counts was as near to the truth as the plan and the reference readings allow.
-- A lens gets a label exactly when its whole combined range, in every measure, is within some
-  label's limits. It gets the one with the least error in the worse direction, and the earlier in a tie.
+- A lens gets a label exactly when, for some label, its whole combined range in every measure is
+  within the limits, and none of its wide ranges is wholly outside them. Of those labels, it gets the
+  one with the least error in the worse direction, and the earlier in a tie.
 - Every serial that was read has exactly one decision, made from all of its readings and no others.
 - Input that was read is refused exactly when the plan has one of the faults in NOTES.md, a
   reference lens isn't in the plan, or two serials differ only in case or, if they're digits alone,
@@ -126,32 +127,37 @@ in src/physics.stet, and the promises that span the whole library are in src/gua
 - In every measure, a reading's range has all the true values that could have given it, and no
   others. That allows for the measure's own uncertainty, and for every error from the lowest to the
   highest on the reference readings beside the batch. A sharpness beyond 0 or 1 is taken as that end.
+- A power, cylinder or sharpness that was measured but doesn't count has a wide range, with all the
+  true values that the wider error allows, and no others. It's never combined with other readings.
 - Twice `max_drift.cylinder` more uncertainty is enough to keep the true cylinder in the range, if
   the two directions were swapped in any rows.
 
 **Retests**
 - Each end of a combined range is the mean or the median of those ends, as the plan says, rounded
   outward to 0.0001. Under `worst`, or if the readings disagree or are too many, it spans them all.
-- No lens gets a label if a reading that counts is wholly outside that label's limits.
+- No lens gets a label if any reading's range or wide range is wholly outside that label's limits.
 - No lens gets a label if any one power that was read on it, on a bench that was checked and hadn't
   drifted, is further from both of that label's meridians than its tolerances, the uncertainties and
   the drift limits together allow.
-- A lens is rejected exactly when it has lost every label. It loses one by such a reading, or by a
-  combined range that doesn't fit when the readings disagree, the rule is `worst` or no retests are left.
+- A lens is rejected exactly when it has lost every label. It loses one by such a reading, unless
+  that's a wide range from a batch that's missing a check. It also loses one by a combined range that
+  doesn't fit when the readings disagree, the rule is `worst` or no retests are left.
+- The reason is `awaiting_check` exactly when the lens is remeasured, and has lost or is held back
+  from every label.
 - A rejected lens stays rejected when you add lens rows anywhere and run it again, with or without
-  new checks of the bench.
+  checks that were missing.
 
 **Where the proofs stop**
 - They take the input on trust: the plan's uncertainties and certificates, that the bench's error
   during a batch stayed between those found beside it, that `power_1` and `power_2` are fixed
   directions with the lens's meridians along them, and that no row was left out, repeated or cut
   short.
-- They say nothing of a power or a sharpness that was read on a drifted or unchecked bench. However
-  bad it was, another reading can get that lens a label (question 4 in NOTES.md).
+- A reading on a drifted or unchecked bench is held to its wide range alone. If that reaches a
+  label's limits, other readings can get the lens that label.
 - A rejection is final only under the same plan, and only while no reference reading is added to a
   check that already had one (question 4 in NOTES.md).
-- They cover the outcome and the label. Of the deciding measure, they show only that its reason is
-  one that fits the outcome.
+- They cover the outcome and the label. Apart from `awaiting_check`, they show only that the deciding
+  measure's reason is one that fits the outcome.
 
 **Only tested**
 - Which measure and reason are named, and the report's `low`, `high`, `min`, `max` and `readings`.

@@ -16,8 +16,7 @@ pub data Lens {
   flaws: Evidence,
 }
 
-// Whether each measure has the range or the wide range of every one of these readings, and no
-// others.
+// Whether each measure has the range or the wide range of each of these readings, and no others.
 pub spec fn Lens.is_from(self, bench: Bench, repeats: Repeats, readings: [LensReading]) -> Bool {
   every measure: Measure {
     @evidence(measure).repeats == repeats
@@ -68,7 +67,7 @@ pub fn Lens.standing(self, label: Label, measure: Measure) -> Standing {
   @evidence(measure).standing(limits)
 }
 
-// A lens's hope of one label, from the best to the worst.
+// A lens's hope of one label, from the best to the worst. Only a check can lift `held_back`.
 type Prospect = fits | undecided | held_back | ruled_out
 
 fn Lens.prospect(self, label: Label) -> Prospect {

@@ -34,7 +34,7 @@ pub type Evidence {
   pub readonly unchecked: List<Range>,  // and those from a bench that's missing a check
   pub readonly combined: Range?,        // of the readings that count
   pub readonly is_consistent: Bool,
-  pub readonly best_guess: Range?,  // `combined`, or failing that, the span of the wide ranges
+  pub readonly best_guess: Range?,  // `combined`, or else the span of the wide ranges
 }
   claim (@combined is none) == @ranges.is_empty()
   claim @is_consistent == agree(@ranges)
