@@ -11,12 +11,13 @@ None is open. SPEC.md is a brief, and the owner has decided these:
    uncertainty, or there are more of them than the plan allows, `worst` is used in place of the rule.
 3. **How does the bench drift during a batch?** Nobody saw, so its error is taken to be anywhere
    between the lowest and the highest error of the reference readings just before and just after.
-   Power, cylinder and sharpness are corrected. Marker alignment and flaws have no reference.
+   Power, cylinder and sharpness are corrected. Marker alignment and flaws have no reference. With
+   `by_power`, a power's error is taken from the reference lenses nearest to it, as set out below.
 4. **Is a bad reading on a drifted or unchecked bench a failure?** It doesn't count, but a wide range
    (README.md) that's wholly outside a label's limits loses that label if the batch has both checks,
-   and holds the lens back from it if one is missing. The marker and flaws from that same row do
-   count. A further reference reading at an old check may change the outcomes beside it, even if the
-   drift that it shows is within the limit.
+   and holds the lens back from it if one is missing. So does a power that's `beyond_references`.
+   The marker and flaws from that same row do count. A further reference reading at an old check may
+   change the outcomes beside it, even if the drift that it shows is within the limit.
 5. **Does averaging shrink the uncertainty?** No. The supplied figure may be mostly systematic.
 6. **What is a surface flaw?** A count, with no uncertainty. Size and position aren't graded.
 7. **Are the two directions fixed on the bench?** Yes: `power_1` and `power_2` are the same two
@@ -40,13 +41,34 @@ None is open. SPEC.md is a brief, and the owner has decided these:
    or checks that were missing, are added.
 4. Power, cylinder and sharpness count only if reference lenses were read before and after the
    batch and the bench was within its drift limit, and then they're corrected for that drift.
-   Each direction is corrected by the reference readings in that same direction.
+   Each direction is corrected by the reference readings in that same direction. With `by_power`,
+   a power counts only if both checks cover both directions, by readings within the drift limit, and
+   the other reference readings don't matter to it.
 5. No good lens is wasted: it gets the nearest label that it fits, and has neither lost nor is held
    back from.
+6. Where a power counts with and without `by_power`, its range with it is never wider at either end.
+7. Without `by_power`, no answer depends on the rules for it. With it, all the rules above hold.
 
 ## Other rules that a user would notice
 - A plan is refused if it has no labels or no reference lenses, a name is repeated, a toric label
   has no marker tolerance, or a label's limits leave no room for the uncertainty.
+- With `by_power`, a plan is also refused if a label's power, give or take half its cylinder plus its
+  `power_tolerance`, goes more than `reach` below the lowest reference lens or above the highest.
+  The first such label is named, if the plan has no other fault.
+- With `by_power`, one check's readings of the same certified power make one point, even if they're
+  of different lenses. Its low and high are their least and greatest power errors. A power, as read,
+  uses the point that it's at, or the two that it's between, or the outermost if it's beyond that by
+  `reach` or less. Further out, that check doesn't cover it. Between two points, its low and high are
+  on the straight lines between theirs, rounded outward to 0.0001.
+- With `by_power`, the error in a row's power at one check is from the mean of its two powers' lows
+  to the mean of their highs, rounded outward to 0.0001. The bench's error spans both checks.
+- With `by_power`, a row's power is the first of these that applies: `bench_unchecked` if a check is
+  missing, `beyond_references` if a check doesn't cover one of its powers, and `bench_drifted` if a
+  reading at a point that it uses is past `max_drift.power`. Otherwise it counts. Its wide range is
+  still from all the reference readings beside the batch.
+- With `by_power`, if a row's power and cylinder both count, take the low at `power_2` minus the low
+  at `power_1`, and the same for the highs, at each check. The least of the four is added to the low
+  end of the cylinder's error, and the greatest to its high end.
 - One reference reading is enough for a check between batches. If there are several, all of them
   count, so reading a reference lens again doesn't clear a bad check.
 - Marker angles are taken modulo 180 degrees, and only their size counts, so +4 and -4 don't cancel.
@@ -65,8 +87,8 @@ None is open. SPEC.md is a brief, and the owner has decided these:
 - A labeled lens's deciding measure is the one with the least room to a limit, counted in
   uncertainties, so it's never flaws. Ties go to the first of power, cylinder, marker and sharpness.
   A measure with no uncertainty is passed over, and if none has any, it's power.
-- If no reading of a measure counts, the reason is `bench_drifted` if that's so of any of them, and
-  else `bench_unchecked` if any was taken.
+- If no reading of a measure counts, the reason is the first of `bench_drifted`, `bench_unchecked`
+  and `beyond_references` that any of them has.
 - If several readings are wholly outside, the lowest of those that give the reason is shown. So
   `far_outside` never shows a range from a batch that's missing a check.
 - A plan is for one lens model, so any lens may get any label in it. A label with no
