@@ -41,6 +41,7 @@ pub fn to_csv(decided: Map<Serial, Decision>) -> Text { report.to_csv(decided) }
 pub type Plan = plans.Plan
 pub type Uncertainty = plans.Uncertainty
 pub type MaxDrift = plans.MaxDrift
+pub type ByPower = plans.ByPower
 pub type Repeats = plans.Repeats
 pub type Rule = plans.Rule
 pub type ReadingCount = plans.ReadingCount

@@ -2,7 +2,7 @@
 // this runs. It calls none of the library's functions, so that it shares no mistake with them.
 // Every value is a whole number of ten-thousandths, like an Amount's units.
 import ./measures { Measure, Number }
-import ./plans { Label, Plan }
+import ./plans { Label, Plan, Reference }
 import ./readings { LensReading, ReferenceReading }
 
 const one = 10_000
@@ -209,6 +209,15 @@ pub spec fn keeps_promise(label: Label, measure: Measure, truth: Int) -> Bool {
 
 spec fn is_within(truth: Int, nominal: Number, tolerance: Number) -> Bool {
   -fine(tolerance) <= truth - fine(nominal) <= fine(tolerance)
+}
+
+// Whether the label's power, give or take half its cylinder plus its tolerance, goes no more than
+// `reach` below the lowest of these lenses or above the highest.
+pub spec fn is_in_reach(label: Label, references: [Reference], reach: Number) -> Bool {
+  spread = fine(label.cylinder) / 2 + fine(label.power_tolerance)
+  (any lens in references {
+    fine(lens.power) - (fine(label.power) - spread) <= fine(reach)
+  }) and (any lens in references { fine(label.power) + spread - fine(lens.power) <= fine(reach) })
 }
 
 // Whether a bench within its drift limits could have read `power` in one direction, on a lens that

@@ -2,8 +2,8 @@
 // the bench's uncertainty and the rule for repeated measurements.
 import json { Json }
 import ./measures { Diopters, FlawCount, Margin, Measure, Sharpness, amount }
-import ./physics { keeps_promise }
-import ./ranges { Amount, Limits }
+import ./physics { is_in_reach, keeps_promise }
+import ./ranges { Amount, Limits, Range }
 
 pub data Plan {
   uncertainty: Uncertainty,
@@ -11,6 +11,7 @@ pub data Plan {
   repeats: Repeats,
   references: List<Reference>,
   catalog: List<Label>,
+  by_power: ByPower? = none,  // Without this, all the reference lenses are pooled.
 }
 
 pub Plan is Json
@@ -21,6 +22,10 @@ pub data Uncertainty { power: Margin, cylinder: Margin, marker: Margin, sharpnes
 
 // The largest error on a reference lens that may still be corrected for.
 pub data MaxDrift { power: Margin, cylinder: Margin, sharpness: Margin }
+
+// Corrects each lens by the reference lenses nearest to its power. `reach` is how far beyond the
+// outermost of them, in diopters, the bench's error is trusted to stay level.
+pub data ByPower { reach: Margin }
 
 pub data Repeats { rule: Rule, max_readings: ReadingCount }
 pub type Rule = mean | median | worst
@@ -86,6 +91,7 @@ pub type BadPlan =
   | repeated_reference(Text)
   | no_marker_tolerance(Text)
   | too_tight(Text, Measure)
+  | out_of_reach(Text)
 
 pub BadPlan is Shown {
   fn text(self) -> Text {
@@ -97,6 +103,8 @@ pub BadPlan is Shown {
       :no_marker_tolerance(name) => "label \"{name}\" has a cylinder, but no marker_tolerance"
       :too_tight(name, measure) =>
         "label \"{name}\" leaves no room for the uncertainty in {measure.name}"
+      :out_of_reach(name) =>
+        "label \"{name}\" goes further beyond the reference lenses than by_power's reach"
     }
   }
 }
@@ -115,6 +123,9 @@ pub spec fn Plan.is_usable(self) -> Bool {
           label.cylinder == 0
         })
         and label.min_sharpness <= 1 - @uncertainty.sharpness
+    }
+    and if @by_power is some(setting) {
+      every label in @catalog { is_in_reach(label, @references, setting.reach) }
     }
 }
 
@@ -136,6 +147,20 @@ pub fn Plan.validate(self) fails BadPlan {
 
     if label.too_tight_in(@uncertainty) is some(measure) { fail :too_tight(label.name, measure) }
   }
+
+  setting = @by_power else return
+  certified = Range.covering(@references.map(lens => Range.exactly(amount(lens.power))))
+  covered = certified.widened(amount(setting.reach))
+  for label in @catalog {
+    powers = label.meridians()
+    if powers.low < covered.low or powers.high > covered.high { fail :out_of_reach(label.name) }
+  }
+}
+
+// From this label's flat meridian to its steep one, give or take its tolerance in power.
+fn Label.meridians(self) -> Range {
+  half_cylinder = amount(@cylinder).div(2, :half_even)
+  Range.exactly(amount(@power)).widened(half_cylinder + amount(@power_tolerance))
 }
 
 fn first_repeat(names: [Name]) -> Text? {

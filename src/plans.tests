@@ -46,6 +46,27 @@ test "a label that no lens could fit is refused" {
   ])
 }
 
+// The sample's reference lenses are 10 and 20 D.
+fn validate_reach(reach: Margin, take catalog: List<Label>) {
+  Plan { ..sample_plan(), catalog, by_power: ByPower { reach } }.validate()
+}
+
+test "with by_power, a label and its tolerance have to be within reach of the reference lenses" {
+  validate_reach(1, [spherical("low", 9.3), spherical("middle", 15), spherical("high", 20.7)])
+  expect validate_reach(1, [spherical("A", each(9.299, 20.701))]) fails :out_of_reach("A")
+  expect validate_reach(1, [
+    spherical("A", 15),
+    spherical("B", 30),
+    spherical("C", 0),
+  ]) fails :out_of_reach("B")
+}
+
+test "half of a toric label's cylinder has to be within reach too" {
+  label = Label { ..toric(), power: each(10, 20) }
+  validate_reach(1.3, [label])
+  expect validate_reach(1.3, [Label { ..label, cylinder: 2.001 }]) fails :out_of_reach("20 T2")
+}
+
 test "no rule for repeats keeps just the latest or the best reading" {
   text = json.encode(sample_plan())
   expect json.decode_strict<Plan>(text) == sample_plan()

@@ -299,6 +299,32 @@ test "other serials with zeros are separate lenses, and are printed as written" 
   })
 }
 
+// The example's plan, with this `by_power` and reference lenses such as R10 at these powers.
+fn plan_by_power(setting: Str, powers: [Int] = [10, 20, 30]) -> Text {
+  references = powers.map(power => {
+    lens_labeling.Reference { name: "R{power}", power: lens_labeling.Number(power), sharpness: 0.6 }
+  })
+
+  plan = json.encode(Plan { ..json.decode_strict<Plan>(plan_json), references })
+  `{"by_power": ` + setting + ", " + plan.trim_prefix(`{`)
+}
+
+test "a plan is refused if its reach is bad, or too short for a label" with scenarios {
+  with_example(() => {
+    write_file("references", reference_header + "R20,0,20,20,0.6\nR20,1,20,20,0.6\n")
+    write_file("lenses", lens_header + "A,1,20,20,,0.5,0\n")
+    write_file("plan", plan_by_power(`{"reach": 1.3}`, [20]))
+    expect run_command(arguments)
+      == CommandResult { stdout: report_header + "A,label,+20.0 D,cylinder,fits,0,0.1,,0.25,1\n" }
+
+    expect refusal("plan", plan_by_power(`{"reach": 1.299}`, [20]))
+      == `label "+21.0 D" goes further beyond the reference lenses than by_power's reach`
+    expect refusal("plan", plan_by_power(`{"reach": -1}`, [20]))
+      == `plan: "by_power.reach": must be 0 to 1000`
+    expect refusal("plan", plan_by_power(`{}`, [20])) == `plan: "by_power.reach": is needed`
+  })
+}
+
 test "a report that nobody received is an error" with scenarios {
   with_example(() => {
     process = start_command(arguments)
