@@ -17,7 +17,8 @@ pub fn Estimate.range(self) -> Range? {
   if self is :known(range) { range } else { none }
 }
 
-pub fn Estimate.drifted_range(self) -> Range? {
+// The wide range of a reading whose batch has both checks, so that no later check can explain it.
+pub fn Estimate.doubtful_range(self) -> Range? {
   if self is :drifted(wide) { wide } else { none }
 }
 

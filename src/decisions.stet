@@ -24,10 +24,10 @@ pub spec fn Lens.is_from(self, bench: Bench, repeats: Repeats, readings: [LensRe
         == readings
           .map(reading => bench.estimate(reading, measure))
           .filter_map(estimate => estimate.range())
-      and @evidence(measure).drifted
+      and @evidence(measure).doubtful
         == readings
           .map(reading => bench.estimate(reading, measure))
-          .filter_map(estimate => estimate.drifted_range())
+          .filter_map(estimate => estimate.doubtful_range())
       and @evidence(measure).unchecked
         == readings
           .map(reading => bench.estimate(reading, measure))

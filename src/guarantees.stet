@@ -343,8 +343,8 @@ proof fn known_has(
   claim if estimate(row) is :known(range) { known(history.map(estimate)).has(range) }
 }
 
-spec fn drifted(estimates: [Estimate]) -> [Range] {
-  estimates.filter_map(estimate => estimate.drifted_range())
+spec fn doubtful(estimates: [Estimate]) -> [Range] {
+  estimates.filter_map(estimate => estimate.doubtful_range())
 }
 
 spec fn unchecked(estimates: [Estimate]) -> [Range] {
@@ -354,7 +354,7 @@ spec fn unchecked(estimates: [Estimate]) -> [Range] {
 proof fn wide_has(history: [LensReading], estimate: fn(LensReading) -> Estimate, row: LensReading) {
   require history.has(row)
 
-  claim if estimate(row) is :drifted(wide) { drifted(history.map(estimate)).has(wide) }
+  claim if estimate(row) is :drifted(wide) { doubtful(history.map(estimate)).has(wide) }
   claim if estimate(row) is :unchecked(wide) { unchecked(history.map(estimate)).has(wide) }
 }
 
@@ -371,27 +371,27 @@ proof fn record_grows(
     if was(row) is :known(_) | :drifted(_) { now(row) == was(row) }
   }
 
-  claim every wide in drifted(history.map(was)) { drifted(later_history.map(now)).has(wide) }
+  claim every wide in doubtful(history.map(was)) { doubtful(later_history.map(now)).has(wide) }
   claim is_permutation(known(later_history.map(now)), known(history.map(was)))
     or (known(later_history.map(now)).size > known(history.map(was)).size
       and every range in known(history.map(was)) { known(later_history.map(now)).has(range) })
 
-  drifted_kept(history.map(was), history.map(now), retests.map(now), later_history.map(now))
+  doubtful_kept(history.map(was), history.map(now), retests.map(now), later_history.map(now))
   known_reordered(later_history.map(now), history.map(now) + retests.map(now))
   known_kept(history.map(was), history.map(now))
 }
 
-proof fn drifted_kept(was: [Estimate], now: [Estimate], added: [Estimate], later: [Estimate]) {
+proof fn doubtful_kept(was: [Estimate], now: [Estimate], added: [Estimate], later: [Estimate]) {
   require was.size == now.size, is_permutation(later, now + added)
   require every at in 0..was.size {
     if was[at] is :drifted(_) { now[at] == was[at] }
   }
 
-  claim every wide in drifted(was) { drifted(later).has(wide) } by { drifted_has(was, wide) }
+  claim every wide in doubtful(was) { doubtful(later).has(wide) } by { doubtful_has(was, wide) }
 }
 
-proof fn drifted_has(estimates: [Estimate], wide: Range) {
-  claim drifted(estimates).has(wide) == estimates.has(:drifted(wide))
+proof fn doubtful_has(estimates: [Estimate], wide: Range) {
+  claim doubtful(estimates).has(wide) == estimates.has(:drifted(wide))
 }
 
 proof fn known_reordered(a: [Estimate], b: [Estimate]) {

@@ -30,11 +30,12 @@ pub fn Standing.is_failure(self) -> Bool {
 pub type Evidence {
   pub readonly repeats: Repeats,
   pub readonly ranges: List<Range>,     // one for each reading that counts
-  pub readonly drifted: List<Range>,    // the wide ranges from a bench that drifted
-  pub readonly unchecked: List<Range>,  // and those from a bench that's missing a check
+  pub readonly doubtful: List<Range>,   // the wide ranges from a batch with both checks
+  pub readonly unchecked: List<Range>,  // and those from a batch that's missing one
   pub readonly combined: Range?,        // of the readings that count
   pub readonly is_consistent: Bool,
   pub readonly best_guess: Range?,  // `combined`, or else the span of the wide ranges
+  pub readonly gap: Gap,            // the reason to give if no reading counts
 }
   claim (@combined is none) == @ranges.is_empty()
   claim @is_consistent == agree(@ranges)
@@ -103,11 +104,11 @@ pub fn Evidence.new(repeats: Repeats, estimates: [Estimate]) -> Evidence {
   // No reading is dropped, and none is made up.
   claim result.repeats == repeats
   claim result.ranges == estimates.filter_map(estimate => estimate.range())
-  claim result.drifted == estimates.filter_map(estimate => estimate.drifted_range())
+  claim result.doubtful == estimates.filter_map(estimate => estimate.doubtful_range())
   claim result.unchecked == estimates.filter_map(estimate => estimate.unchecked_range())
 
   ranges = estimates.filter_map(estimate => estimate.range())
-  drifted = estimates.filter_map(estimate => estimate.drifted_range())
+  doubtful = estimates.filter_map(estimate => estimate.doubtful_range())
   unchecked = estimates.filter_map(estimate => estimate.unchecked_range())
   is_consistent = overlap(ranges)
 
@@ -120,8 +121,9 @@ pub fn Evidence.new(repeats: Repeats, estimates: [Estimate]) -> Evidence {
   }
 
   combined: Range? = if ranges.is_empty() { none } else { combine(rule, ranges) }
-  best_guess = combined else span_of(drifted + unchecked)
-  Evidence { repeats, ranges, drifted, unchecked, combined, is_consistent, best_guess }
+  best_guess = combined else span_of(doubtful + unchecked)
+  gap = main_gap(estimates)
+  Evidence { repeats, ranges, doubtful, unchecked, combined, is_consistent, best_guess, gap }
 }
 
 fn span_of(ranges: [Range]) -> Range? {
@@ -130,7 +132,7 @@ fn span_of(ranges: [Range]) -> Range? {
 
 // Whether a reading that doesn't count is wholly outside the limits, even by its wide range.
 pub spec fn Evidence.is_far_from(self, limits: Limits) -> Bool {
-  (any wide in @drifted { wide.is_outside(limits) })
+  (any wide in @doubtful { wide.is_outside(limits) })
     or (any wide in @unchecked { wide.is_outside(limits) })
 }
 
@@ -145,7 +147,7 @@ pub fn Evidence.standing(self, limits: Limits) -> Standing {
   // combined range doesn't fit and no retest may count.
   claim result.is_failure()
     == ((any range in @ranges { range.is_outside(limits) })
-      or (any wide in @drifted { wide.is_outside(limits) })
+      or (any wide in @doubtful { wide.is_outside(limits) })
       or (@combined is some(range)
         and not range.fits(limits)
         and (each_must_fit(@repeats, @ranges) or @ranges.size == @repeats.max_readings)))
@@ -161,7 +163,7 @@ pub fn Evidence.standing(self, limits: Limits) -> Standing {
 
   counted = @counted_standing(limits)
   if counted.is_failure() { return counted }
-  if @drifted.any(wide => wide.is_outside(limits)) { return :far_outside }
+  if @doubtful.any(wide => wide.is_outside(limits)) { return :far_outside }
   if @unchecked.any(wide => wide.is_outside(limits)) { return :awaiting_check }
   counted
 }
@@ -169,7 +171,7 @@ pub fn Evidence.standing(self, limits: Limits) -> Standing {
 // The standing by the readings that count, and no others.
 fn Evidence.counted_standing(self, limits: Limits) -> Standing {
   match @combined {
-    none => :unknown(@main_gap())
+    none => :unknown(@gap)
     some(range) if range.fits(limits) => :fits
     some(_) if @ranges.any(range => range.is_outside(limits)) => :outside_limits
     some(_) if not @is_consistent => :readings_disagree
@@ -182,7 +184,7 @@ fn Evidence.counted_standing(self, limits: Limits) -> Standing {
 pub fn Evidence.deciding_range(self, limits: Limits) -> Range? {
   match @standing(limits) {
     :outside_limits => lowest_outside(@ranges, limits)
-    :far_outside => lowest_outside(@drifted, limits)
+    :far_outside => lowest_outside(@doubtful, limits)
     :awaiting_check => lowest_outside(@unchecked, limits)
     :fits | :readings_disagree | :still_borderline | :borderline | :unknown(_) => @combined
   }
@@ -196,7 +198,7 @@ fn lowest_outside(ranges: [Range], limits: Limits) -> Range? {
 // out the unchecked ones, which a check may have explained since.
 pub spec fn Evidence.extends(self, earlier: Evidence) -> Bool {
   @repeats == earlier.repeats
-    and (every wide in earlier.drifted { @drifted.has(wide) })
+    and (every wide in earlier.doubtful { @doubtful.has(wide) })
     and (is_permutation(@ranges, earlier.ranges)
       or (@ranges.size > earlier.ranges.size
         and every range in earlier.ranges { @ranges.has(range) }))
@@ -253,9 +255,9 @@ fn overlap(ranges: [Range]) -> Bool {
 }
 
 // A fault of the bench is named first, since measuring again is no use until that's mended.
-fn Evidence.main_gap(self) -> Gap {
-  if not @drifted.is_empty() { return :bench_drifted }
-  if not @unchecked.is_empty() { return :bench_unchecked }
+fn main_gap(estimates: [Estimate]) -> Gap {
+  if estimates.any(estimate => estimate is :drifted(_)) { return :bench_drifted }
+  if estimates.any(estimate => estimate is :unchecked(_)) { return :bench_unchecked }
   :not_measured
 }
 
