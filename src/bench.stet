@@ -1,16 +1,18 @@
 // Turns a reading into the range of true values that it allows, given the bench's drift and
 // uncertainty.
+import ./curves { Curve }
 import ./measures { Degrees, Diopters, Measure, amount }
 import ./physics {
   bench_error, could_be, could_roughly_be, counts, drift_limit, is_checked, only_adds_checks, shown,
 }
-import ./plans { MaxDrift, Plan, Reference, Uncertainty }
+import ./plans { ByPower, MaxDrift, Plan, Reference, Uncertainty }
 import ./ranges { Amount, Range }
 import ./readings { LensReading, ReferenceReading }
 
-// What one reading says about the true value of one measure. On a drifted or unchecked bench it
-// doesn't count, but has a wide range, which can only tell against its lens.
-pub type Estimate = known(Range) | drifted(Range) | unchecked(Range) | not_measured
+// What one reading says about the true value of one measure. On a drifted or unchecked bench, or
+// beyond the reference lenses, it doesn't count, but has a wide range, which can only tell against
+// its lens.
+pub type Estimate = known(Range) | drifted(Range) | unchecked(Range) | beyond(Range) | not_measured
 
 // The range of a reading that counts.
 pub fn Estimate.range(self) -> Range? {
@@ -19,7 +21,7 @@ pub fn Estimate.range(self) -> Range? {
 
 // The wide range of a reading whose batch has both checks, so that no later check can explain it.
 pub fn Estimate.doubtful_range(self) -> Range? {
-  if self is :drifted(wide) { wide } else { none }
+  if self is :drifted(wide) | :beyond(wide) { wide } else { none }
 }
 
 pub fn Estimate.unchecked_range(self) -> Range? {
@@ -46,6 +48,29 @@ fn Errors.and_also(self, other: Errors) -> Errors {
   }
 }
 
+// What the reference lenses nearest to a row's two powers say about the bench.
+data NearbyErrors {
+  power: Range,   // the error in the mean of the two
+  worst: Amount,  // the size of the largest error at the points that were used
+}
+
+// Returns none if this check doesn't cover both powers.
+fn NearbyErrors.of(curve: Curve, reading: LensReading, reach: Amount) -> NearbyErrors? {
+  first = try curve.error_at(amount(try reading.power_1), reach)
+  second = try curve.error_at(amount(try reading.power_2), reach)
+  NearbyErrors {
+    power: Range {
+      low: (first.range.low + second.range.low).div(2, :floor),
+      high: (first.range.high + second.range.high).div(2, :ceiling),
+    },
+    worst: max(first.worst, second.worst),
+  }
+}
+
+fn NearbyErrors.and_also(self, other: NearbyErrors) -> NearbyErrors {
+  NearbyErrors { power: Range.covering([@power, other.power]), worst: max(@worst, other.worst) }
+}
+
 pub data UnknownReference { name: Text }
 
 pub UnknownReference is Shown {
@@ -55,7 +80,9 @@ pub UnknownReference is Shown {
 pub type Bench {
   uncertainty: Uncertainty,
   max_drift: MaxDrift,
+  by_power: ByPower?,
   errors_after_batch: Map<Int, Errors>,
+  curve_after_batch: Map<Int, Curve>,  // This is empty without `by_power`.
 }
 
 // Whether the errors at each check run from the lowest to the highest of its reference readings.
@@ -117,7 +144,7 @@ pub fn Bench.new(plan: Plan, readings: [ReferenceReading]) -> Bench {
     }
   }
 
-  var errors_after_batch = Map<Int, Errors>()
+  var errors_after_batch = Map<Int, Errors>(), curve_after_batch = Map<Int, Curve>()
   for at, reading in readings {
     invariant are_errors_of(errors_after_batch, plan, readings[..at])
 
@@ -126,9 +153,19 @@ pub fn Bench.new(plan: Plan, readings: [ReferenceReading]) -> Bench {
     errors = Errors.of(reading, certified)
     edit so_far = errors_after_batch.get_or_insert(reading.after_batch, errors)
     so_far = so_far.and_also(errors)
+    if plan.by_power is not none {
+      edit curve = curve_after_batch.get_or_insert(reading.after_batch, Curve())
+      curve.add(amount(certified.power), errors.power)
+    }
   }
 
-  Bench { uncertainty: plan.uncertainty, max_drift: plan.max_drift, errors_after_batch }
+  Bench {
+    uncertainty: plan.uncertainty,
+    max_drift: plan.max_drift,
+    by_power: plan.by_power,
+    errors_after_batch,
+    curve_after_batch,
+  }
 }
 
 pub fn Bench.estimate(self, reading: LensReading, measure: Measure) -> Estimate {
@@ -158,6 +195,7 @@ pub fn Bench.estimate(self, reading: LensReading, measure: Measure) -> Estimate 
     :known(range) => :known(within_scale(range.widened(margin), measure))
     :drifted(wide) => :drifted(within_scale(wide.widened(margin), measure))
     :unchecked(wide) => :unchecked(within_scale(wide.widened(margin), measure))
+    :beyond(wide) => :beyond(within_scale(wide.widened(margin), measure))
     :not_measured => :not_measured
   }
 }
@@ -287,7 +325,12 @@ fn Bench.corrected(self, reading: LensReading, measure: Measure) -> Estimate? {
   match measure {
     :power => {
       power = mean_power(try reading.power_1, try reading.power_2)
-      correct(power, before?.power, after?.power, amount(@max_drift.power))
+      max_drift = amount(@max_drift.power)
+      if @by_power is none {
+        correct(power, before?.power, after?.power, max_drift)
+      } else {
+        correct_by_power(power, before?.power, after?.power, @nearby_errors(reading), max_drift)
+      }
     }
     :cylinder => {
       cylinder = amount(try reading.power_2) - amount(try reading.power_1)
@@ -302,10 +345,17 @@ fn Bench.corrected(self, reading: LensReading, measure: Measure) -> Estimate? {
   }
 }
 
+// Returns none unless the plan has `by_power`, and both checks cover both of the row's powers.
+fn Bench.nearby_errors(self, reading: LensReading) -> NearbyErrors? {
+  reach = amount(try @by_power?.reach)
+  before = try NearbyErrors.of(try @curve_after_batch.get(reading.batch - 1), reading, reach)
+  after = try NearbyErrors.of(try @curve_after_batch.get(reading.batch), reading, reach)
+  before.and_also(after)
+}
+
 // Corrects a value that the bench read during a batch. `before` and `after` cover the errors that
 // it made on reference lenses on either side of that batch. Nobody saw how it moved in between, so
-// every error from the lowest to the highest is allowed for. A bench that drifted or wasn't checked
-// may have been off either way, by `max_drift` more than any error that was seen.
+// every error from the lowest to the highest is allowed for.
 fn correct(value: Amount, before: Range?, after: Range?, max_drift: Amount) -> Estimate {
   // A reading counts just when both checks were made, and neither was beyond the drift limit.
   claim (result is :unchecked(_)) == (before is none or after is none)
@@ -321,13 +371,32 @@ fn correct(value: Amount, before: Range?, after: Range?, max_drift: Amount) -> E
     }
   }
 
-  worst = max(largest_size(before), largest_size(after))
-  wide = Range.exactly(value).widened(max_drift + worst)
+  wide = wide_range(value, before, after, max_drift)
   opening = before else return :unchecked(wide)
   closing = after else return :unchecked(wide)
-  if worst > max_drift { return :drifted(wide) }
-  error = Range.covering([opening, closing])
-  :known(Range { low: value - error.high, high: value - error.low })
+  if max(largest_size(before), largest_size(after)) > max_drift { return :drifted(wide) }
+  :known(Range.exactly(value).minus(Range.covering([opening, closing])))
+}
+
+// Like `correct`, but only a wide range comes from all the reference lenses.
+fn correct_by_power(
+  power: Amount,
+  before: Range?,
+  after: Range?,
+  nearby: NearbyErrors?,
+  max_drift: Amount,
+) -> Estimate {
+  wide = wide_range(power, before, after, max_drift)
+  if before is none or after is none { return :unchecked(wide) }
+  errors = nearby else return :beyond(wide)
+  if errors.worst > max_drift { return :drifted(wide) }
+  :known(Range.exactly(power).minus(errors.power))
+}
+
+// A bench that can't be trusted may have been off either way, by `max_drift` more than any error
+// that was seen.
+fn wide_range(value: Amount, before: Range?, after: Range?, max_drift: Amount) -> Range {
+  Range.exactly(value).widened(max_drift + max(largest_size(before), largest_size(after)))
 }
 
 fn largest_size(errors: Range?) -> Amount {

@@ -33,6 +33,11 @@ pub fn Range.widened(self, margin: Amount) -> Range {
   Range { low: @low - margin, high: @high + margin }
 }
 
+// All that can be left when a value in `other` is taken from one in this range.
+pub fn Range.minus(self, other: Range) -> Range {
+  Range { low: @low - other.high, high: @high - other.low }
+}
+
 pub fn Range.clamped(self, least: Amount, most: Amount) -> Range {
   require least <= most
 

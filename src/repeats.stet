@@ -5,7 +5,7 @@ import ./plans { Repeats, Rule }
 import ./ranges { Amount, Limits, Range }
 
 // Why no reading of a measure counts.
-pub type Gap = not_measured | bench_unchecked | bench_drifted
+pub type Gap = not_measured | beyond_references | bench_unchecked | bench_drifted
 
 // How a lens stands against one of a label's limits.
 pub type Standing =
@@ -13,7 +13,7 @@ pub type Standing =
   | outside_limits     // One reading's whole range is beyond a limit.
   | readings_disagree  // The readings contradict each other, and not all of them fit.
   | still_borderline   // The range crosses a limit, and the plan lets no retest change that.
-  | far_outside        // On a bench that drifted, one reading's wide range is beyond a limit.
+  | far_outside        // In a batch with both checks, one reading's wide range is beyond a limit.
   | awaiting_check     // The same on an unchecked bench, where the check may yet explain it.
   | borderline         // The range crosses a limit, and a retest may settle it.
   | unknown(Gap)       // There's no reading that counts.
@@ -258,6 +258,7 @@ fn overlap(ranges: [Range]) -> Bool {
 fn main_gap(estimates: [Estimate]) -> Gap {
   if estimates.any(estimate => estimate is :drifted(_)) { return :bench_drifted }
   if estimates.any(estimate => estimate is :unchecked(_)) { return :bench_unchecked }
+  if estimates.any(estimate => estimate is :beyond(_)) { return :beyond_references }
   :not_measured
 }
 

@@ -71,3 +71,17 @@ test "the lowest wide range that gives the reason is the one shown" {
   expect Evidence(repeats, lost).standing(limits) == :far_outside
   expect Evidence(repeats, lost).deciding_range(limits) == span(25, 26)
 }
+
+test "a power beyond the references loses labels as a drifted one does, and is named last" {
+  repeats = Repeats { rule: :mean, max_readings: 3 }
+  wide = span(19.5, 20.5)
+  beyond: List<Estimate> = [:not_measured, :beyond(wide)]
+  expect Evidence(repeats, beyond).standing(limits) == :unknown(:beyond_references)
+  expect Evidence(repeats, beyond + [:unchecked(wide)]).standing(limits)
+    == :unknown(:bench_unchecked)
+  expect Evidence(repeats, beyond + [:drifted(wide)]).standing(limits) == :unknown(:bench_drifted)
+
+  lost = Evidence(repeats, [:drifted(span(35, 36)), :beyond(span(25, 26)), :known(span(20, 20.2))])
+  expect lost.standing(limits) == :far_outside
+  expect lost.deciding_range(limits) == span(25, 26)
+}

@@ -325,6 +325,103 @@ test "a plan is refused if its reach is bad, or too short for a label" with scen
   })
 }
 
+const reach_1 = `{"reach": 1}`
+
+// The rows of one check, with these errors on R10, R20 and R30. One that's none wasn't read.
+fn check_of(after_batch: Int, errors: [lens_labeling.Number?]) -> Text {
+  var rows = ""
+  for at, error in errors {
+    certified = 10 * (at + 1)
+    power = lens_labeling.Number(certified) + (error else continue)
+    rows.add("R{certified},{after_batch},{power},{power},0.6\n")
+  }
+
+  rows
+}
+
+// Returns the report without its header.
+fn report_with(setting: Str, checks: Str, lenses: Str) -> Text {
+  write_file("plan", plan_by_power(setting))
+  write_file("references", reference_header + checks)
+  write_file("lenses", lens_header + lenses)
+  ran = run_command(arguments)
+  expect ran.exit_code == 0 and ran.stderr == ""
+  ran.stdout.trim_prefix(report_header).trim_end()
+}
+
+fn sloped_checks() -> Text {
+  check_of(0, [-0.08, 0, 0.08]) + check_of(1, [-0.08, 0, 0.08])
+}
+
+test "by_power corrects a lens by the reference lenses on either side of it" with scenarios {
+  with_example(() => {
+    expect report_with(reach_1, sloped_checks(), "A,1,21.2,21.2,,0.5,0")
+      == "A,label,+21.0 D,power,fits,21.1104,21.2704,20.7,21.3,1"
+    expect report_with("null", sloped_checks(), "A,1,21.2,21.2,,0.5,0")
+      == "A,remeasure,,power,borderline,21.04,21.36,20.7,21.3,1"
+  })
+}
+
+test "each check has its own points, and the error spans both checks" with scenarios {
+  checks = check_of(0, [0, 0.02, 0.05]) + "R20,0,20.04,20.04,0.6\n" + check_of(1, [0, none, 0.03])
+  with_example(() => {
+    expect report_with(reach_1, checks, "A,1,21.201,21.21,,0.5,0")
+      == "A,label,+21.0 D,power,fits,21.0842,21.2687,20.7,21.3,1"
+  })
+}
+
+test "a bad reference reading stops only the powers that use it" with scenarios {
+  checks = check_of(0, [0, 0, 0]) + check_of(1, [0, 0, 0.2])
+  with_example(() => {
+    expect report_with(reach_1, checks, "A,1,20,20,,0.5,0")
+      == "A,label,+20.0 D,cylinder,fits,0,0.1,,0.25,1"
+    expect report_with(reach_1, checks, "B,1,20,20.001,,0.5,0")
+      == "B,remeasure,,power,bench_drifted,,,19.7,20.3,0"
+    expect report_with(reach_1, checks, "C,1,19.8,19.8,,0.5,0")
+      == "C,label,+20.0 D,power,fits,19.72,19.88,19.7,20.3,1"
+  })
+}
+
+test "both of a row's powers have to be within reach at both checks" with scenarios {
+  checks = check_of(0, [0, 0, 0]) + check_of(1, [none, 0.1, none])
+  with_example(() => {
+    expect report_with(reach_1, checks, "A,1,21,21,,0.5,0")
+      == "A,label,+21.0 D,power,fits,20.82,21.08,20.7,21.3,1"
+    expect report_with(reach_1, checks, "B,1,21,21.001,,0.5,0")
+      == "B,remeasure,,power,beyond_references,,,20.7,21.3,0"
+    expect report_with(reach_1, checks, "C,1,18.999,20.5,0,0.5,0")
+      == "C,remeasure,,power,beyond_references,,,19.7,20.3,0"
+  })
+}
+
+// Only R10 was read before batch 1.
+fn patchy_checks() -> Text {
+  check_of(0, [0]) + check_of(1, [0, 0, 0]) + check_of(2, [0, 0, 0])
+}
+
+test "a power beyond the references loses a label only by its wide range" with scenarios {
+  with_example(() => {
+    expect report_with(reach_1, patchy_checks(), "A,1,35,35,,0.5,0\nA,2,20,20,,0.5,0")
+      == "A,reject,,power,far_outside,34.77,35.23,19.7,20.3,1"
+    expect report_with(reach_1, patchy_checks(), "B,1,20.4,20.4,,0.5,0\nB,2,20.2,20.2,,0.5,0")
+      == "B,label,+20.0 D,power,fits,20.12,20.28,19.7,20.3,1"
+  })
+}
+
+test "a missing check is named before a power that's beyond the references" with scenarios {
+  with_example(() => {
+    expect report_with(reach_1, patchy_checks(), "A,1,20,20,,0.5,0\nA,3,20,20,,0.5,0")
+      == "A,remeasure,,power,bench_unchecked,,,19.7,20.3,0"
+  })
+}
+
+test "a cylinder still counts when its power is beyond the references" with scenarios {
+  with_example(() => {
+    expect report_with(reach_1, patchy_checks(), "B,1,20,20.5,,0.5,0")
+      == "B,reject,,cylinder,outside_limits,0.4,0.6,,0.25,1"
+  })
+}
+
 test "a report that nobody received is an error" with scenarios {
   with_example(() => {
     process = start_command(arguments)
