@@ -50,25 +50,33 @@ fn Errors.and_also(self, other: Errors) -> Errors {
 
 // What the reference lenses nearest to a row's two powers say about the bench.
 data NearbyErrors {
-  power: Range,   // the error in the mean of the two
-  worst: Amount,  // the size of the largest error at the points that were used
+  power: Range,    // the error in the mean of the two
+  stretch: Range,  // how much more of an error there is at `power_2` than at `power_1`
+  worst: Amount,   // the size of the largest error at the points that were used
 }
 
 // Returns none if this check doesn't cover both powers.
 fn NearbyErrors.of(curve: Curve, reading: LensReading, reach: Amount) -> NearbyErrors? {
   first = try curve.error_at(amount(try reading.power_1), reach)
   second = try curve.error_at(amount(try reading.power_2), reach)
+  lows = second.range.low - first.range.low
+  highs = second.range.high - first.range.high
   NearbyErrors {
     power: Range {
       low: (first.range.low + second.range.low).div(2, :floor),
       high: (first.range.high + second.range.high).div(2, :ceiling),
     },
+    stretch: Range { low: min(lows, highs), high: max(lows, highs) },
     worst: max(first.worst, second.worst),
   }
 }
 
 fn NearbyErrors.and_also(self, other: NearbyErrors) -> NearbyErrors {
-  NearbyErrors { power: Range.covering([@power, other.power]), worst: max(@worst, other.worst) }
+  NearbyErrors {
+    power: Range.covering([@power, other.power]),
+    stretch: Range.covering([@stretch, other.stretch]),
+    worst: max(@worst, other.worst),
+  }
 }
 
 pub data UnknownReference { name: Text }
@@ -334,7 +342,12 @@ fn Bench.corrected(self, reading: LensReading, measure: Measure) -> Estimate? {
     }
     :cylinder => {
       cylinder = amount(try reading.power_2) - amount(try reading.power_1)
-      correct(cylinder, before?.cylinder, after?.cylinder, amount(@max_drift.cylinder))
+      pooled = correct(cylinder, before?.cylinder, after?.cylinder, amount(@max_drift.cylinder))
+      if pooled is :known(range) and @stretch(reading) is some(stretch) {
+        :known(range.minus(stretch))
+      } else {
+        pooled
+      }
     }
     :sharpness => {
       sharpness = amount(try reading.sharpness)
@@ -351,6 +364,12 @@ fn Bench.nearby_errors(self, reading: LensReading) -> NearbyErrors? {
   before = try NearbyErrors.of(try @curve_after_batch.get(reading.batch - 1), reading, reach)
   after = try NearbyErrors.of(try @curve_after_batch.get(reading.batch), reading, reach)
   before.and_also(after)
+}
+
+// What a slope in the bench's error adds to a row's cylinder. It's known only if the power counts.
+fn Bench.stretch(self, reading: LensReading) -> Range? {
+  errors = try @nearby_errors(reading)
+  if errors.worst <= amount(@max_drift.power) { errors.stretch } else { none }
 }
 
 // Corrects a value that the bench read during a batch. `before` and `after` cover the errors that

@@ -105,3 +105,34 @@ test "no sharpness is below 0 or above 1" {
   expect estimate(flattering, LensReading { ..lens(20), sharpness: 0 }, :sharpness)
     == :known(span(0, 0))
 }
+
+fn by_power(checks: [ReferenceReading], reading: LensReading, measure: Measure) -> Estimate {
+  Bench(Plan { ..sample_plan(), by_power: ByPower { reach: 2 } }, checks).estimate(reading, measure)
+}
+
+// A reading of the 10-diopter reference lens.
+fn weak(after_batch: Size, power: Diopters = 10) -> ReferenceReading {
+  ReferenceReading { ..reference(after_batch, power), reference: "R10" }
+}
+
+const toric_15 = LensReading { ..lens(14), power_2: 16 }
+
+test "the stretch in a cylinder spans the lows' and the highs' slopes at both checks" {
+  // Over 2 D, the first check's lows rise by 0.01 and its highs by 0.04. The second's fall by 0.02.
+  checks = [weak(0), reference(0, 20.05), reference(0, 20.2), weak(1), reference(1, 19.9)]
+  expect by_power(checks, toric_15, :cylinder) == :known(span(1.86, 2.12))
+}
+
+test "a cylinder is corrected for slope only if it and the power both count" {
+  drifted = [weak(0), reference(0, 20.201), weak(1), reference(1, 20.201)]
+  expect by_power(drifted, toric_15, :power) == :drifted(span(14.499, 15.501))
+  expect by_power(drifted, toric_15, :cylinder) == :known(span(1.9, 2.1))
+
+  uncovered = [weak(0), reference(0, 20.2), reference(1, 20.2)]
+  expect by_power(uncovered, toric_15, :power) == :beyond(span(14.5, 15.5))
+  expect by_power(uncovered, toric_15, :cylinder) == :known(span(1.9, 2.1))
+
+  skewed = [weak(0), reference(0), weak(1), ReferenceReading { ..reference(1), power_2: 20.2 }]
+  expect by_power(skewed, toric_15, :power) == :known(span(14.85, 15.1))
+  expect by_power(skewed, toric_15, :cylinder) == :drifted(span(1.6, 2.4))
+}

@@ -362,6 +362,16 @@ test "by_power corrects a lens by the reference lenses on either side of it" wit
   })
 }
 
+test "by_power takes the slope out of a cylinder, whichever direction is stronger" with scenarios {
+  row = "A,1,{each("19.144,20.856", "20.856,19.144")},0,0.5,0"
+  with_example(() => {
+    expect report_with(reach_1, sloped_checks(), row)
+      == "A,label,+20.0 D cyl 1.50,cylinder,fits,1.5983,1.7983,1.2,1.8,1"
+    expect report_with("null", sloped_checks(), row)
+      == "A,remeasure,,cylinder,borderline,1.612,1.812,1.2,1.8,1"
+  })
+}
+
 test "each check has its own points, and the error spans both checks" with scenarios {
   checks = check_of(0, [0, 0.02, 0.05]) + "R20,0,20.04,20.04,0.6\n" + check_of(1, [0, none, 0.03])
   with_example(() => {
