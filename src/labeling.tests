@@ -1,3 +1,4 @@
+import ./measures { Diopters, Margin }
 import ./samples { lens, reference, sample_plan }
 
 const checks = [reference(0), reference(1), reference(2)]
@@ -117,6 +118,28 @@ test "any readings at all give one outcome" (
   known = references.map(check => ReferenceReading { ..check, reference: "R20" })
   one_lens = readings.map(reading => LensReading { ..reading, serial: "A1" })
   expect label_lenses(plan, known + checks, one_lens).size == min(readings.size, 1)
+}
+
+test "any readings at all give one outcome with by_power" (
+  readings: List<LensReading>,
+  references: List<(ReferenceReading, Diopters)>,
+  max_drift: plans.MaxDrift,
+  reach: Margin,
+) {
+  // These two keep the labels in reach, and each reading is of a reference lens of its own.
+  var lenses: List<plans.Reference> = [
+    plans.Reference { name: "low", power: 0, sharpness: 0.6 },
+    plans.Reference { name: "high", power: 40, sharpness: 0.6 },
+  ]
+  var known = List<ReferenceReading>()
+  for at, (check, power) in references {
+    lenses.push(plans.Reference { name: "R{at}", power, sharpness: 0.6 })
+    known.push(ReferenceReading { ..check, reference: "R{at}", after_batch: at % 2 })
+  }
+
+  plan = Plan { ..sample_plan(), max_drift, references: lenses, by_power: plans.ByPower { reach } }
+  one_lens = readings.map(reading => LensReading { ..reading, serial: "A1", batch: 1 })
+  expect label_lenses(plan, known, one_lens).size == min(readings.size, 1)
 }
 
 test "any usable plan gives one outcome, on a bench that was checked" (

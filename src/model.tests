@@ -3,7 +3,7 @@
 import random
 import ./labeling { label_lenses }
 import ./measures { Measure, Number }
-import ./plans { Label, MaxDrift, Plan, Reference, Repeats, Rule, Uncertainty }
+import ./plans { ByPower, Label, MaxDrift, Plan, Reference, Repeats, Rule, Uncertainty }
 import ./readings { LensReading, ReferenceReading, Serial }
 import ./samples { spherical, toric }
 import ./decisions
@@ -113,6 +113,42 @@ fn random_lot(seed: u64) -> Lot {
   Lot { plan, references, readings }
 }
 
+// The reference lenses are among the lenses' powers, and each check reads some of them. They're
+// drawn on the same steps, so that a power is often at a point or just at the end of its reach.
+fn random_lot_by_power(seed: u64) -> Lot {
+  lot = random_lot(seed)
+  var rng = random.new(~seed)
+  powers: List<Number> = [19.35, near(edit rng, 19.8, 0.025, 4), 20, 20, 20.3, 20.65, 30]
+  lenses = List.filled_by(powers.size, at => Reference {
+    name: "R{at}",
+    power: powers[at],
+    sharpness: 0.6,
+  })
+
+  var references = List<ReferenceReading>()
+  for after_batch in 0..=4 {
+    for _ in 0..(if rng.below(10) == 0 { 0 } else { 1 + rng.below(9) }) {
+      certified = lenses[rng.below(lenses.size)]
+      steps = if rng.below(20) == 0 { 10 } else { 1 }
+      power_1 = near(edit rng, certified.power, 0.025, steps)
+      references.push(ReferenceReading {
+        reference: certified.name,
+        after_batch,
+        power_1,
+        power_2: near(edit rng, power_1, 0.015, steps),
+        sharpness: near(edit rng, certified.sharpness, 0.01, steps),
+      })
+    }
+  }
+
+  by_power = ByPower { reach: one_of(edit rng, [0, 0.1, 0.25, 1]) }
+  Lot { ..lot, plan: Plan { ..lot.plan, references: lenses, by_power }, references }
+}
+
+fn each_random_lot(seed: u64) -> Lot {
+  if each(false, true) { random_lot_by_power(seed) } else { random_lot(seed) }
+}
+
 fn fine(number: Number) -> Int { number.units * 10 }
 
 fn raw_value(reading: LensReading, measure: Measure) -> Int? {
@@ -155,14 +191,87 @@ fn model_errors(lot: Lot, batch: Int, measure: Measure) -> List<Int> {
     .map(check => bench_error(lot.plan, check, measure))
 }
 
-type BenchState = good | drifted | unchecked
+// A certified power, and the power errors of its readings at one check.
+data Point { power: Int, errors: List<Int> }
 
-fn model_bench(lot: Lot, batch: Int, measure: Measure) -> BenchState {
+fn model_points(lot: Lot, after_batch: Int) -> List<Point> {
+  lot.references
+    .filter(check => check.after_batch == after_batch)
+    .group_by(check => lot.plan.references.filter(lens => lens.name == check.reference)[0].power)
+    .map((power, checks) => {
+      Point {
+        power: fine(power),
+        errors: checks.map(check => bench_error(lot.plan, check, :power)),
+      }
+    })
+    .sorted_by(point => point.power)
+}
+
+// The points that a power uses. There are none if the check doesn't cover it.
+fn model_used(points: [Point], power: Int, reach: Int) -> List<Point> {
+  if points.first_where(point => point.power == power) is some(point) { return [point] }
+  for at in 1..points.size {
+    if points[at - 1].power < power < points[at].power { return [points[at - 1], points[at]] }
+  }
+
+  if points.first() is some(first) and 0 < first.power - power <= reach { return [first] }
+  if points.last() is some(last) and 0 < power - last.power <= reach { return [last] }
+  []
+}
+
+data Spot { low: Int, high: Int, errors: List<Int> }
+
+fn model_spot(lot: Lot, after_batch: Int, power: Number) -> Spot? {
+  used = model_used(model_points(lot, after_batch), fine(power), fine(try lot.plan.by_power?.reach))
+  errors = used.flat_map(point => point.errors)
+  [a, b] = used else return Spot { low: try errors.min(), high: try errors.max(), errors }
+  (along, width) = (fine(power) - a.power, b.power - a.power)
+  (low, high) = (try a.errors.min(), try a.errors.max())
+  Spot {
+    low: low + (((try b.errors.min()) - low) * along).floor_div(width),
+    high: high + (((try b.errors.max()) - high) * along).ceil_div(width),
+    errors,
+  }
+}
+
+// The error at `power_1` and at `power_2`, for each check that covers them both.
+fn model_spots(lot: Lot, reading: LensReading) -> List<(Spot, Spot)> {
+  [reading.batch - 1, reading.batch].filter_map(after_batch => {
+    first = try model_spot(lot, after_batch, try reading.power_1)
+    (first, try model_spot(lot, after_batch, try reading.power_2))
+  })
+}
+
+type BenchState = good | drifted | unchecked | beyond
+
+fn model_bench(lot: Lot, reading: LensReading, measure: Measure) -> BenchState {
   max_drift = allowances(lot.plan, measure).1 else return :good
   checked = lot.references.map(check => check.after_batch)
-  if not checked.has(batch - 1) or not checked.has(batch) { return :unchecked }
-  if model_errors(lot, batch, measure).any(error => error.abs() > max_drift) { return :drifted }
-  :good
+  if not checked.has(reading.batch - 1) or not checked.has(reading.batch) { return :unchecked }
+  var errors = model_errors(lot, reading.batch, measure)
+  if measure is :power and lot.plan.by_power is not none {
+    spots = model_spots(lot, reading)
+    if spots.size < 2 { return :beyond }
+    errors = spots.flat_map(((first, second)) => first.errors + second.errors)
+  }
+
+  if errors.any(error => error.abs() > max_drift) { :drifted } else { :good }
+}
+
+// The errors that a reading which counts is corrected for. Only the least and the greatest matter.
+fn model_corrections(lot: Lot, reading: LensReading, measure: Measure) -> List<Int> {
+  pooled = model_errors(lot, reading.batch, measure)
+  if lot.plan.by_power is none or model_bench(lot, reading, :power) is not :good { return pooled }
+  spots = model_spots(lot, reading)
+  match measure {
+    :power =>
+      spots.flat_map(((a, b)) => [(a.low + b.low).floor_div(2), (a.high + b.high).ceil_div(2)])
+    :cylinder => {
+      differences = spots.flat_map(((a, b)) => [b.low - a.low, b.high - a.high])
+      pooled.flat_map(error => differences.map(difference => error + difference))
+    }
+    else => pooled
+  }
 }
 
 // This is the wide range unless the bench was good.
@@ -171,9 +280,11 @@ fn model_range(lot: Lot, reading: LensReading, measure: Measure) -> (Int, Int)? 
   (uncertainty, max_drift) = allowances(lot.plan, measure)
   var errors: List<Int> = [0]
   if max_drift is some(most) {
-    errors = model_errors(lot, reading.batch, measure)
-    if model_bench(lot, reading.batch, measure) is not :good {
-      widest = most + (errors.map(error => error.abs()).max() else 0)
+    if model_bench(lot, reading, measure) is :good {
+      errors = model_corrections(lot, reading, measure)
+    } else {
+      seen = model_errors(lot, reading.batch, measure)
+      widest = most + (seen.map(error => error.abs()).max() else 0)
       errors = [-widest, widest]
     }
   }
@@ -226,12 +337,10 @@ fn model_ranges(
   lot: Lot,
   serial: Str,
   measure: Measure,
-  bench: BenchState = :good,
+  benches: [BenchState] = [:good],
 ) -> List<(Int, Int)> {
   lot.readings
-    .filter(
-      reading => reading.serial == serial and model_bench(lot, reading.batch, measure) == bench
-    )
+    .filter(reading => reading.serial == serial and benches.has(model_bench(lot, reading, measure)))
     .filter_map(reading => model_range(lot, reading, measure))
 }
 
@@ -241,10 +350,12 @@ fn model_outside(
   serial: Str,
   label: Label,
   measure: Measure,
-  bench: BenchState,
+  benches: [BenchState],
 ) -> (Int, Int)? {
   (least, most) = try model_limits(label, measure)
-  model_ranges(lot, serial, measure, bench).filter(range => range.1 < least or range.0 > most).min()
+  model_ranges(lot, serial, measure, benches)
+    .filter(range => range.1 < least or range.0 > most)
+    .min()
 }
 
 // From the best to the worst.
@@ -264,14 +375,17 @@ fn model_grade(lot: Lot, serial: Str, label: Label, measure: Measure) -> Grade {
   ranges = model_ranges(lot, serial, measure)
   combined = model_combined(repeats, ranges)
   crosses = combined is some((low, high)) and (low < least or high > most)
-  if model_outside(lot, serial, label, measure, :good) is not none { return :outside_limits }
+  if model_outside(lot, serial, label, measure, [:good]) is not none { return :outside_limits }
   if crosses and ranges.any(a => ranges.any(b => a.1 < b.0)) { return :readings_disagree }
   if crosses and (repeats.rule is :worst or ranges.size >= repeats.max_readings) {
     return :still_borderline
   }
 
-  if model_outside(lot, serial, label, measure, :drifted) is not none { return :far_outside }
-  if model_outside(lot, serial, label, measure, :unchecked) is not none { return :awaiting_check }
+  if model_outside(lot, serial, label, measure, [:drifted, :beyond]) is not none {
+    return :far_outside
+  }
+
+  if model_outside(lot, serial, label, measure, [:unchecked]) is not none { return :awaiting_check }
   if combined is none { :unknown } else if crosses { :borderline } else { :fits }
 }
 
@@ -279,8 +393,7 @@ fn model_grade(lot: Lot, serial: Str, label: Label, measure: Measure) -> Grade {
 fn model_distance(lot: Lot, serial: Str, label: Label) -> Int {
   errors = [(Measure.power, label.power), (Measure.cylinder, label.cylinder)].map(
     ((measure, nominal)) => {
-      wide = model_ranges(lot, serial, measure, :drifted)
-        + model_ranges(lot, serial, measure, :unchecked)
+      wide = model_ranges(lot, serial, measure, [:drifted, :unchecked, :beyond])
       ends = wide.flat_map(range => [range.0, range.1])
       (low, high) = model_combined(lot.plan.repeats, model_ranges(lot, serial, measure))
         else (ends.min() else return 0, ends.max() else return 0)
@@ -296,13 +409,10 @@ fn model_gap(lot: Lot, serial: Str, measure: Measure) -> Str {
     reading.serial == serial and raw_value(reading, measure) is not none
   })
 
-  checked = lot.references.map(check => check.after_batch)
-  if measured.is_empty() { return "not_measured" }
-  if measured.any(reading => checked.has(reading.batch - 1) and checked.has(reading.batch)) {
-    "bench_drifted"
-  } else {
-    "bench_unchecked"
-  }
+  benches = measured.map(reading => model_bench(lot, reading, measure))
+  if benches.has(:drifted) { return "bench_drifted" }
+  if benches.has(:unchecked) { return "bench_unchecked" }
+  if benches.has(:beyond) { "beyond_references" } else { "not_measured" }
 }
 
 // The measure with the least room to a limit, counted in uncertainties.
@@ -329,9 +439,9 @@ fn model_finding(lot: Lot, serial: Str, label: Label, measure: Measure) -> Text 
   (least, most) = model_limits(label, measure) else panic("only a limit can decide")
   ranges = model_ranges(lot, serial, measure)
   shown = match grade {
-    :outside_limits => model_outside(lot, serial, label, measure, :good)
-    :far_outside => model_outside(lot, serial, label, measure, :drifted)
-    :awaiting_check => model_outside(lot, serial, label, measure, :unchecked)
+    :outside_limits => model_outside(lot, serial, label, measure, [:good])
+    :far_outside => model_outside(lot, serial, label, measure, [:drifted, :beyond])
+    :awaiting_check => model_outside(lot, serial, label, measure, [:unchecked])
     else => model_combined(lot.plan.repeats, ranges)
   }
 
@@ -374,7 +484,9 @@ fn checked_rows(lot: Lot) -> List<Text> {
   rows
 }
 
-test "every cell of the report is the model's" (seed: u64) { _ = checked_rows(random_lot(seed)) }
+test "every cell of the report is the model's" (seed: u64) {
+  _ = checked_rows(each_random_lot(seed))
+}
 
 test "fixed lots agree too, and reach every label, deciding measure and reason" {
   set_time_limit(120s)
@@ -411,14 +523,27 @@ test "fixed lots agree too, and reach every label, deciding measure and reason" 
   }
 }
 
+test "fixed lots agree with by_power too, and reach every reason for a power" {
+  set_time_limit(120s)
+  lots = List.filled_by(200, seed => checked_rows(random_lot_by_power(u64(seed))))
+  for reason in [
+    "fits", "borderline", "bench_drifted", "bench_unchecked", "beyond_references", "awaiting_check",
+    "far_outside", "still_borderline", "readings_disagree", "outside_limits",
+  ] {
+    expect lots.any(rows => rows.any(row => row.contains(",power,{reason},")))
+  }
+
+  expect lots.any(rows => rows.any(row => row.contains(",label,20 T2,cylinder,fits,")))
+}
+
 test "the order of the rows changes no decision" (seed: u64) {
-  lot = random_lot(seed)
+  lot = each_random_lot(seed)
   backward = Lot { ..lot, references: lot.references.reversed(), readings: lot.readings.reversed() }
   expect decided(backward) == decided(lot)
 }
 
 test "a rejected lens stays rejected as its readings come in" (seed: u64) {
-  lot = random_lot(seed)
+  lot = each_random_lot(seed)
   var rejected = Set<Text>()
   for count in 1..=lot.readings.size {
     for serial, decision in label_lenses(lot.plan, lot.references, lot.readings[..count]) {
@@ -432,7 +557,7 @@ test "a rejected lens stays rejected as its readings come in" (seed: u64) {
 }
 
 test "a rejected lens stays rejected as each batch and its checks come in" (seed: u64) {
-  lot = random_lot(seed)
+  lot = each_random_lot(seed)
   var rejected = Set<Serial>()
   for batch in 1..=4 {
     // The closing check comes later than the lenses do.
