@@ -56,6 +56,31 @@ sed 's/,0.6$/,0.55/' references.csv > drifted.csv
 test "$(grep -c ',reject,,sharpness,far_outside,' report.csv)" = 20000
 test "$(grep -c ',remeasure,,sharpness,bench_drifted,' report.csv)" = 180000
 
+# With by_power and a reference lens at each diopter, a bench whose error has a slope of 0.007 gives
+# the same outcomes as the level one did.
+many=$(awk 'BEGIN {
+  for (p = -4; p <= 34; p++) printf "{\"name\": \"R%d\", \"power\": %d, \"sharpness\": 0.6}, ", p, p
+}')
+sed "s/\"references\": \[/\"by_power\": {\"reach\": 1}, &$many/" plan.json > by_power.json
+awk 'BEGIN {
+  print "reference,after_batch,power_1,power_2,sharpness"
+  for (batch = 0; batch <= 2000; batch++) for (p = -4; p <= 34; p++) {
+    printf "R%d,%d,%.3f,%.3f,0.6\n", p, batch, p + 0.007 * (p - 15), p + 0.007 * (p - 15)
+  }
+}' > sloped_references.csv
+awk -F, -v OFS=, 'NR > 1 {
+  for (i = 3; i <= 4; i++) $i = sprintf("%.3f", $i - 0.1 + 0.007 * ($i - 15.1))
+} 1' lenses.csv > sloped_lenses.csv
+
+"$PROGRAM" by_power.json sloped_references.csv sloped_lenses.csv > report.csv
+cut -d, -f1-3 report.csv | cmp - expected
+
+# If only the lowest reference lens was read, it vouches for no lens.
+grep -e '^reference,' -e '^R-4,' sloped_references.csv > lowest.csv
+"$PROGRAM" by_power.json lowest.csv sloped_lenses.csv > report.csv
+test "$(grep -c ',reject,,sharpness,outside_limits,' report.csv)" = 20000
+test "$(grep -c ',remeasure,,power,beyond_references,' report.csv)" = 180000
+
 # One lens is read a million times with the largest flaw count, and the plan averages them all.
 sed 's/"median", "max_readings": 3/"mean", "max_readings": 1000000/' plan.json > endless.json
 awk 'BEGIN {
