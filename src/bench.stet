@@ -1,10 +1,12 @@
 // Turns a reading into the range of true values that it allows, given the bench's drift and
 // uncertainty.
-import ./curves { Curve }
+import ./curves { Curve, ends, error_is_exact }
 import ./measures { Degrees, Diopters, Measure, amount }
 import ./physics {
-  bench_error, could_be, could_roughly_be, counts, drift_limit, is_checked, only_adds_checks, shown,
+  RowErrors, row_errors_at, bench_error, could_be, could_roughly_be, could_stretch_by, counts,
+  drift_limit, is_checked, only_adds_checks, shown, is_by_power, row_errors,
 }
+import ./point_laws { row_errors_are_among_pooled, row_errors_are_kept }
 import ./plans { ByPower, MaxDrift, Plan, Reference, Uncertainty }
 import ./ranges { Amount, Range }
 import ./readings { LensReading, ReferenceReading }
@@ -134,7 +136,14 @@ spec fn Errors.range(self, measure: Measure) -> Range {
 pub spec fn Bench.is_from(self, plan: Plan, checks: [ReferenceReading]) -> Bool {
   @uncertainty == plan.uncertainty
     and @max_drift == plan.max_drift
+    and @by_power == plan.by_power
     and are_errors_of(@errors_after_batch, plan, checks)
+    and (plan.by_power is none or are_curves_of(@curve_after_batch, plan, checks))
+}
+
+spec fn are_curves_of(found: Map<Int, Curve>, plan: Plan, checks: [ReferenceReading]) -> Bool {
+  (every check in checks { found.has(check.after_batch) })
+    and every batch, curve in found { curve.is_from(plan, checks, batch) }
 }
 
 pub fn Bench.new(plan: Plan, readings: [ReferenceReading]) -> Bench {
@@ -155,6 +164,7 @@ pub fn Bench.new(plan: Plan, readings: [ReferenceReading]) -> Bench {
   var errors_after_batch = Map<Int, Errors>(), curve_after_batch = Map<Int, Curve>()
   for at, reading in readings {
     invariant are_errors_of(errors_after_batch, plan, readings[..at])
+    invariant plan.by_power is none or are_curves_of(curve_after_batch, plan, readings[..at])
 
     certified = plan.references.first_where(lens => lens.name == reading.reference)
       else fail UnknownReference { name: reading.reference }
@@ -182,7 +192,7 @@ pub fn Bench.estimate(self, reading: LensReading, measure: Measure) -> Estimate 
   }
 
   // The range reaches the lowest and the highest power that drift and uncertainty together allow.
-  claim if measure is :power and result is :known(range) {
+  claim if measure is :power and @by_power is none and result is :known(range) {
     reading.power_1 is some(first)
       and reading.power_2 is some(second)
       and @errors_after_batch.get(reading.batch - 1) is some(before)
@@ -197,7 +207,8 @@ pub fn Bench.estimate(self, reading: LensReading, measure: Measure) -> Estimate 
           + amount(@uncertainty.power)
   }
 
-  corrected = @corrected(reading, measure) else return :not_measured
+  nearby = if measure is :power | :cylinder { @nearby_errors(reading) } else { none }
+  corrected = @corrected(reading, measure, nearby) else return :not_measured
   margin = @uncertainty.of(measure)
   match corrected {
     :known(range) => :known(within_scale(range.widened(margin), measure))
@@ -210,7 +221,7 @@ pub fn Bench.estimate(self, reading: LensReading, measure: Measure) -> Estimate 
 
 // A reading counts just when it was taken and, if its measure has a reference, the bench was
 // checked on both sides of the batch and no reference reading there was past that measure's own
-// limit.
+// limit. With `by_power`, a power has to be covered too, and only the points that it uses matter.
 pub proof fn counts_on_a_good_bench(
   bench: Bench,
   plan: Plan,
@@ -220,12 +231,30 @@ pub proof fn counts_on_a_good_bench(
 ) {
   require bench.is_from(plan, checks)
 
-  claim (bench.estimate(reading, measure) is :known(_)) == counts(plan, checks, reading, measure)
-  claim (bench.estimate(reading, measure) is :not_measured) == (shown(reading, measure) is none)
-  claim (bench.estimate(reading, measure) is :unchecked(_))
-    == (shown(reading, measure) is not none
-      and drift_limit(plan, measure) is not none
-      and not is_checked(checks, reading.batch))
+  claim if bench.estimate(reading, measure) returns estimate {
+    (estimate is :known(_)) == counts(plan, checks, reading, measure)
+  }
+
+  claim if bench.estimate(reading, measure) returns estimate {
+    (estimate is :not_measured) == (shown(reading, measure) is none)
+  }
+
+  claim if bench.estimate(reading, measure) returns estimate {
+    (estimate is :unchecked(_))
+      == (shown(reading, measure) is not none
+        and drift_limit(plan, measure) is not none
+        and not is_checked(checks, reading.batch))
+  }
+
+  claim if bench.estimate(reading, measure) returns estimate {
+    (estimate is :beyond(_))
+      == (shown(reading, measure) is not none
+        and is_by_power(plan, measure)
+        and is_checked(checks, reading.batch)
+        and row_errors(plan, checks, reading) is none)
+  }
+
+  nearby_errors_are_exact(bench, plan, checks, reading)
 }
 
 // In every measure, a reading's range has all the true values that could have given it, and no
@@ -240,13 +269,41 @@ pub proof fn range_is_exact(
 ) {
   require bench.is_from(plan, checks)
 
-  claim if bench.estimate(reading, measure) is :known(range) {
+  claim if bench.estimate(reading, measure) returns estimate and estimate is :known(range) {
     range.has(truth) == could_be(plan, checks, reading, measure, truth.units)
+  } by {
+    cases measure
+  }
+
+  nearby_errors_are_exact(bench, plan, checks, reading)
+  if measure is :cylinder and bench.nearby_errors(reading) returns nearby {
+    signed_cylinder_is_exact(bench, plan, checks, reading, nearby, truth.units)
+    signed_cylinder_is_exact(bench, plan, checks, reading, nearby, -truth.units)
+  }
+}
+
+proof fn signed_cylinder_is_exact(
+  bench: Bench,
+  plan: Plan,
+  checks: [ReferenceReading],
+  reading: LensReading,
+  nearby: NearbyErrors?,
+  truth: Int,
+) {
+  require bench.is_from(plan, checks), are_same(nearby, row_errors(plan, checks, reading), plan)
+
+  spec margin = amount(plan.uncertainty.cylinder).units
+  claim if bench.corrected(reading, :cylinder, nearby) returns corrected
+      and corrected is some(:known(range)) {
+    shown(reading, :cylinder) is some(value)
+      and could_stretch_by(plan, checks, reading, value - truth)
+        == (range.low.units - margin <= truth <= range.high.units + margin)
   }
 }
 
 // A wide range has all the true values that a bench that can't be trusted could have read so, and
-// no others. An ordinary range has none beyond those.
+// no others. An ordinary range has none beyond those, unless it's a cylinder's that was corrected
+// for slope.
 pub proof fn wide_range_is_exact(
   bench: Bench,
   plan: Plan,
@@ -257,13 +314,24 @@ pub proof fn wide_range_is_exact(
 ) {
   require bench.is_from(plan, checks)
 
-  claim if bench.estimate(reading, measure) is :drifted(wide) | :unchecked(wide) {
+  claim if bench.estimate(reading, measure) returns estimate
+      and estimate is :drifted(wide) | :unchecked(wide) | :beyond(wide) {
     wide.has(truth) == could_roughly_be(plan, checks, reading, measure, truth.units)
   }
 
-  claim if bench.estimate(reading, measure) is :known(range) and range.has(truth) {
+  claim if bench.estimate(reading, measure) returns estimate
+      and estimate is :known(range)
+      and range.has(truth) {
     could_roughly_be(plan, checks, reading, measure, truth.units)
+      or (measure is :cylinder
+        and row_errors(plan, checks, reading) is some(errors)
+        and not errors.has_drifted)
+  } by {
+    cases measure
   }
+
+  nearby_errors_are_exact(bench, plan, checks, reading)
+  row_errors_are_among_pooled(plan, checks, reading)
 }
 
 // New checks of the bench change nothing about a reading whose batch already had both.
@@ -279,8 +347,9 @@ pub proof fn estimate_is_kept(
   require bench.is_from(plan, checks), later.is_from(plan, later_checks)
   require only_adds_checks(checks, later_checks)
 
-  claim if bench.estimate(reading, measure) is :known(_) | :drifted(_) {
-    later.estimate(reading, measure) == bench.estimate(reading, measure)
+  claim if bench.estimate(reading, measure) returns was
+      and later.estimate(reading, measure) returns now {
+    if was is :known(_) | :drifted(_) | :beyond(_) { now == was }
   }
 
   errors_are_kept(
@@ -294,6 +363,67 @@ pub proof fn estimate_is_kept(
   errors_are_kept(
     plan, bench.errors_after_batch, checks, later.errors_after_batch, later_checks, reading.batch,
   )
+  nearby_errors_are_exact(bench, plan, checks, reading)
+  nearby_errors_are_exact(later, plan, later_checks, reading)
+  if is_checked(checks, reading.batch) {
+    row_errors_are_kept(plan, checks, plan, later_checks, reading)
+  }
+}
+
+spec fn are_same(found: NearbyErrors?, expected: RowErrors?, plan: Plan) -> Bool {
+  match found {
+    none => expected is none
+    some(nearby) => expected is some(errors)
+      and errors.power == ends(nearby.power)
+      and errors.stretch == ends(nearby.stretch)
+      and errors.has_drifted == (nearby.worst > amount(plan.max_drift.power))
+  }
+}
+
+proof fn nearby_errors_are_exact(
+  bench: Bench,
+  plan: Plan,
+  checks: [ReferenceReading],
+  reading: LensReading,
+) {
+  require bench.is_from(plan, checks)
+
+  claim if bench.nearby_errors(reading) returns nearby {
+    are_same(nearby, row_errors(plan, checks, reading), plan)
+  }
+
+  unfold row_errors(plan, checks, reading)
+  if plan.by_power is some(setting) {
+    reach = amount(setting.reach)
+    if bench.curve_after_batch.get(reading.batch - 1) is some(curve) {
+      one_check_is_exact(curve, plan, checks, reading.batch - 1, reading, reach)
+    }
+
+    if bench.curve_after_batch.get(reading.batch) is some(curve) {
+      one_check_is_exact(curve, plan, checks, reading.batch, reading, reach)
+    }
+  }
+}
+
+proof fn one_check_is_exact(
+  curve: Curve,
+  plan: Plan,
+  checks: [ReferenceReading],
+  after: Int,
+  reading: LensReading,
+  reach: Amount,
+) {
+  require curve.is_from(plan, checks, after)
+  require plan.by_power is some(setting) and reach == amount(setting.reach)
+
+  claim if NearbyErrors.of(curve, reading, reach) returns nearby {
+    are_same(nearby, row_errors_at(plan, checks, after, reading), plan)
+  }
+
+  if reading.power_1 is some(first) and reading.power_2 is some(second) {
+    error_is_exact(curve, plan, checks, after, amount(first), reach)
+    error_is_exact(curve, plan, checks, after, amount(second), reach)
+  }
 }
 
 proof fn errors_are_kept(
@@ -327,7 +457,12 @@ fn within_scale(range: Range, measure: Measure) -> Range {
 }
 
 // Allows for drift alone. Returns none if the reading doesn't have that measure.
-fn Bench.corrected(self, reading: LensReading, measure: Measure) -> Estimate? {
+fn Bench.corrected(
+  self,
+  reading: LensReading,
+  measure: Measure,
+  nearby: NearbyErrors?,
+) -> Estimate? {
   before = @errors_after_batch.get(reading.batch - 1)
   after = @errors_after_batch.get(reading.batch)
   match measure {
@@ -337,14 +472,18 @@ fn Bench.corrected(self, reading: LensReading, measure: Measure) -> Estimate? {
       if @by_power is none {
         correct(power, before?.power, after?.power, max_drift)
       } else {
-        correct_by_power(power, before?.power, after?.power, @nearby_errors(reading), max_drift)
+        correct_by_power(power, before?.power, after?.power, nearby, max_drift)
       }
     }
     :cylinder => {
       cylinder = amount(try reading.power_2) - amount(try reading.power_1)
       pooled = correct(cylinder, before?.cylinder, after?.cylinder, amount(@max_drift.cylinder))
-      if pooled is :known(range) and @stretch(reading) is some(stretch) {
-        :known(range.minus(stretch))
+
+      // The slope is known only if the power counts too.
+      if pooled is :known(range)
+          and nearby is some(errors)
+          and errors.worst <= amount(@max_drift.power) {
+        :known(range.minus(errors.stretch))
       } else {
         pooled
       }
@@ -360,16 +499,17 @@ fn Bench.corrected(self, reading: LensReading, measure: Measure) -> Estimate? {
 
 // Returns none unless the plan has `by_power`, and both checks cover both of the row's powers.
 fn Bench.nearby_errors(self, reading: LensReading) -> NearbyErrors? {
+  claim if result is some(errors) {
+    -errors.worst <= errors.power.low
+      and errors.power.high <= errors.worst
+      and -errors.worst * 2 <= errors.stretch.low
+      and errors.stretch.high <= errors.worst * 2
+  }
+
   reach = amount(try @by_power?.reach)
   before = try NearbyErrors.of(try @curve_after_batch.get(reading.batch - 1), reading, reach)
   after = try NearbyErrors.of(try @curve_after_batch.get(reading.batch), reading, reach)
   before.and_also(after)
-}
-
-// What a slope in the bench's error adds to a row's cylinder. It's known only if the power counts.
-fn Bench.stretch(self, reading: LensReading) -> Range? {
-  errors = try @nearby_errors(reading)
-  if errors.worst <= amount(@max_drift.power) { errors.stretch } else { none }
 }
 
 // Corrects a value that the bench read during a batch. `before` and `after` cover the errors that

@@ -20,6 +20,7 @@ pub data Lens {
 pub spec fn Lens.is_from(self, bench: Bench, repeats: Repeats, readings: [LensReading]) -> Bool {
   every measure: Measure {
     @evidence(measure).repeats == repeats
+      and (every reading in readings { bench.estimate(reading, measure) returns _ })
       and @evidence(measure).ranges
         == readings
           .map(reading => bench.estimate(reading, measure))

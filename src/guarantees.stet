@@ -7,8 +7,12 @@ import ./decisions { Lens, decide, rejection_is_final }
 import ./labeling { label_lenses, rows_of }
 import ./measures { Diopters, Measure, amount }
 import ./physics {
-  could_be, could_roughly_be, could_show, counts, has_drifted, is_checked, keeps_promise,
-  only_adds_checks,
+  fine, shown, is_between_good_readings, bench_error, certified_power, could_be, could_roughly_be,
+  could_show, counts, has_drifted, is_checked, keeps_promise, only_adds_checks,
+}
+import ./point_laws {
+  drift_near_is_drift, row_has_good_points, row_errors_are_among_pooled, row_errors_are_kept,
+  swapping_reverses_stretch,
 }
 import ./plans { Label, Plan }
 import ./ranges { Amount, Range }
@@ -81,15 +85,34 @@ pub proof fn no_power_is_overlooked(
     prove decided[row.serial] == decide(plan, lens)
     if decided[row.serial].outcome is :label(label) {
       prove lens.is_from(bench, plan.repeats, history)
+      prove lens.may_have(label)
       prove history.has(row)
+      drift_near_is_drift(plan, checks, row)
+      prove bench.estimate(row, :power) returns _ and bench.estimate(row, :cylinder) returns _
       counts_on_a_good_bench(bench, plan, checks, row, :power)
       counts_on_a_good_bench(bench, plan, checks, row, :cylinder)
       known_has(history, other => bench.estimate(other, :power), row)
       known_has(history, other => bench.estimate(other, :cylinder), row)
+      wide_has(history, other => bench.estimate(other, :power), row)
       prove is_no_failure(bench.estimate(row, :power), label, :power)
       prove is_no_failure(bench.estimate(row, :cylinder), label, :cylinder)
       row_could_show(plan, bench, checks, row, label, power)
     }
+  }
+}
+
+// A row that counts is held to its range, and any other to its wide range.
+spec fn could_have_given(
+  plan: Plan,
+  checks: [ReferenceReading],
+  row: LensReading,
+  measure: Measure,
+  truth: Int,
+) -> Bool {
+  if counts(plan, checks, row, measure) {
+    could_be(plan, checks, row, measure, truth)
+  } else {
+    could_roughly_be(plan, checks, row, measure, truth)
   }
 }
 
@@ -105,7 +128,7 @@ pub proof fn no_reading_is_forgotten(
 ) {
   require rows.has(row)
   require every truth: Amount {
-    if could_roughly_be(plan, checks, row, measure, truth.units) {
+    if could_have_given(plan, checks, row, measure, truth.units) {
       not keeps_promise(label, measure, truth.units)
     }
   }
@@ -129,6 +152,50 @@ pub proof fn no_reading_is_forgotten(
   }
 }
 
+// With `by_power`, nobody vouches for a power that no good reference reading was near. Each check
+// has one within the drift limit at or below the power and one at or above, give or take `reach`.
+pub proof fn power_is_vouched_for(
+  plan: Plan,
+  checks: [ReferenceReading],
+  row: LensReading,
+  power: Diopters,
+  after: Int,
+) {
+  require row.power_1 == power or row.power_2 == power, after == row.batch - 1 or after == row.batch
+
+  claim if plan.by_power is some(setting) and Bench(plan, checks) returns bench {
+    if bench.estimate(row, :power) returns estimate and estimate is :known(_) {
+      is_between_good_readings(plan, checks, after, power, setting.reach)
+    }
+  }
+
+  if Bench(plan, checks) returns bench { counts_on_a_good_bench(bench, plan, checks, row, :power) }
+  row_has_good_points(plan, checks, row, power, after)
+}
+
+// Where a power counts with and without `by_power`, its range with it is no wider at either end.
+pub proof fn by_power_is_never_wider(plan: Plan, checks: [ReferenceReading], row: LensReading) {
+  spec pooled = Plan { ..plan, by_power: none }
+  claim if Bench(plan, checks) returns bench and Bench(pooled, checks) returns pooled_bench {
+    if bench.estimate(row, :power) returns estimate
+        and pooled_bench.estimate(row, :power) returns pooled_estimate {
+      if estimate is :known(range) and pooled_estimate is :known(pooled_range) {
+        pooled_range.low <= range.low and range.high <= pooled_range.high
+      }
+    }
+  }
+
+  if Bench(plan, checks) returns bench and Bench(pooled, checks) returns pooled_bench {
+    if bench.estimate(row, :power) returns estimate and estimate is :known(range) {
+      row_errors_are_among_pooled(plan, checks, row)
+      range_is_exact(bench, plan, checks, row, :power, range.low)
+      range_is_exact(bench, plan, checks, row, :power, range.high)
+      range_is_exact(pooled_bench, pooled, checks, row, :power, range.low)
+      range_is_exact(pooled_bench, pooled, checks, row, :power, range.high)
+    }
+  }
+}
+
 // README.md's advice for a bench that doesn't keep its directions apart. `row` and `checks` are
 // what a bench with fixed directions would have given, and the others are what was written down.
 pub proof fn margin_covers_swapped_directions(
@@ -145,9 +212,32 @@ pub proof fn margin_covers_swapped_directions(
   require wider.max_drift == plan.max_drift
   require wider.uncertainty.cylinder >= plan.uncertainty.cylinder + plan.max_drift.cylinder * 2
   require counts(plan, checks, row, :cylinder), counts(wider, written_checks, written, :cylinder)
+  require wider.by_power == plan.by_power
+
+  // With `by_power`, the slope is found from the reference readings, so they have to be these ones.
+  require if plan.by_power is not none {
+    wider.references == plan.references
+      and written_checks.size == checks.size
+      and every at, check in checks {
+        written_checks[at] == check
+          or written_checks[at]
+            == ReferenceReading { ..check, power_1: check.power_2, power_2: check.power_1 }
+      }
+  }
 
   claim if could_be(plan, checks, row, :cylinder, truth) {
     could_be(wider, written_checks, written, :cylinder, truth)
+  }
+
+  swapping_reverses_stretch(plan, checks, row)
+  if plan.by_power is not none {
+    prove every at, check in checks {
+      written_checks[at].after_batch == check.after_batch
+        and certified_power(wider, written_checks[at]) == certified_power(plan, check)
+        and bench_error(wider, written_checks[at], :power) == bench_error(plan, check, :power)
+    }
+
+    row_errors_are_kept(plan, checks, wider, written_checks, written)
   }
 }
 
@@ -199,6 +289,8 @@ pub proof fn rejection_survives_retests(
       prove every measure: Measure {
         later_lens.evidence(measure).extends(lens.evidence(measure))
       } by {
+        permutation_has_same_items(later_history, history + retests)
+        prove every row in history { later_history.has(row) }
         estimates_are_kept(plan, bench, checks, later_bench, later_checks, history, measure)
         record_grows(
           history,
@@ -229,6 +321,7 @@ proof fn estimates_hold_truth(
   truth: Amount,
 ) {
   require bench.is_from(plan, checks)
+  require every row in history { bench.estimate(row, measure) returns _ }
   require every row in history {
     if counts(plan, checks, row, measure) { could_be(plan, checks, row, measure, truth.units) }
   }
@@ -242,7 +335,7 @@ proof fn estimates_hold_truth(
 }
 
 spec fn is_no_failure(estimate: Estimate, label: Label, measure: Measure) -> Bool {
-  estimate is :known(range)
+  estimate is :known(range) | :beyond(range)
     and label.limits(measure) is some(limits)
     and not range.is_outside(limits)
 }
@@ -256,10 +349,29 @@ proof fn row_could_show(
   power: Diopters,
 ) {
   require bench.is_from(plan, checks), row.power_1 == power or row.power_2 == power
+  require not has_drifted(plan, checks, row.batch, :power)
+  require bench.estimate(row, :power) returns _, bench.estimate(row, :cylinder) returns _
   require is_no_failure(bench.estimate(row, :power), label, :power)
   require is_no_failure(bench.estimate(row, :cylinder), label, :cylinder)
 
   claim could_show(plan, label, power)
+
+  // Each measure's range reaches the label's limits, and goes only so far from what was read.
+  drift = amount(plan.max_drift.power).units
+  slope = if plan.by_power is none { 0 } else { drift }
+  if shown(row, :power) is some(mean) and shown(row, :cylinder) is some(difference) {
+    is_beyond = bench.estimate(row, :power) is :beyond(_)
+    power_slack = fine(label.power_tolerance)
+      + fine(plan.uncertainty.power)
+      + drift
+      + (if is_beyond { slope } else { 0 })
+    cylinder_slack = fine(label.cylinder_tolerance)
+      + fine(plan.uncertainty.cylinder)
+      + fine(plan.max_drift.cylinder)
+      + (if is_beyond { 0 } else { slope * 2 })
+    prove -power_slack <= mean - fine(label.power) <= power_slack
+    prove -cylinder_slack <= max(difference, -difference) - fine(label.cylinder) <= cylinder_slack
+  }
 }
 
 proof fn row_is_outside(
@@ -270,14 +382,17 @@ proof fn row_is_outside(
   measure: Measure,
   label: Label,
 ) {
-  require bench.is_from(plan, checks)
+  require bench.is_from(plan, checks), bench.estimate(row, measure) returns _
   require every truth: Amount {
-    if could_roughly_be(plan, checks, row, measure, truth.units) {
+    if could_have_given(plan, checks, row, measure, truth.units) {
       not keeps_promise(label, measure, truth.units)
     }
   }
 
-  claim bench.estimate(row, measure) is :known(range) | :drifted(range) | :unchecked(range)
+  claim bench.estimate(row, measure) is :known(range)
+      | :drifted(range)
+      | :unchecked(range)
+      | :beyond(range)
     and label.limits(measure) is some(limits)
     and range.is_outside(limits)
 
@@ -290,8 +405,13 @@ proof fn row_is_outside(
   }
 
   prove keeps_promise(label, measure, ideal.units)
-  if bench.estimate(row, measure) is :known(range) | :drifted(range) | :unchecked(range) {
+  if bench.estimate(row, measure) is :known(range)
+      | :drifted(range)
+      | :unchecked(range)
+      | :beyond(range) {
     nearest = min(max(ideal, range.low), range.high)
+    counts_on_a_good_bench(bench, plan, checks, row, measure)
+    range_is_exact(bench, plan, checks, row, measure, nearest)
     wide_range_is_exact(bench, plan, checks, row, measure, nearest)
   }
 }
@@ -307,9 +427,12 @@ proof fn estimates_are_kept(
 ) {
   require bench.is_from(plan, checks), later.is_from(plan, later_checks)
   require only_adds_checks(checks, later_checks)
+  require every row in history {
+    bench.estimate(row, measure) returns _ and later.estimate(row, measure) returns _
+  }
 
   claim every row in history {
-    if bench.estimate(row, measure) is :known(_) | :drifted(_) {
+    if bench.estimate(row, measure) is :known(_) | :drifted(_) | :beyond(_) {
       later.estimate(row, measure) == bench.estimate(row, measure)
     }
   } by {
@@ -354,7 +477,10 @@ spec fn unchecked(estimates: [Estimate]) -> [Range] {
 proof fn wide_has(history: [LensReading], estimate: fn(LensReading) -> Estimate, row: LensReading) {
   require history.has(row)
 
-  claim if estimate(row) is :drifted(wide) { doubtful(history.map(estimate)).has(wide) }
+  claim if estimate(row) is :drifted(wide) | :beyond(wide) {
+    doubtful(history.map(estimate)).has(wide)
+  }
+
   claim if estimate(row) is :unchecked(wide) { unchecked(history.map(estimate)).has(wide) }
 }
 
@@ -368,7 +494,7 @@ proof fn record_grows(
 ) {
   require is_permutation(later_history, history + retests)
   require every row in history {
-    if was(row) is :known(_) | :drifted(_) { now(row) == was(row) }
+    if was(row) is :known(_) | :drifted(_) | :beyond(_) { now(row) == was(row) }
   }
 
   claim every wide in doubtful(history.map(was)) { doubtful(later_history.map(now)).has(wide) }
@@ -384,14 +510,15 @@ proof fn record_grows(
 proof fn doubtful_kept(was: [Estimate], now: [Estimate], added: [Estimate], later: [Estimate]) {
   require was.size == now.size, is_permutation(later, now + added)
   require every at in 0..was.size {
-    if was[at] is :drifted(_) { now[at] == was[at] }
+    if was[at] is :drifted(_) | :beyond(_) { now[at] == was[at] }
   }
 
   claim every wide in doubtful(was) { doubtful(later).has(wide) } by { doubtful_has(was, wide) }
 }
 
 proof fn doubtful_has(estimates: [Estimate], wide: Range) {
-  claim doubtful(estimates).has(wide) == estimates.has(:drifted(wide))
+  claim doubtful(estimates).has(wide)
+    == (estimates.has(:drifted(wide)) or estimates.has(:beyond(wide)))
 }
 
 proof fn known_reordered(a: [Estimate], b: [Estimate]) {

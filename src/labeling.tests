@@ -42,6 +42,35 @@ test "a new check leaves a rejection alone, but another reading at an old one ca
     is :remeasure
 }
 
+// This is the first open question in NOTES.md. 22 D is 1 D from the label's steep meridian, where
+// its tolerances, the uncertainties and the drift limits come to 0.85 D.
+test "a slope at one check and an offset at the other can excuse the drift limit twice" {
+  plan = Plan {
+    ..sample_plan(),
+    repeats: plans.Repeats { rule: :median, max_readings: 3 },
+    references: [
+      plans.Reference { name: "R19", power: 19.2, sharpness: 0.6 },
+      plans.Reference { name: "R20", power: 22, sharpness: 0.6 },
+    ],
+    by_power: plans.ByPower { reach: 1 },
+  }
+
+  var references = List<ReferenceReading>()
+  readings: List<(Diopters, Diopters)> = [(19.4, 22.2), (19, 22.2), (19.2, 22), (19.2, 22)]
+  for after_batch, (weak, strong) in readings {
+    references.push(ReferenceReading { ..reference(after_batch, weak), reference: "R19" })
+    references.push(reference(after_batch, strong))
+  }
+
+  retest = LensReading { ..lens(19.1, batch: 3), power_2: 21.3, marker: 0 }
+  rows = [LensReading { ..lens(19.2), power_2: 22, marker: 0 }, retest, retest]
+  expect label_lenses(plan, references, rows)["A1"].outcome
+    is :label(plans.Label { name: "20 T2", .. })
+
+  further = [LensReading { ..rows[0], power_2: 22.001 }, retest, retest]
+  expect label_lenses(plan, references, further)["A1"].outcome is :reject
+}
+
 test "a retest can't escape its record by another spelling" {
   expect outcomes([lens(22, serial: "A1"), lens(20, serial: "a1")]) fails AmbiguousSerials {
     first: "A1",

@@ -53,7 +53,7 @@ pub spec fn drift_limit(plan: Plan, measure: Measure) -> Int? {
   }
 }
 
-spec fn is_beside(check: ReferenceReading, batch: Int) -> Bool {
+pub spec fn is_beside(check: ReferenceReading, batch: Int) -> Bool {
   check.after_batch == batch - 1 or check.after_batch == batch
 }
 
@@ -73,6 +73,197 @@ pub spec fn has_drifted(
   }
 }
 
+pub spec fn certified_power(plan: Plan, check: ReferenceReading) -> Number {
+  plan.references.first_where(lens => lens.name == check.reference)?.power else 0
+}
+
+// The point that this reading belongs to, if it's from the check after that batch.
+pub spec fn point_of(plan: Plan, check: ReferenceReading, after: Int) -> Int? {
+  if check.after_batch == after { fine(certified_power(plan, check)) } else { none }
+}
+
+// One check's highest point at or below a power.
+pub spec fn point_below(plan: Plan, checks: [ReferenceReading], after: Int, power: Int) -> Int? {
+  opaque
+
+  claim if result is some(found) {
+    found <= power and any check in checks { point_of(plan, check, after) == found }
+  }
+
+  claim every check in checks {
+    if point_of(plan, check, after) is some(point) and point <= power {
+      result is some(found) and point <= found
+    }
+  }
+
+  last = checks.last() else return none
+  earlier = point_below(plan, checks[..checks.size - 1], after, power)
+  point = point_of(plan, last, after) else return earlier
+  if point <= power { max(point, earlier else point) } else { earlier }
+}
+
+// One check's lowest point at or above a power.
+pub spec fn point_above(plan: Plan, checks: [ReferenceReading], after: Int, power: Int) -> Int? {
+  opaque
+
+  claim if result is some(found) {
+    found >= power and any check in checks { point_of(plan, check, after) == found }
+  }
+
+  claim every check in checks {
+    if point_of(plan, check, after) is some(point) and point >= power {
+      result is some(found) and point >= found
+    }
+  }
+
+  last = checks.last() else return none
+  earlier = point_above(plan, checks[..checks.size - 1], after, power)
+  point = point_of(plan, last, after) else return earlier
+  if point >= power { min(point, earlier else point) } else { earlier }
+}
+
+pub spec data Ends { low: Int, high: Int }
+
+// The least and the greatest power error at one of a check's points.
+pub spec fn point_errors(plan: Plan, checks: [ReferenceReading], after: Int, point: Int) -> Ends? {
+  opaque
+
+  claim if result is some(ends) {
+    is_error_of_point(plan, checks, after, point, ends.low)
+      and is_error_of_point(plan, checks, after, point, ends.high)
+  }
+
+  claim every check in checks {
+    if point_of(plan, check, after) == point {
+      result is some(ends) and ends.low <= bench_error(plan, check, :power) <= ends.high
+    }
+  }
+
+  last = checks.last() else return none
+  earlier = point_errors(plan, checks[..checks.size - 1], after, point)
+  if point_of(plan, last, after) != point { return earlier }
+  error = bench_error(plan, last, :power)
+  Ends { low: min(error, earlier?.low else error), high: max(error, earlier?.high else error) }
+}
+
+pub spec fn is_error_of_point(
+  plan: Plan,
+  checks: [ReferenceReading],
+  after: Int,
+  point: Int,
+  error: Int,
+) -> Bool {
+  any check in checks {
+    point_of(plan, check, after) == point and bench_error(plan, check, :power) == error
+  }
+}
+
+// A check's low and high at a power, by `by_power`. It's none if the check doesn't cover that
+// power.
+pub spec fn error_at(plan: Plan, checks: [ReferenceReading], after: Int, power: Int) -> Ends? {
+  reach = fine(try plan.by_power?.reach)
+  match (point_below(plan, checks, after, power), point_above(plan, checks, after, power)) {
+    (some(left), some(right)) if left < right => {
+      first = try point_errors(plan, checks, after, left)
+      last = try point_errors(plan, checks, after, right)
+      on_lines(first, last, power - left, right - left)
+    }
+    (some(point), _) if power - point <= reach => point_errors(plan, checks, after, point)
+    (_, some(point)) if point - power <= reach => point_errors(plan, checks, after, point)
+    else => none
+  }
+}
+
+// The ends at `along` out of `width` of the way from `first` to `last`, rounded outward.
+pub spec fn on_lines(first: Ends, last: Ends, along: Int, width: Int) -> Ends {
+  opaque
+
+  claim if 0 <= along <= width {
+    min(first.low, last.low) <= result.low and result.high <= max(first.high, last.high)
+  }
+
+  if width <= 0 { return first }
+  Ends {
+    low: first.low + ((last.low - first.low) * along).floor_div(width),
+    high: first.high + ((last.high - first.high) * along).ceil_div(width),
+  }
+}
+
+// Whether a reference reading is at a point that `by_power` uses for this power.
+pub spec fn is_used_for(
+  plan: Plan,
+  checks: [ReferenceReading],
+  after: Int,
+  power: Int,
+  check: ReferenceReading,
+) -> Bool {
+  point_of(plan, check, after) is some(point)
+    and (point_below(plan, checks, after, power) == point
+      or point_above(plan, checks, after, power) == point)
+}
+
+pub spec fn has_drifted_near(
+  plan: Plan,
+  checks: [ReferenceReading],
+  after: Int,
+  power: Int,
+) -> Bool {
+  limit = fine(plan.max_drift.power)
+  any check in checks {
+    is_used_for(plan, checks, after, power, check)
+      and not (-limit <= bench_error(plan, check, :power) <= limit)
+  }
+}
+
+// The bench's error in a row's power, and what its slope adds to the error in the row's cylinder.
+pub spec data RowErrors { power: Ends, stretch: Ends, has_drifted: Bool }
+
+// What one check says about a row. It's none if the check doesn't cover both of its powers.
+pub spec fn row_errors_at(
+  plan: Plan,
+  checks: [ReferenceReading],
+  after: Int,
+  reading: LensReading,
+) -> RowErrors? {
+  opaque
+  power_1 = fine(try reading.power_1)
+  power_2 = fine(try reading.power_2)
+  first = try error_at(plan, checks, after, power_1)
+  second = try error_at(plan, checks, after, power_2)
+  RowErrors {
+    power: Ends {
+      low: (first.low + second.low).floor_div(2),
+      high: (first.high + second.high).ceil_div(2),
+    },
+    stretch: Ends {
+      low: min(second.low - first.low, second.high - first.high),
+      high: max(second.low - first.low, second.high - first.high),
+    },
+    has_drifted: has_drifted_near(plan, checks, after, power_1)
+      or has_drifted_near(plan, checks, after, power_2),
+  }
+}
+
+// It's none unless the plan has `by_power`, and both checks cover both of the row's powers.
+pub spec fn row_errors(plan: Plan, checks: [ReferenceReading], reading: LensReading) -> RowErrors? {
+  opaque
+  opening = try row_errors_at(plan, checks, reading.batch - 1, reading)
+  closing = try row_errors_at(plan, checks, reading.batch, reading)
+  RowErrors {
+    power: spanning(opening.power, closing.power),
+    stretch: spanning(opening.stretch, closing.stretch),
+    has_drifted: opening.has_drifted or closing.has_drifted,
+  }
+}
+
+spec fn spanning(a: Ends, b: Ends) -> Ends {
+  Ends { low: min(a.low, b.low), high: max(a.high, b.high) }
+}
+
+pub spec fn is_by_power(plan: Plan, measure: Measure) -> Bool {
+  measure is :power and plan.by_power is not none
+}
+
 // Whether a reading is evidence of that measure, for or against its lens.
 pub spec fn counts(
   plan: Plan,
@@ -82,11 +273,16 @@ pub spec fn counts(
 ) -> Bool {
   shown(reading, measure) is not none
     and (drift_limit(plan, measure) is none or is_checked(checks, reading.batch))
-    and not has_drifted(plan, checks, reading.batch, measure)
+    and if is_by_power(plan, measure) {
+      row_errors(plan, checks, reading) is some(errors) and not errors.has_drifted
+    } else {
+      not has_drifted(plan, checks, reading.batch, measure)
+    }
 }
 
 // Whether a lens whose true value is `truth` could have given this reading. That allows for the
 // uncertainty, and for any error from the lowest to the highest that was found beside the batch.
+// With `by_power`, a power's error is the one found near it, whose slope adds to the cylinder's.
 pub spec fn could_be(
   plan: Plan,
   checks: [ReferenceReading],
@@ -98,11 +294,13 @@ pub spec fn could_be(
   margin = uncertainty(plan, measure)
   batch = reading.batch
   match measure {
+    :power if row_errors(plan, checks, reading) is some(errors) =>
+      errors.power.low - margin <= value - truth <= errors.power.high + margin
     :power => could_err_by(plan, checks, batch, measure, value - truth)
     // Either direction may be the stronger.
     :cylinder => truth >= 0
-      and (could_err_by(plan, checks, batch, measure, value - truth)
-        or could_err_by(plan, checks, batch, measure, value + truth))
+      and (could_stretch_by(plan, checks, reading, value - truth)
+        or could_stretch_by(plan, checks, reading, value + truth))
     // The marks may be off to either side, and look the same after each half turn.
     :marker => 0 <= truth <= 90 * one and any half_turns in -2..=2 {
       -margin <= value - half_turns * 180 * one - truth <= margin
@@ -113,6 +311,21 @@ pub spec fn could_be(
       and (truth == one or could_err_up_to(plan, checks, batch, measure, value - truth))
       and (truth == 0 or could_err_down_to(plan, checks, batch, measure, value - truth))
     :flaws => truth == value
+  }
+}
+
+// A cylinder is corrected for slope only if the row's power counts.
+pub spec fn could_stretch_by(
+  plan: Plan,
+  checks: [ReferenceReading],
+  reading: LensReading,
+  error: Int,
+) -> Bool {
+  if row_errors(plan, checks, reading) is some(errors) and not errors.has_drifted {
+    could_err_up_to(plan, checks, reading.batch, :cylinder, error - errors.stretch.high)
+      and could_err_down_to(plan, checks, reading.batch, :cylinder, error - errors.stretch.low)
+  } else {
+    could_err_by(plan, checks, reading.batch, :cylinder, error)
   }
 }
 
@@ -188,6 +401,28 @@ spec fn could_stray_by(
   }
 }
 
+// Whether one check has a reading within the drift limit at or below this power, and one at or
+// above it, give or take `reach`.
+pub spec fn is_between_good_readings(
+  plan: Plan,
+  checks: [ReferenceReading],
+  after: Int,
+  power: Number,
+  reach: Number,
+) -> Bool {
+  limit = fine(plan.max_drift.power)
+  (any check in checks {
+    check.after_batch == after
+      and -limit <= bench_error(plan, check, :power) <= limit
+      and fine(certified_power(plan, check)) <= fine(power) + fine(reach)
+  })
+    and (any check in checks {
+      check.after_batch == after
+        and -limit <= bench_error(plan, check, :power) <= limit
+        and fine(certified_power(plan, check)) >= fine(power) - fine(reach)
+    })
+}
+
 // Whether `later` has all of these reference readings, and any others are from places between
 // batches that had none. A further reading at an old check is left out, since it can show drift.
 pub spec fn only_adds_checks(checks: [ReferenceReading], later: [ReferenceReading]) -> Bool {
@@ -222,11 +457,13 @@ pub spec fn is_in_reach(label: Label, references: [Reference], reach: Number) ->
 
 // Whether a bench within its drift limits could have read `power` in one direction, on a lens that
 // is what the label promises. Its two meridians are half a cylinder either side of its power.
+// `by_power` allows the drift in power twice: as the slope in a cylinder, or in a wide range.
 pub spec fn could_show(plan: Plan, label: Label, power: Number) -> Bool {
   power_slack = fine(label.power_tolerance) + uncertainty(plan, :power) + fine(plan.max_drift.power)
   cylinder_slack =
     fine(label.cylinder_tolerance) + uncertainty(plan, :cylinder) + fine(plan.max_drift.cylinder)
-  slack = power_slack * 2 + cylinder_slack
+  slope_slack = if plan.by_power is none { 0 } else { fine(plan.max_drift.power) }
+  slack = (power_slack + slope_slack) * 2 + cylinder_slack
   off = (fine(power) - fine(label.power)) * 2
   -slack <= off - fine(label.cylinder) <= slack or -slack <= off + fine(label.cylinder) <= slack
 }

@@ -107,6 +107,13 @@ pub fn Evidence.new(repeats: Repeats, estimates: [Estimate]) -> Evidence {
   claim result.doubtful == estimates.filter_map(estimate => estimate.doubtful_range())
   claim result.unchecked == estimates.filter_map(estimate => estimate.unchecked_range())
 
+  // The reason is the first of these that any reading has.
+  claim (result.gap is :bench_drifted) == any estimate in estimates { estimate is :drifted(_) }
+  claim (result.gap is :bench_drifted | :bench_unchecked)
+    == any estimate in estimates { estimate is :drifted(_) | :unchecked(_) }
+  claim (result.gap is not :not_measured)
+    == any estimate in estimates { estimate is :drifted(_) | :unchecked(_) | :beyond(_) }
+
   ranges = estimates.filter_map(estimate => estimate.range())
   doubtful = estimates.filter_map(estimate => estimate.doubtful_range())
   unchecked = estimates.filter_map(estimate => estimate.unchecked_range())

@@ -418,6 +418,17 @@ test "a power beyond the references loses a label only by its wide range" with s
   })
 }
 
+// This is the first open question in NOTES.md.
+test "a wide range can excuse more of a power than the pooled references would" with scenarios {
+  checks = check_of(0, [0.15]) + check_of(1, [0, 0, 0]) + check_of(2, [0, 0, 0])
+  lenses = "A,1,20.6,20.76,,0.5,0\nA,2,20,20,,0.5,0"
+  with_example(() => {
+    expect report_with(reach_1, checks, lenses) == "A,label,+20.0 D,cylinder,fits,0.03,0.18,,0.25,2"
+    expect report_with("null", checks, lenses)
+      == "A,reject,,power,outside_limits,19.92,20.08,20.2,20.8,2"
+  })
+}
+
 test "a missing check is named before a power that's beyond the references" with scenarios {
   with_example(() => {
     expect report_with(reach_1, patchy_checks(), "A,1,20,20,,0.5,0\nA,3,20,20,,0.5,0")
