@@ -134,6 +134,4 @@ proof fn weighted_mean_is_on_line(first: Int, last: Int, from_first: Int, from_l
   spec total = first * from_last + last * from_first
   claim total.floor_div(width) == first + ((last - first) * from_first).floor_div(width)
   claim total.ceil_div(width) == first + ((last - first) * from_first).ceil_div(width)
-
-  prove total == first * width + (last - first) * from_first
 }

@@ -7,8 +7,8 @@ import ./decisions { Lens, decide, rejection_is_final }
 import ./labeling { label_lenses, rows_of }
 import ./measures { Diopters, Measure, amount }
 import ./physics {
-  fine, shown, is_between_good_readings, bench_error, certified_power, could_be, could_roughly_be,
-  could_show, counts, has_drifted, is_checked, keeps_promise, only_adds_checks,
+  fine, shown, is_between_good_readings, could_be, could_roughly_be, could_show, counts,
+  has_drifted, is_checked, keeps_promise, only_adds_checks,
 }
 import ./point_laws {
   drift_near_is_drift, row_has_good_points, row_errors_are_among_pooled, row_errors_are_kept,
@@ -231,12 +231,6 @@ pub proof fn margin_covers_swapped_directions(
 
   swapping_reverses_stretch(plan, checks, row)
   if plan.by_power is not none {
-    prove every at, check in checks {
-      written_checks[at].after_batch == check.after_batch
-        and certified_power(wider, written_checks[at]) == certified_power(plan, check)
-        and bench_error(wider, written_checks[at], :power) == bench_error(plan, check, :power)
-    }
-
     row_errors_are_kept(plan, checks, wider, written_checks, written)
   }
 }
