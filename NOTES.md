@@ -1,7 +1,18 @@
 # Notes
 
 ## Open questions about the spec
-None is open. SPEC.md is a brief, and the owner has decided these:
+- **With `by_power`, how far from a label may one power be, if the retests are good?** Without it, no
+  further than the label's tolerances, the uncertainties and the drift limits together. The rules for
+  `by_power` excuse up to `max_drift.power` more, by the wide range of a power that's beyond the
+  references, or by the slope in a cylinder. With the example's figures, 20.755 D is the most that
+  +20.0 D allowed. But if the opening check read only a 10 D reference, 0.15 D high, then a lens that
+  read 20.6 and 20.76 gets +20.0 D by a retest at 20. The ticket asks both for those ranges and that
+  the old promises hold. The ranges are as it gives them, so this one promise has the larger figure.
+- **Should a cylinder count when its power doesn't?** With `by_power` it does, as the ticket says, and
+  isn't corrected for slope. So a slope that the references showed can still reject a toric lens for
+  good, or be averaged into its label: 0.008 D per diopter adds 0.048 D to a 6 D cylinder.
+
+SPEC.md is a brief, and the owner has decided these:
 
 1. **May good retests outweigh a clear failure?** No, whatever rule is supplied. A reading whose
    whole range is outside a label's limits rules that label out for good. So a lens that fails
@@ -15,9 +26,10 @@ None is open. SPEC.md is a brief, and the owner has decided these:
    `by_power`, a power's error is taken from the reference lenses nearest to it, as set out below.
 4. **Is a bad reading on a drifted or unchecked bench a failure?** It doesn't count, but a wide range
    (README.md) that's wholly outside a label's limits loses that label if the batch has both checks,
-   and holds the lens back from it if one is missing. So does a power that's `beyond_references`.
-   The marker and flaws from that same row do count. A further reference reading at an old check may
-   change the outcomes beside it, even if the drift that it shows is within the limit.
+   and holds the lens back from it if one is missing. A power that's `beyond_references` loses labels
+   as a drifted one does. The marker and flaws from that same row do count. A further reference
+   reading at an old check may change the outcomes beside it, even if the drift that it shows is
+   within the limit.
 5. **Does averaging shrink the uncertainty?** No. The supplied figure may be mostly systematic.
 6. **What is a surface flaw?** A count, with no uncertainty. Size and position aren't graded.
 7. **Are the two directions fixed on the bench?** Yes: `power_1` and `power_2` are the same two
@@ -47,7 +59,7 @@ None is open. SPEC.md is a brief, and the owner has decided these:
 5. No good lens is wasted: it gets the nearest label that it fits, and has neither lost nor is held
    back from.
 6. Where a power counts with and without `by_power`, its range with it is never wider at either end.
-7. Without `by_power`, no answer depends on the rules for it. With it, all the rules above hold.
+7. Without `by_power`, no answer depends on the rules for it. With it, all the rules above hold too.
 
 ## Other rules that a user would notice
 - A plan is refused if it has no labels or no reference lenses, a name is repeated, a toric label

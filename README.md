@@ -30,9 +30,9 @@ measure is the one that came closest to a limit.
 | `outside_limits` | reject | One reading's whole range is beyond a limit. That reading is shown. |
 | `readings_disagree` | reject | The readings' ranges don't overlap, and not all of them fit. |
 | `still_borderline` | reject | The range crosses a limit, and no retests are left or the rule is `worst`. |
-| `far_outside` | reject | On a bench that drifted, one reading's wide range is beyond a limit. That range is shown. |
+| `far_outside` | reject | On a bench that drifted, or beyond the references, one reading's wide range is beyond a limit. That range is shown. |
 | `awaiting_check` | remeasure | The same, in a batch that's missing a check. Record the check, since no retest lifts this. |
-| `bench_drifted`, `bench_unchecked`, `not_measured` | remeasure | No reading of that measure counts. |
+| `bench_drifted`, `bench_unchecked`, `beyond_references`, `not_measured` | remeasure | No reading of that measure counts. |
 | `borderline` | remeasure | The range crosses a limit, and a retest may settle it. |
 | `fits` | label | Every range is within the label's limits. |
 
@@ -46,7 +46,7 @@ label if a wide range is wholly outside that label's limits. That rule has two l
 
 The command exits with 0 once every lens has an outcome, with 2 for bad input, when it prints no
 outcomes, and with 3 if the report couldn't be written. 200,000 lenses against 488 labels take
-about a second, or three if no batch was checked.
+about a second, with or without `by_power`, or three if no batch was checked.
 
 ## The input
 Numbers have at most three decimal places. Powers are in diopters, angles in degrees, and sharpness
@@ -61,6 +61,7 @@ is the MTF, from 0 to 1. The numbers in example/ are made up, and aren't from an
 - `references`: each reference lens's certified power and sharpness.
 - `catalog`: each label's values and tolerances. `power` is the mean of the two directions, and
   `cylinder` is their difference. A toric label also needs a `marker_tolerance`.
+- `by_power`, which is optional: see the next section.
 
 **The reference readings** (example/references.csv) say which batch they came after. Batch 7 needs
 one with `after_batch` 6 and one with 7. For a new day or another bench, skip a batch number, so
@@ -85,6 +86,37 @@ though the run stops if two serials differ only in case, or are digits alone and
 leading zeros, as 007 and 7 do. A row that's pasted twice counts twice. Record each batch's closing
 check first, since until then a retest's power, cylinder and sharpness can only hold a lens back.
 
+## Correcting by power
+A bench's error often grows with power. Ordinarily all the reference lenses are pooled, so that slope
+widens every range. To correct each lens by the reference lenses nearest to its power, add `by_power`
+to the plan. Give example/plan.json these, in place of its `references`:
+
+    "by_power": { "reach": 1 },
+    "references": [
+      { "name": "R10", "power": 10, "sharpness": 0.6 },
+      { "name": "R20", "power": 20, "sharpness": 0.6 },
+      { "name": "R30", "power": 30, "sharpness": 0.6 }
+    ],
+
+If they read 9.92, 20 and 30.08 D before and after batch 1, the lens `A,1,21.2,21.2,,0.5,0` gets the
+first of these rows. Without `by_power` it gets the second.
+
+    A,label,+21.0 D,power,fits,21.1104,21.2704,20.7,21.3,1
+    A,remeasure,,power,borderline,21.04,21.36,20.7,21.3,1
+
+Each certified power that's read at a check is a **point**. Each of a row's two powers is corrected
+by the point that it's at or the two that it's between, and only those are held to
+`max_drift.power`. So a bad 30 D reference doesn't stop the 12 D lenses. If the power counts, the
+slope is taken out of the cylinder too. NOTES.md has the arithmetic. The limits are:
+- **The error is trusted to be straight between points, and level for `reach` diopters beyond the
+  outermost.** A bend between two reference lenses isn't seen, so space them to suit your bench.
+- **A lens that's further out at either check needs a retest between checks that cover it.** Its
+  power is `beyond_references`: it doesn't count, and has a wide range as on a drifted bench. So read
+  reference lenses on both sides of your lenses' powers at every check.
+- A cylinder whose power doesn't count may still count, and then isn't corrected for slope.
+- The plan is refused if a label's power, give or take half its cylinder plus its `power_tolerance`,
+  is more than `reach` beyond its lowest or highest reference lens.
+
 ## The library
 It works on plain values, and reaches no files. lens_labeling.stet has all that a caller can use.
 Add this folder to your Stet program with `stet add FOLDER factory/lens_labeling`, and then write:
@@ -102,8 +134,8 @@ pub fn print_labels(plan_json: Str, references_csv: Str, lenses_csv: Str) {
 }
 ```
 
-A reading goes through src/bench.stet (drift and uncertainty), src/repeats.stet (retests) and
-src/decisions.stet (the catalog).
+A reading goes through src/bench.stet (drift and uncertainty, with src/curves.stet for `by_power`),
+src/repeats.stet (retests) and src/decisions.stet (the catalog).
 
 ## What's proved, and what's tested
 These are proved of `label_lenses`, for every call that doesn't crash. The claims' terms are defined
@@ -123,7 +155,8 @@ in src/physics.stet, and the promises that span the whole library are in src/gua
 **The bench**
 - Power, cylinder and sharpness each count exactly when they were measured, a reference lens was
   read on both sides of the batch, and no reading there was past that measure's own drift limit.
-  The marker and flaws count whenever they were measured.
+  The marker and flaws count whenever they were measured. `by_power` changes this rule for power,
+  and the next for power and cylinder, as set out below.
 - In every measure, a reading's range has all the true values that could have given it, and no
   others. That allows for the measure's own uncertainty, and for every error from the lowest to the
   highest on the reference readings beside the batch. A sharpness beyond 0 or 1 is taken as that end.
@@ -132,13 +165,25 @@ in src/physics.stet, and the promises that span the whole library are in src/gua
 - Twice `max_drift.cylinder` more uncertainty is enough to keep the true cylinder in the range, if
   the two directions were swapped in any rows.
 
+**With `by_power`**
+- A power counts exactly when both checks cover both of its directions, and no reading at a point
+  that it uses was past the drift limit. It's `beyond_references` exactly when both checks were made
+  and one doesn't cover it.
+- So when a power counts, each check has a reading within the drift limit on each side of each
+  direction's power, give or take `reach`.
+- A power's range, and a cylinder's, has all the true values that the errors in NOTES.md and the
+  uncertainty allow, and no others.
+- Where a power counts with and without `by_power`, its range with it is no wider at either end.
+- The promises under Labels and Retests hold with it too, with the one difference that's noted there.
+
 **Retests**
 - Each end of a combined range is the mean or the median of those ends, as the plan says, rounded
   outward to 0.0001. Under `worst`, or if the readings disagree or are too many, it spans them all.
 - No lens gets a label if any reading's range or wide range is wholly outside that label's limits.
 - No lens gets a label if any one power that was read on it, on a bench that was checked and hadn't
   drifted, is further from both of that label's meridians than its tolerances, the uncertainties and
-  the drift limits together allow.
+  the drift limits together allow. With `by_power`, they allow `max_drift.power` twice (the first
+  open question in NOTES.md).
 - A lens is rejected exactly when it has lost every label. It loses one by such a reading, unless
   that's a wide range from a batch that's missing a check. It also loses one by a combined range that
   doesn't fit when the readings disagree, the rule is `worst` or no retests are left.
@@ -151,9 +196,10 @@ in src/physics.stet, and the promises that span the whole library are in src/gua
 - They take the input on trust: the plan's uncertainties and certificates, that the bench's error
   during a batch stayed between those found beside it, that `power_1` and `power_2` are fixed
   directions with the lens's meridians along them, and that no row was left out, repeated or cut
-  short.
-- A reading on a drifted or unchecked bench is held to its wide range alone. If that reaches a
-  label's limits, other readings can get the lens that label.
+  short. With `by_power`, they also trust that the error is straight between points and level within
+  `reach`, and that a cylinder whose power doesn't count wasn't stretched.
+- A reading on a drifted or unchecked bench, or beyond the references, is held to its wide range
+  alone. If that reaches a label's limits, other readings can get the lens that label.
 - A rejection is final only under the same plan, and only while no reference reading is added to a
   check that already had one (question 4 in NOTES.md).
 - They cover the outcome and the label. Apart from `awaiting_check`, they show only that the deciding
@@ -161,7 +207,9 @@ in src/physics.stet, and the promises that span the whole library are in src/gua
 
 **Only tested**
 - Which measure and reason are named, and the report's `low`, `high`, `min`, `max` and `readings`.
-  Every cell of the report is compared with a separate, slow model's, on random lots and plans.
+  Every cell of the report is compared with a separate, slow model's, on random lots and plans,
+  with and without `by_power`.
+- Which label is named when a plan is refused.
 - That the order of the rows changes no decision, and that valid input doesn't crash it.
 - Reading the files, writing the report, the messages and the exit codes.
 
