@@ -3,11 +3,11 @@
 import ./curves { Curve, ends, error_is_exact }
 import ./measures { Degrees, Diopters, Measure, amount }
 import ./physics {
-  RowErrors, row_errors_at, bench_error, could_be, could_roughly_be, could_stretch_by, counts,
-  drift_limit, is_checked, only_adds_checks, shown, is_by_power, row_errors,
+  RowErrors, bench_error, could_be, could_roughly_be, could_stretch_by, counts, drift_limit,
+  is_by_power, is_checked, only_adds_checks, row_errors, row_errors_at, shown,
 }
-import ./point_laws { row_errors_are_among_pooled, row_errors_are_kept }
 import ./plans { ByPower, MaxDrift, Plan, Reference, Uncertainty }
+import ./point_laws { row_errors_are_among_pooled, row_errors_are_kept }
 import ./ranges { Amount, Range }
 import ./readings { LensReading, ReferenceReading }
 

@@ -7,14 +7,14 @@ import ./decisions { Lens, decide, rejection_is_final }
 import ./labeling { label_lenses, rows_of }
 import ./measures { Diopters, Measure, amount }
 import ./physics {
-  fine, shown, is_between_good_readings, could_be, could_roughly_be, could_show, counts,
-  has_drifted, is_checked, keeps_promise, only_adds_checks,
-}
-import ./point_laws {
-  drift_near_is_drift, row_has_good_points, row_errors_are_among_pooled, row_errors_are_kept,
-  swapping_reverses_stretch,
+  could_be, could_roughly_be, could_show, counts, fine, has_drifted, is_between_good_readings,
+  is_checked, keeps_promise, only_adds_checks, shown,
 }
 import ./plans { Label, Plan }
+import ./point_laws {
+  drift_near_is_drift, row_errors_are_among_pooled, row_errors_are_kept, row_has_good_points,
+  swapping_reverses_stretch,
+}
 import ./ranges { Amount, Range }
 import ./readings { LensReading, ReferenceReading, Serial }
 

@@ -1,7 +1,7 @@
 // What follows from the definitions of `by_power` in physics.stet. None of this runs.
 import ./measures { Number }
 import ./physics {
-  has_drifted, is_between_good_readings, bench_error, error_at, fine, is_beside, has_drifted_near,
+  bench_error, error_at, fine, has_drifted, has_drifted_near, is_beside, is_between_good_readings,
   is_error_of_point, point_above, point_below, point_errors, point_of, row_errors,
 }
 import ./plans { Plan }
