@@ -1,16 +1,7 @@
 # Notes
 
 ## Open questions about the spec
-- **With `by_power`, how far from a label may one power be, if the retests are good?** Without it, no
-  further than the label's tolerances, the uncertainties and the drift limits together. The rules for
-  `by_power` excuse up to `max_drift.power` more, by the wide range of a power that's beyond the
-  references, or by the slope in a cylinder. With the example's figures, 20.755 D is the most that
-  +20.0 D allowed. But if the opening check read only a 10 D reference, 0.15 D high, then a lens that
-  read 20.6 and 20.76 gets +20.0 D by a retest at 20. The ticket asks both for those ranges and that
-  the old promises hold. The ranges are as it gives them, so this one promise has the larger figure.
-- **Should a cylinder count when its power doesn't?** With `by_power` it does, as the ticket says, and
-  isn't corrected for slope. So a slope that the references showed can still reject a toric lens for
-  good, or be averaged into its label: 0.008 D per diopter adds 0.048 D to a 6 D cylinder.
+There are none.
 
 SPEC.md is a brief, and the owner has decided these:
 
@@ -43,6 +34,14 @@ SPEC.md is a brief, and the owner has decided these:
     leading zeros stop the run, as A1 and a1 do. A007 and A7 are two lenses.
 11. **What of a row that's pasted twice, or a file that's cut short in its last number?** Neither is
     noticed. And `borderline` may ask for a retest that can no longer pass.
+12. **With `by_power`, how far from a label may one power be, if the retests are good?** As far as
+    the label's tolerances, the uncertainties and the drift limits allow, with `max_drift.power`
+    counted twice. The second comes from the wide range of a power that's beyond the references, or
+    from the slope in a cylinder. So with the example's figures, if the opening check read only a
+    10 D reference, 0.15 D high, a lens that read 20.6 and 20.76 gets +20.0 D by a retest at 20.
+13. **Does a cylinder count when its power doesn't?** Yes, and it isn't corrected for slope. So with
+    `by_power`, a slope that the references showed can still reject a toric lens for good, or be
+    averaged into its label: 0.008 D per diopter adds 0.048 D to a 6 D cylinder.
 
 ## Rules that must always hold
 1. A lens gets a label only when its whole uncertainty range fits every limit of that label. That

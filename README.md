@@ -182,8 +182,8 @@ in src/physics.stet, and the promises that span the whole library are in src/gua
 - No lens gets a label if any reading's range or wide range is wholly outside that label's limits.
 - No lens gets a label if any one power that was read on it, on a bench that was checked and hadn't
   drifted, is further from both of that label's meridians than its tolerances, the uncertainties and
-  the drift limits together allow. With `by_power`, they allow `max_drift.power` twice (the first
-  open question in NOTES.md).
+  the drift limits together allow. With `by_power`, they allow `max_drift.power` twice (question 12
+  in NOTES.md).
 - A lens is rejected exactly when it has lost every label. It loses one by such a reading, unless
   that's a wide range from a batch that's missing a check. It also loses one by a combined range that
   doesn't fit when the readings disagree, the rule is `worst` or no retests are left.

@@ -42,8 +42,8 @@ test "a new check leaves a rejection alone, but another reading at an old one ca
     is :remeasure
 }
 
-// This is the first open question in NOTES.md. 22 D is 1 D from the label's steep meridian, where
-// its tolerances, the uncertainties and the drift limits come to 0.85 D.
+// This is question 12 of NOTES.md. 22 D is 1 D from the label's steep meridian, where its
+// tolerances, the uncertainties and the drift limits come to 0.85 D.
 test "a slope at one check and an offset at the other can excuse the drift limit twice" {
   plan = Plan {
     ..sample_plan(),

@@ -418,7 +418,7 @@ test "a power beyond the references loses a label only by its wide range" with s
   })
 }
 
-// This is the first open question in NOTES.md.
+// This is question 12 of NOTES.md.
 test "a wide range can excuse more of a power than the pooled references would" with scenarios {
   checks = check_of(0, [0.15]) + check_of(1, [0, 0, 0]) + check_of(2, [0, 0, 0])
   lenses = "A,1,20.6,20.76,,0.5,0\nA,2,20,20,,0.5,0"
