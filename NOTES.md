@@ -59,6 +59,10 @@ SPEC.md is a brief, and the owner has decided these:
    back from.
 6. Where a power counts with and without `by_power`, its range with it is never wider at either end.
 7. Without `by_power`, no answer depends on the rules for it. With it, all the rules above hold too.
+8. With `--batches`, every lens that was measured in those batches is in the report, and no other
+   lens is. Without it, every lens is.
+9. Choosing batches changes no lens's outcome, which is still from all of its rows in every batch.
+   Nor does it change which files are refused.
 
 ## Other rules that a user would notice
 - A plan is refused if it has no labels or no reference lenses, a name is repeated, a toric label
@@ -109,3 +113,7 @@ SPEC.md is a brief, and the owner has decided these:
 - One malformed row stops the whole run. Columns are found by name, and extra ones are ignored.
 - A cell with a line break and as many commas as a row has stops the run too, since stray quotes may
   have hidden a row in it.
+- A lens was measured in a batch if it has a row there, even one that's empty or doesn't count.
+- The numbers in `--batches` may have leading zeros, and any number of digits.
+- `--batches` is refused if it's given twice, since using either value would leave out lenses that
+  the other asked for.
