@@ -3,6 +3,7 @@
 pub module
 
 import csv
+import ./src/batches as choice
 import ./src/bench
 import ./src/decisions
 import ./src/labeling
@@ -13,7 +14,9 @@ import ./src/readings as rows
 import ./src/repeats
 import ./src/report
 
-// Returns a decision for each serial number, in the order in which they first appear.
+// Returns a decision for each serial number, in the order in which they first appear. With
+// `batches`, it leaves out the lenses that have no reading in any of those batches. The others are
+// still decided from all of their readings, and all of the input is still checked.
 //
 // Careful: nothing is remembered between calls, so pass every reading that was ever taken of these
 // lenses. The order of the readings doesn't affect any decision.
@@ -21,10 +24,11 @@ pub fn label_lenses(
   plan: Plan,
   references: [ReferenceReading],
   readings: [LensReading],
+  batches: Batches? = none,
 ) -> Map<Serial, Decision> fails BadPlan | UnknownReference | AmbiguousSerials {
   claim same as labeling.label_lenses
 
-  labeling.label_lenses(plan, references, readings)
+  labeling.label_lenses(plan, references, readings, batches)
 }
 
 // Reads a LensReading or a ReferenceReading from each row of CSV with a header. One bad row fails
@@ -62,6 +66,9 @@ pub type Degrees = measures.Degrees
 pub type Sharpness = measures.Sharpness
 pub type FlawCount = measures.FlawCount
 pub type Margin = measures.Margin
+
+// Which lenses to report on.
+pub type Batches = choice.Batches
 
 // What becomes of a lens, and why.
 pub type Decision = decisions.Decision

@@ -1,10 +1,11 @@
 // What a caller of `label_lenses` can rely on, in terms of the plan and the rows that it passes.
 // None of this runs.
+import ./batches { Batches }
 import ./bench {
   Bench, Estimate, counts_on_a_good_bench, estimate_is_kept, range_is_exact, wide_range_is_exact,
 }
 import ./decisions { Lens, decide, rejection_is_final }
-import ./labeling { label_lenses, rows_of }
+import ./labeling { is_chosen, label_lenses, rows_of }
 import ./measures { Diopters, Measure, amount }
 import ./physics {
   could_be, could_roughly_be, could_show, counts, fine, has_drifted, is_between_good_readings,
@@ -24,6 +25,7 @@ pub proof fn label_is_true(
   plan: Plan,
   checks: [ReferenceReading],
   rows: [LensReading],
+  batches: Batches?,
   serial: Serial,
   measure: Measure,
   truth: Amount,
@@ -34,13 +36,13 @@ pub proof fn label_is_true(
     }
   }
 
-  claim if label_lenses(plan, checks, rows) returns decided {
+  claim if label_lenses(plan, checks, rows, batches) returns decided {
     if decided.get(serial)?.outcome is some(:label(label)) {
       keeps_promise(label, measure, truth.units)
     }
   }
 
-  if label_lenses(plan, checks, rows) returns decided and decided.has(serial) {
+  if label_lenses(plan, checks, rows, batches) returns decided and decided.has(serial) {
     bench = Bench(plan, checks)
     history = rows_of(serial, rows)
     lens = Lens(bench, plan.repeats, history)
@@ -66,6 +68,7 @@ pub proof fn no_power_is_overlooked(
   plan: Plan,
   checks: [ReferenceReading],
   rows: [LensReading],
+  batches: Batches?,
   row: LensReading,
   power: Diopters,
 ) {
@@ -74,11 +77,11 @@ pub proof fn no_power_is_overlooked(
   require not has_drifted(plan, checks, row.batch, :power)
   require not has_drifted(plan, checks, row.batch, :cylinder)
 
-  claim if label_lenses(plan, checks, rows) returns decided {
+  claim if label_lenses(plan, checks, rows, batches) returns decided {
     if decided.get(row.serial)?.outcome is some(:label(label)) { could_show(plan, label, power) }
   }
 
-  if label_lenses(plan, checks, rows) returns decided and decided.has(row.serial) {
+  if label_lenses(plan, checks, rows, batches) returns decided and decided.has(row.serial) {
     bench = Bench(plan, checks)
     history = rows_of(row.serial, rows)
     lens = Lens(bench, plan.repeats, history)
@@ -122,6 +125,7 @@ pub proof fn no_reading_is_forgotten(
   plan: Plan,
   checks: [ReferenceReading],
   rows: [LensReading],
+  batches: Batches?,
   row: LensReading,
   measure: Measure,
   label: Label,
@@ -133,11 +137,11 @@ pub proof fn no_reading_is_forgotten(
     }
   }
 
-  claim if label_lenses(plan, checks, rows) returns decided {
+  claim if label_lenses(plan, checks, rows, batches) returns decided {
     if decided.get(row.serial)?.outcome is some(:label(given)) { given != label }
   }
 
-  if label_lenses(plan, checks, rows) returns decided and decided.has(row.serial) {
+  if label_lenses(plan, checks, rows, batches) returns decided and decided.has(row.serial) {
     bench = Bench(plan, checks)
     history = rows_of(row.serial, rows)
     lens = Lens(bench, plan.repeats, history)
@@ -236,29 +240,33 @@ pub proof fn margin_covers_swapped_directions(
 }
 
 // A rejected lens stays rejected in a later run, whatever lens rows were added, wherever they were
-// put, and whatever new checks of the bench came with them.
+// put, and whatever new checks of the bench came with them. The two runs may choose different
+// batches, so long as the later one covers the lens.
 pub proof fn rejection_survives_retests(
   plan: Plan,
   checks: [ReferenceReading],
   rows: [LensReading],
+  batches: Batches?,
   later_checks: [ReferenceReading],
   later_rows: [LensReading],
+  later_batches: Batches?,
   added: [LensReading],
   serial: Serial,
 ) {
   require only_adds_checks(checks, later_checks)
   require is_permutation(later_rows, rows + added)
+  require any row in later_rows { row.serial == serial and is_chosen(row, later_batches) }
 
-  claim if label_lenses(plan, checks, rows) returns earlier {
-    if label_lenses(plan, later_checks, later_rows) returns later {
+  claim if label_lenses(plan, checks, rows, batches) returns earlier {
+    if label_lenses(plan, later_checks, later_rows, later_batches) returns later {
       if earlier.get(serial)?.outcome is some(:reject) {
         later.get(serial)?.outcome is some(:reject)
       }
     }
   }
 
-  if label_lenses(plan, checks, rows) returns earlier and earlier.has(serial) {
-    if label_lenses(plan, later_checks, later_rows) returns later {
+  if label_lenses(plan, checks, rows, batches) returns earlier and earlier.has(serial) {
+    if label_lenses(plan, later_checks, later_rows, later_batches) returns later {
       history = rows_of(serial, rows)
       retests = rows_of(serial, added)
       later_history = rows_of(serial, later_rows)
@@ -296,6 +304,20 @@ pub proof fn rejection_survives_retests(
       }
 
       rejection_is_final(plan, lens, later_lens)
+    }
+  }
+}
+
+// Choosing batches changes no lens's decision, so it can't hide a failure in another batch.
+pub proof fn batches_change_no_decision(
+  plan: Plan,
+  checks: [ReferenceReading],
+  rows: [LensReading],
+  batches: Batches,
+) {
+  claim if label_lenses(plan, checks, rows, batches) returns chosen {
+    if label_lenses(plan, checks, rows, none) returns whole {
+      every serial, decision in chosen { whole.get(serial) == decision }
     }
   }
 }

@@ -1,4 +1,5 @@
 // Gives each lens in a lot its outcome.
+import ./batches { Batches }
 import ./bench { Bench }
 import ./decisions { Decision, Lens, decide }
 import ./plans { Plan }
@@ -19,8 +20,10 @@ pub fn label_lenses(
   plan: Plan,
   references: [ReferenceReading],
   readings: [LensReading],
+  batches: Batches?,
 ) -> Map<Serial, Decision> {
-  // It refuses a bad plan, an unknown reference lens and ambiguous serials, and nothing else.
+  // It refuses a bad plan, an unknown reference lens and ambiguous serials, and nothing else,
+  // whichever batches are chosen.
   claim succeeds
     == (plan.is_usable()
       and (every check in references {
@@ -30,18 +33,21 @@ pub fn label_lenses(
         every b in readings { not may_be_one_lens(a.serial, b.serial) }
       })
 
-  // Every serial that was read has a decision, and no other does. A Map has each key just once.
+  // Every serial that was read in a chosen batch has a decision, and no other does. A Map has each
+  // key just once.
   claim if succeeds {
-    every reading in readings { result.has(reading.serial) }
+    every reading in readings {
+      if is_chosen(reading, batches) { result.has(reading.serial) }
+    }
   }
 
   claim if succeeds {
     every serial, _ in result {
-      any reading in readings { reading.serial == serial }
+      any reading in readings { reading.serial == serial and is_chosen(reading, batches) }
     }
   }
 
-  // Each decision is made from all of that serial's readings, and from no other lens's.
+  // Each decision is made from all of that serial's readings, in any batch, and no other lens's.
   claim if succeeds {
     every serial, decision in result {
       decision
@@ -71,10 +77,16 @@ pub fn label_lenses(
 
   var decisions = Map<Serial, Decision>()
   for serial, history in histories {
+    // The batches choose lenses and not rows, since a row that's left out could be a failure.
+    if batches is some(chosen) and not history.any(row => chosen.has(row.batch)) { continue }
     decisions[serial] = decide(plan, Lens(bench, plan.repeats, history))
   }
 
   decisions
+}
+
+pub spec fn is_chosen(reading: LensReading, batches: Batches?) -> Bool {
+  if batches is some(chosen) { chosen.first <= reading.batch <= chosen.last } else { true }
 }
 
 pub spec fn rows_of(serial: Serial, readings: [LensReading]) -> [LensReading] {

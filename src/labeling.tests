@@ -3,8 +3,8 @@ import ./samples { lens, reference, sample_plan }
 
 const checks = [reference(0), reference(1), reference(2)]
 
-fn outcomes(readings: [LensReading]) -> Text {
-  decided = label_lenses(sample_plan(), checks, readings)
+fn outcomes(readings: [LensReading], batches: Batches? = none) -> Text {
+  decided = label_lenses(sample_plan(), checks, readings, batches)
   decided
     .map((serial, decision) => {
       if decision.outcome is :label(label) {
@@ -28,18 +28,57 @@ test "each serial gets one outcome, from all of its readings and no others" {
 
 expect outcomes([]) == ""
 
+test "a lens in a chosen batch is decided from its rows in the other batches too" {
+  // A failed in batch 1 and B in batch 2, and C needs both of its rows to fit.
+  rows = [
+    lens(22, serial: "A"),
+    lens(20, serial: "B"),
+    lens(20.25, serial: "C"),
+    lens(20, batch: 2, serial: "A"),
+    lens(22, batch: 2, serial: "B"),
+    lens(20.1, batch: 2, serial: "C"),
+  ]
+  batch = each(1, 2)
+  expect outcomes(rows, Batches { first: batch, last: batch }) == "A=reject B=reject C=20"
+}
+
+test "chosen lenses come in the order of their first rows in any batch" {
+  rows = [lens(20, 1, "A"), lens(20, 2, "B"), lens(20, 1, "C"), lens(20, 2, "A")]
+  expect outcomes(rows, Batches { first: 2, last: 2 }) == "A=20 B=20"
+}
+
+test "a lens isn't chosen by batches that lie between its rows" {
+  expect outcomes([lens(20, batch: 1), lens(20, batch: 4)], Batches { first: 2, last: 3 }) == ""
+}
+
+test "a row with nothing in it still puts its lens in that batch" {
+  empty = LensReading {
+    ..lens(20, batch: 2),
+    power_1: none,
+    power_2: none,
+    sharpness: none,
+    flaws: none,
+  }
+
+  expect outcomes([lens(20), empty], Batches { first: 2, last: 2 }) == "A1=20"
+}
+
 test "a new check leaves a rejection alone, but another reading at an old one can undo it" {
   rows = [lens(20.95), lens(20.5, batch: 4)]
   retested = checks[..] + [reference(3), reference(4)]
-  expect label_lenses(sample_plan(), retested, rows)["A1"].outcome is :reject
+  expect label_lenses(sample_plan(), retested, rows, none)["A1"].outcome is :reject
 
   // Batch 1 turns out to have been measured on a bench that had drifted (question 4 of NOTES.md).
-  expect label_lenses(sample_plan(), retested + [reference(1, 20.45)], rows)["A1"].outcome
+  expect label_lenses(sample_plan(), retested + [reference(1, 20.45)], rows, none)["A1"].outcome
     is :label(plans.Label { name: "20.5", .. })
 
   // Drift within its limit widens the range, so the failure is no longer a clear one.
-  expect label_lenses(sample_plan(), checks[..] + [reference(1, 20.1)], rows[..1])["A1"].outcome
-    is :remeasure
+  expect label_lenses(
+    sample_plan(),
+    checks[..] + [reference(1, 20.1)],
+    rows[..1],
+    none,
+  )["A1"].outcome is :remeasure
 }
 
 // This is question 12 of NOTES.md. 22 D is 1 D from the label's steep meridian, where its
@@ -64,11 +103,11 @@ test "a slope at one check and an offset at the other can excuse the drift limit
 
   retest = LensReading { ..lens(19.1, batch: 3), power_2: 21.3, marker: 0 }
   rows = [LensReading { ..lens(19.2), power_2: 22, marker: 0 }, retest, retest]
-  expect label_lenses(plan, references, rows)["A1"].outcome
+  expect label_lenses(plan, references, rows, none)["A1"].outcome
     is :label(plans.Label { name: "20 T2", .. })
 
   further = [LensReading { ..rows[0], power_2: 22.001 }, retest, retest]
-  expect label_lenses(plan, references, further)["A1"].outcome is :reject
+  expect label_lenses(plan, references, further, none)["A1"].outcome is :reject
 }
 
 test "a retest can't escape its record by another spelling" {
@@ -110,9 +149,12 @@ test "serials too long for a number are compared digit by digit" {
 }
 
 test "a bad plan decides nothing" {
-  expect label_lenses(Plan { ..sample_plan(), catalog: [] }, checks, [
-    lens(20),
-  ]) fails plans.BadPlan.empty_catalog
+  expect label_lenses(
+    Plan { ..sample_plan(), catalog: [] },
+    checks,
+    [lens(20)],
+    none,
+  ) fails plans.BadPlan.empty_catalog
 }
 
 test "the largest numbers that may be supplied are decided exactly" {
@@ -129,12 +171,17 @@ test "the largest numbers that may be supplied are decided exactly" {
 
   uncertainty = plans.Uncertainty { power: 1000, cylinder: 1000, marker: 900, sharpness: 0.5 }
   plan = Plan { ..sample_plan(), uncertainty, catalog: [label] }
-  decided = label_lenses(plan, checks, [LensReading { ..lens(1000), power_1: 0, marker: -360 }])
+  decided =
+    label_lenses(plan, checks, [LensReading { ..lens(1000), power_1: 0, marker: -360 }], none)
   expect decided["A1"].outcome is :remeasure
 
   perfect = Plan { ..plan, catalog: [plans.Label { ..label, cylinder: 0 }] }
-  expect label_lenses(perfect, checks, [LensReading { ..lens(1000), marker: 360 }])["A1"].outcome
-    is :label(_)
+  expect label_lenses(
+    perfect,
+    checks,
+    [LensReading { ..lens(1000), marker: 360 }],
+    none,
+  )["A1"].outcome is :label(_)
 }
 
 test "any readings at all give one outcome" (
@@ -146,7 +193,7 @@ test "any readings at all give one outcome" (
   plan = Plan { ..sample_plan(), max_drift, repeats }
   known = references.map(check => ReferenceReading { ..check, reference: "R20" })
   one_lens = readings.map(reading => LensReading { ..reading, serial: "A1" })
-  expect label_lenses(plan, known + checks, one_lens).size == min(readings.size, 1)
+  expect label_lenses(plan, known + checks, one_lens, none).size == min(readings.size, 1)
 }
 
 test "any readings at all give one outcome with by_power" (
@@ -168,7 +215,7 @@ test "any readings at all give one outcome with by_power" (
 
   plan = Plan { ..sample_plan(), max_drift, references: lenses, by_power: plans.ByPower { reach } }
   one_lens = readings.map(reading => LensReading { ..reading, serial: "A1", batch: 1 })
-  expect label_lenses(plan, known, one_lens).size == min(readings.size, 1)
+  expect label_lenses(plan, known, one_lens, none).size == min(readings.size, 1)
 }
 
 test "any usable plan gives one outcome, on a bench that was checked" (
@@ -196,5 +243,5 @@ test "any usable plan gives one outcome, on a bench that was checked" (
     ReferenceReading { ..closing, reference: certified.name, after_batch: 1 },
   ]
   one_lens = readings.map(reading => LensReading { ..reading, serial: "A1", batch: 1 })
-  expect label_lenses(plan, references, one_lens).size == min(readings.size, 1)
+  expect label_lenses(plan, references, one_lens, none).size == min(readings.size, 1)
 }

@@ -1,6 +1,7 @@
 // Compares the library with a slow model on random lots. The model is written from the words of
 // README.md and NOTES.md, in whole ten-thousandths, and calls none of the library's functions.
 import random
+import ./batches { Batches }
 import ./labeling { label_lenses }
 import ./measures { Measure, Number }
 import ./plans { ByPower, Label, MaxDrift, Plan, Reference, Repeats, Rule, Uncertainty }
@@ -471,7 +472,7 @@ fn model_row(lot: Lot, serial: Str) -> Text {
 }
 
 fn decided(lot: Lot) -> Map<Serial, decisions.Decision> {
-  label_lenses(lot.plan, lot.references, lot.readings)
+  label_lenses(lot.plan, lot.references, lot.readings, none)
 }
 
 // Returns the report's rows, once each has been compared with the model's.
@@ -536,6 +537,26 @@ test "fixed lots agree with by_power too, and reach every reason for a power" {
   expect lots.any(rows => rows.any(row => row.contains(",label,20 T2,cylinder,fits,")))
 }
 
+// The lots have batches 1 to 4, so the fifth is empty.
+test "a report on chosen batches has the model's row for each lens measured in them" (seed: u64) {
+  lot = each_random_lot(seed)
+  var serials = List<Text>()
+  for reading in lot.readings { serials.push_unique(reading.serial) }
+  rows = Map.of(serials, serial => (serial, model_row(lot, serial)))
+  for first in 1..=5 {
+    var measured = Set<Text>()
+    for last in first..=5 {
+      for reading in lot.readings {
+        if reading.batch == last { measured.add(reading.serial) }
+      }
+
+      chosen = label_lenses(lot.plan, lot.references, lot.readings, Batches { first, last })
+      expect report.to_csv(chosen).lines()[1..].join("\n")
+        == serials.filter(serial => measured.has(serial)).map(serial => rows[serial]).join("\n")
+    }
+  }
+}
+
 test "the order of the rows changes no decision" (seed: u64) {
   lot = each_random_lot(seed)
   backward = Lot { ..lot, references: lot.references.reversed(), readings: lot.readings.reversed() }
@@ -546,7 +567,7 @@ test "a rejected lens stays rejected as its readings come in" (seed: u64) {
   lot = each_random_lot(seed)
   var rejected = Set<Text>()
   for count in 1..=lot.readings.size {
-    for serial, decision in label_lenses(lot.plan, lot.references, lot.readings[..count]) {
+    for serial, decision in label_lenses(lot.plan, lot.references, lot.readings[..count], none) {
       if decision.outcome is :reject {
         rejected.add(serial)
       } else {
@@ -564,7 +585,7 @@ test "a rejected lens stays rejected as each batch and its checks come in" (seed
     for checked in [batch - 1, batch] {
       references = lot.references.filter(check => check.after_batch <= checked)
       readings = lot.readings.filter(reading => reading.batch <= batch)
-      run = label_lenses(lot.plan, references, readings)
+      run = label_lenses(lot.plan, references, readings, none)
       expect rejected.all(serial => run[serial].outcome is :reject)
       for serial, decision in run {
         if decision.outcome is :reject { rejected.add(serial) }

@@ -1,5 +1,6 @@
 #!/bin/sh
 # Adds this project to a new program, as the factory would, and runs README.md's example there.
+# Then it asks for one batch.
 set -eu
 
 project=$(cd "$(dirname "$0")/.." && pwd)
@@ -17,8 +18,34 @@ const example_plan: Str = embed "plan.json"
 const example_references: Str = embed "references.csv"
 const example_lenses: Str = embed "lenses.csv"
 
-fn main() { print_labels(example_plan, example_references, example_lenses) }
+// This lot has two lenses in batch 2, among those of other batches.
+const mixed_lenses = """
+  serial,batch,power_1,power_2,marker,sharpness,flaws
+  C,2,20.55,20.55,,0.55,0
+  A,1,20.03,20.03,,0.55,0
+  D,4,21,21,,0.55,0
+  B,2,20.05,20.05,,0.3,0
+  E,3,20,20,,0.55,0
+  """
+
+fn main() {
+  print_labels(example_plan, example_references, example_lenses)
+
+  decided = label_lenses(
+    json.decode_strict<Plan>(example_plan),
+    from_csv<ReferenceReading>(example_references),
+    from_csv<LensReading>(mixed_lenses),
+    lens_labeling.Batches { first: 2, last: 2 },
+  )
+  for row in lens_labeling.to_csv(decided).lines()[1..] { Console.print(row) }
+}
 END
 
 stet run src/main.stet > labels
-printf '%s\n' 'L001: +20.5 D' 'L002: +20.0 D cyl 1.50' 'L004: +20.0 D' | cmp - labels
+cmp - labels <<'END'
+L001: +20.5 D
+L002: +20.0 D cyl 1.50
+L004: +20.0 D
+C,label,+20.5 D,cylinder,fits,0,0.1,,0.25,1
+B,reject,,sharpness,outside_limits,0.28,0.325,0.43,,1
+END
