@@ -69,6 +69,7 @@ pub type Margin = measures.Margin
 
 // Which lenses to report on.
 pub type Batches = choice.Batches
+pub type BatchBound = choice.BatchBound
 
 // What becomes of a lens, and why.
 pub type Decision = decisions.Decision

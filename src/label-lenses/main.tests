@@ -26,19 +26,22 @@ fn refusal(file: Str, contents: Str) -> Text {
   ran.stderr.trim_prefix("label-lenses: ").trim_end()
 }
 
+const example_rows: List<Text> = [
+  "L001,label,+20.5 D,cylinder,fits,0,0.16,,0.25,1",
+  "L002,label,+20.0 D cyl 1.50,marker,fits,1.5,3.5,,5,1",
+  "L003,remeasure,,power,borderline,20.16,20.34,19.7,20.3,1",
+  "L004,label,+20.0 D,power,fits,20.11,20.29,19.7,20.3,2",
+  "L005,reject,,sharpness,outside_limits,0.36,0.4,0.43,,2",
+  "L006,reject,,marker,outside_limits,7,9,,5,1",
+  "L007,remeasure,,power,bench_drifted,,,20.2,20.8,0",
+]
+
+fn report_of(rows: [Text]) -> CommandResult {
+  CommandResult { stdout: report_header + rows.map(row => "{row}\n").join("") }
+}
+
 test "the example" with scenarios {
-  rows = """
-    L001,label,+20.5 D,cylinder,fits,0,0.16,,0.25,1
-    L002,label,+20.0 D cyl 1.50,marker,fits,1.5,3.5,,5,1
-    L003,remeasure,,power,borderline,20.16,20.34,19.7,20.3,1
-    L004,label,+20.0 D,power,fits,20.11,20.29,19.7,20.3,2
-    L005,reject,,sharpness,outside_limits,0.36,0.4,0.43,,2
-    L006,reject,,marker,outside_limits,7,9,,5,1
-    L007,remeasure,,power,bench_drifted,,,20.2,20.8,0
-    """
-  with_example(() => {
-    expect run_command(arguments) == CommandResult { stdout: "{report_header}{rows}\n" }
-  })
+  with_example(() => { expect run_command(arguments) == report_of(example_rows) })
 }
 
 test "the reasons that the example lacks" with scenarios {
@@ -440,6 +443,118 @@ test "a cylinder still counts when its power is beyond the references" with scen
   with_example(() => {
     expect report_with(reach_1, patchy_checks(), "B,1,20,20.5,,0.5,0")
       == "B,reject,,cylinder,outside_limits,0.4,0.6,,0.25,1"
+  })
+}
+
+fn run_on(batches: Str) -> CommandResult { run_command("--batches '{batches}' {arguments}") }
+
+test "--batches chooses one batch, before or after the files" with scenarios {
+  with_example(() => {
+    for batches in ["3", "3-3"] {
+      expect run_on(batches) == report_of(example_rows[6..])
+      expect run_command("{arguments} --batches {batches}") == report_of(example_rows[6..])
+    }
+  })
+}
+
+test "--batches includes both ends of a range, and may choose no lenses" with scenarios {
+  with_example(() => {
+    expect run_on("1-2") == report_of(example_rows[..6])
+    expect run_on("1-3") == report_of(example_rows)
+    expect run_on("1-1000000000") == report_of(example_rows)
+    expect run_on("4") == report_of([])
+    expect run_on("4-9") == report_of([])
+  })
+}
+
+// By their rows in batch 1 alone, L004 would be remeasured. By batch 2 alone, L005 would be
+// labeled.
+test "--batches leaves a retested lens's row as it is in the whole report" with scenarios {
+  with_example(() => {
+    expect run_on("1") == report_of(example_rows[..6])
+    expect run_on("2") == report_of(example_rows[3..5])
+  })
+}
+
+test "--batches keeps the order of the lens file" with scenarios {
+  lenses = """
+    C,2,20.55,20.55,,0.55,0
+    A,1,20.03,20.03,,0.55,0
+    D,4,21,21,,0.55,0
+    B,2,20.05,20.05,,0.3,0
+    E,3,20,20,,0.55,0
+    """
+  with_example(() => {
+    write_file("lenses", lens_header + lenses)
+    expect run_on("2") == report_of([
+      "C,label,+20.5 D,cylinder,fits,0,0.1,,0.25,1",
+      "B,reject,,sharpness,outside_limits,0.28,0.325,0.43,,1",
+    ])
+    expect run_on("3-4") == report_of([
+      "D,remeasure,,power,bench_unchecked,,,20.7,21.3,0",
+      "E,remeasure,,power,bench_drifted,,,19.7,20.3,0",
+    ])
+  })
+}
+
+test "--batches tells the last possible batch from the numbers past it" with scenarios {
+  last = i128(Int.max_value())
+  row = "A,remeasure,,power,bench_unchecked,,,19.7,20.3,0"
+  with_example(() => {
+    write_file("lenses", lens_header + "A,{last},20,20,,0.55,0")
+    expect run_on("{last}") == report_of([row])
+    expect run_on("1-{"9".repeat(50)}") == report_of([row])
+    expect run_on("{last + 1}") == report_of([])
+  })
+}
+
+fn refused(message: Str) -> CommandResult {
+  CommandResult { exit_code: 2, stderr: "label-lenses: {message}\n" }
+}
+
+test "a bad --batches is refused, and named" with scenarios {
+  misfit = refused(
+    "--batches must be a batch of 1 or more, such as 7, or a range from low to high, such as 5-9 (see --help)"
+  )
+  with_example(() => {
+    for batches in ["0", "0-2", "3-2", "2-", "1-2-3", "1,3", "+2", "1.5", "x", "", "-2"] {
+      expect run_on(batches) == misfit
+    }
+
+    // A shell variable that's empty leaves no value, so the plan's name is taken for one.
+    expect run_command("--batches {arguments}")
+      == refused("--batches needs a value, as well as the three files (see --help)")
+    expect run_command("plan references")
+      == refused("too few arguments for PLAN REFERENCES LENSES: expected 3 (see --help)")
+    expect run_command("--batches 1 {arguments} --batches 3")
+      == refused("--batches was given twice (see --help)")
+  })
+}
+
+test "a fault outside the chosen batches still stops the run" with scenarios {
+  with_example(() => {
+    write_file("lenses", lens_header + "A,1,20,,,0.55,0\nB,2,20.05,20.05,,0.55,0\n")
+    expect run_on("2")
+      == refused("lenses: power_1 and power_2 must both be given, or neither, on line 2")
+
+    write_file("lenses", lenses_csv + "l001,2,20.5,20.5,,0.5,0\n")
+    for batches in ["2", "3", "9"] {
+      expect run_on(batches) == refused("the serials L001 and l001 differ only in case")
+    }
+
+    write_file("lenses", lenses_csv)
+    write_file("references", references_csv + "REF-9,3,9,9,0.6\n")
+    expect run_on("1") == refused(`the plan has no reference lens named "REF-9"`)
+
+    write_file("references", references_csv)
+    write_file("plan", plan_json.replace("+20.5 D", "+21.0 D"))
+    expect run_on("9") == refused(`two labels are named "+21.0 D"`)
+  })
+}
+
+test "the help shows --batches" with scenarios {
+  with_example(() => {
+    expect run_command("--help").stdout.contains("--batches FIRST[-LAST]")
   })
 }
 
