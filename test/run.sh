@@ -44,6 +44,10 @@ awk 'BEGIN {
 "$PROGRAM" plan.json references.csv lenses.csv > report.csv
 cut -d, -f1-3 report.csv | cmp - expected
 
+# Each batch has 100 lenses, and the rows for some batches are those of the whole report.
+"$PROGRAM" --batches 1001-1500 plan.json references.csv lenses.csv > chosen.csv
+sed -n '1p; 100002,150001p' report.csv | cmp - chosen.csv
+
 # With no checks at all, every lens is remeasured, and the blurred ones are held back.
 head -n 1 references.csv > unchecked.csv
 "$PROGRAM" plan.json unchecked.csv lenses.csv > report.csv
