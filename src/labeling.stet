@@ -77,6 +77,17 @@ pub fn label_lenses(
 
   var decisions = Map<Serial, Decision>()
   for serial, history in histories {
+    invariant every reading in readings {
+      if is_chosen(reading, batches) { _rest.has(reading.serial) or decisions.has(reading.serial) }
+    }
+
+    invariant every done, _ in decisions {
+      any reading in readings { reading.serial == done and is_chosen(reading, batches) }
+    }
+
+    prove history == rows_of(serial, readings)
+    prove every reading in readings { history.has(reading) == (reading.serial == serial) }
+
     // The batches choose lenses and not rows, since a row that's left out could be a failure.
     if batches is some(chosen) and not history.any(row => chosen.has(row.batch)) { continue }
     decisions[serial] = decide(plan, Lens(bench, plan.repeats, history))
