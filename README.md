@@ -48,6 +48,26 @@ The command exits with 0 once every lens has an outcome, with 2 for bad input, w
 outcomes, and with 3 if the report couldn't be written. 200,000 lenses against 488 labels take
 about a second, with or without `by_power`, or three if no batch was checked.
 
+## Reporting on chosen batches
+To report on just the lenses that were measured in some batches, put `--batches 7` or
+`--batches 5-9` before or after the files. A range includes both its ends.
+
+    tmp/label-lenses --batches 2 example/plan.json example/references.csv example/lenses.csv
+
+prints
+
+    serial,outcome,label,measure,reason,low,high,min,max,readings
+    L004,label,+20.0 D,power,fits,20.11,20.29,19.7,20.3,2
+    L005,reject,,sharpness,outside_limits,0.36,0.4,0.43,,2
+
+**Each row is the same as in the whole report, and they're in the same order.** A lens is still
+decided from its readings in every batch, earlier or later, so L005 is rejected for its sharpness in
+batch 1. A retested lens is in the report for each batch that it was measured in.
+
+If those batches have no lenses, the header is printed alone. A fault anywhere in the files still
+stops the run. So does a value that isn't a number of 1 or more, in digits alone, or two of them
+joined by a hyphen with the first no greater than the second.
+
 ## The input
 Numbers have at most three decimal places. Powers are in diopters, angles in degrees, and sharpness
 is the MTF, from 0 to 1. The numbers in example/ are made up, and aren't from any standard.
@@ -134,12 +154,16 @@ pub fn print_labels(plan_json: Str, references_csv: Str, lenses_csv: Str) {
 }
 ```
 
+To get only the lenses of batches 5 to 9, import `Batches` too, and pass
+`Batches { first: 5, last: 9 }` to `label_lenses` after the readings.
+
 A reading goes through src/bench.stet (drift and uncertainty, with src/curves.stet for `by_power`),
 src/repeats.stet (retests) and src/decisions.stet (the catalog).
 
 ## What's proved, and what's tested
-These are proved of `label_lenses`, for every call that doesn't crash. The claims' terms are defined
-in src/physics.stet, and the promises that span the whole library are in src/guarantees.stet.
+These are proved of `label_lenses`, for every call that doesn't crash. If batches are chosen, they
+hold of the lenses that were measured in them. The claims' terms are defined in src/physics.stet,
+and the promises that span the whole library are in src/guarantees.stet.
 
 **Labels**
 - A labeled lens truly is within its label's limits in every measure, provided that each reading
@@ -192,6 +216,10 @@ in src/physics.stet, and the promises that span the whole library are in src/gua
 - A rejected lens stays rejected when you add lens rows anywhere and run it again, with or without
   checks that were missing.
 
+**With chosen batches**
+- A lens has a decision exactly when it has a row in one of those batches.
+- That decision is the one that it gets when no batches are chosen, and the same input is refused.
+
 **Where the proofs stop**
 - They take the input on trust: the plan's uncertainties and certificates, that the bench's error
   during a batch stayed between those found beside it, that `power_1` and `power_2` are fixed
@@ -211,7 +239,8 @@ in src/physics.stet, and the promises that span the whole library are in src/gua
   with and without `by_power`.
 - Which label is named when a plan is refused.
 - That the order of the rows changes no decision, and that valid input doesn't crash it.
-- Reading the files, writing the report, the messages and the exit codes.
+- Reading `--batches` and the files, writing the report, the order of its rows, the messages and the
+  exit codes.
 
 **Checked at run time:** the bounds on input numbers, the form of serials and names, and that a row
 has both powers or neither, as they're read, and any overflow, which would stop the run before it
