@@ -126,8 +126,9 @@ first of these rows. Without `by_power` it gets the second.
 
 Each certified power that's read at a check is a **point**. Each of a row's two powers is corrected
 by the point that it's at or the two that it's between, and only those are held to
-`max_drift.power`. So a bad 30 D reference doesn't stop the 12 D lenses. If the power counts, the
-slope is taken out of the cylinder too. NOTES.md has the arithmetic. The limits are:
+`max_drift.power`. So a 30 D reference that's off in power doesn't stop the 12 D lenses, though one
+that's off in cylinder or sharpness still does. If the power counts, the slope is taken out of the
+cylinder too. NOTES.md has the arithmetic. The limits are:
 - **The error is trusted to be straight between points, and level for `reach` diopters beyond the
   outermost.** A bend between two reference lenses isn't seen, so space them to suit your bench.
 - **A lens that's further out at either check needs a retest between checks that cover it.** Its
@@ -168,19 +169,18 @@ and the promises that span the whole library are in src/guarantees.stet.
 **Labels**
 - A labeled lens truly is within its label's limits in every measure, provided that each reading
   that counts was as near to the truth as the plan and the reference readings allow.
-- A lens gets a label exactly when, for some label, its whole combined range in every measure is
-  within the limits, and none of its wide ranges is wholly outside them. Of those labels, it gets the
+- A lens gets a label exactly when it fits one: its whole combined range in every measure is within
+  the limits, and none of its wide ranges is wholly outside them. If it fits several, it gets the
   one with the least error in the worse direction, and the earlier in a tie.
 - Every serial that was read has exactly one decision, made from all of its readings and no others.
-- Input that was read is refused exactly when the plan has one of the faults in NOTES.md, a
-  reference lens isn't in the plan, or two serials differ only in case or, if they're digits alone,
-  in leading zeros.
+- Once the files are read, the run is refused exactly when the plan has one of the faults in
+  NOTES.md, a reference lens isn't in the plan, or two serials differ only in case or, if they're
+  digits alone, in leading zeros.
 
 **The bench**
-- Power, cylinder and sharpness each count exactly when they were measured, a reference lens was
-  read on both sides of the batch, and no reading there was past that measure's own drift limit.
-  The marker and flaws count whenever they were measured. `by_power` changes this rule for power,
-  and the next for power and cylinder, as set out below.
+- Power, cylinder and sharpness each count exactly when they were measured, at least one reference
+  lens was read on each side of the batch, and no reading there was past that measure's own drift
+  limit. The marker and flaws count whenever they were measured.
 - In every measure, a reading's range has all the true values that could have given it, and no
   others. That allows for the measure's own uncertainty, and for every error from the lowest to the
   highest on the reference readings beside the batch. A sharpness beyond 0 or 1 is taken as that end.
@@ -189,28 +189,29 @@ and the promises that span the whole library are in src/guarantees.stet.
 - Twice `max_drift.cylinder` more uncertainty is enough to keep the true cylinder in the range, if
   the two directions were swapped in any rows.
 
-**With `by_power`**
+**With `by_power`,** these replace the rules above for when a power counts, and for the ranges of power
+and cylinder. All the other promises still hold.
 - A power counts exactly when both checks cover both of its directions, and no reading at a point
-  that it uses was past the drift limit. It's `beyond_references` exactly when both checks were made
-  and one doesn't cover it.
+  that it uses was past the drift limit. It's beyond the references exactly when both checks were
+  made and one doesn't cover it.
 - So when a power counts, each check has a reading within the drift limit on each side of each
   direction's power, give or take `reach`.
 - A power's range, and a cylinder's, has all the true values that the errors in NOTES.md and the
   uncertainty allow, and no others.
 - Where a power counts with and without `by_power`, its range with it is no wider at either end.
-- The promises under Labels and Retests hold with it too, with the one difference that's noted there.
 
 **Retests**
 - Each end of a combined range is the mean or the median of those ends, as the plan says, rounded
   outward to 0.0001. Under `worst`, or if the readings disagree or are too many, it spans them all.
 - No lens gets a label if any reading's range or wide range is wholly outside that label's limits.
-- No lens gets a label if any one power that was read on it, on a bench that was checked and hadn't
-  drifted, is further from both of that label's meridians than its tolerances, the uncertainties and
-  the drift limits together allow. With `by_power`, they allow `max_drift.power` twice (question 12
-  in NOTES.md).
-- A lens is rejected exactly when it has lost every label. It loses one by such a reading, unless
-  that's a wide range from a batch that's missing a check. It also loses one by a combined range that
-  doesn't fit when the readings disagree, the rule is `worst` or no retests are left.
+- No lens gets a label if a single `power_1` or `power_2` is further from both of that label's
+  meridians than its tolerances, the uncertainties and the drift limits together allow. With
+  `by_power`, they allow `max_drift.power` twice (question 12 in NOTES.md). This is proved only for
+  a batch with both checks, where no reference lens at all was past the limit in power or cylinder.
+- A lens is rejected exactly when it has lost every label. It loses one if a reading's range or wide
+  range is wholly outside the limits, though in a batch that's missing a check, a wide range only
+  holds it back. It also loses one if its combined range doesn't fit, and the readings disagree, the
+  rule is `worst` or no retests are left.
 - The reason is `awaiting_check` exactly when the lens is remeasured, and has lost or is held back
   from every label.
 - A rejected lens stays rejected when you add lens rows anywhere and run it again, with or without
@@ -221,17 +222,22 @@ and the promises that span the whole library are in src/guarantees.stet.
 - That decision is the one that it gets when no batches are chosen, and the same input is refused.
 
 **Where the proofs stop**
-- They take the input on trust: the plan's uncertainties and certificates, that the bench's error
-  during a batch stayed between those found beside it, that `power_1` and `power_2` are fixed
-  directions with the lens's meridians along them, and that no row was left out, repeated or cut
-  short. With `by_power`, they also trust that the error is straight between points and level within
-  `reach`, and that a cylinder whose power doesn't count wasn't stretched.
+- They trust the input: that the plan's uncertainties and certificates are right, that `power_1` and
+  `power_2` are fixed directions with the lens's meridians along them, and that no row was left out,
+  repeated, mistyped or cut short.
+- They trust that the bench's error during a batch stayed between those found beside it, and that
+  any slope in it is the same in both directions. Without `by_power`, that trust extends to every
+  power, however far from the reference lenses that were read.
+- With `by_power`, they trust that the error is straight between points and level within `reach`,
+  and that no slope changed a cylinder whose power doesn't count.
 - A reading on a drifted or unchecked bench, or beyond the references, is held to its wide range
   alone. If that reaches a label's limits, other readings can get the lens that label.
 - A rejection is final only under the same plan, and only while no reference reading is added to a
   check that already had one (question 4 in NOTES.md).
-- They cover the outcome and the label. Apart from `awaiting_check`, they show only that the deciding
-  measure's reason is one that fits the outcome.
+- A label isn't final. A retest or a late check can take it away, and a report on other batches
+  won't show that.
+- They cover the outcome and the label. Of the reason, apart from `awaiting_check`, they show only
+  that it suits the outcome.
 
 **Only tested**
 - Which measure and reason are named, and the report's `low`, `high`, `min`, `max` and `readings`.
@@ -242,6 +248,7 @@ and the promises that span the whole library are in src/guarantees.stet.
 - Reading `--batches` and the files, writing the report, the order of its rows, the messages and the
   exit codes.
 
-**Checked at run time:** the bounds on input numbers, the form of serials and names, and that a row
-has both powers or neither, as they're read, and any overflow, which would stop the run before it
-printed an outcome.
+**Checked at run time**
+- As the input is read: the bounds on its numbers, the form of serials and names, and that a row has
+  both powers or neither.
+- Any overflow, which would stop the run before it printed an outcome.
