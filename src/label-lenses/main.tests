@@ -365,13 +365,11 @@ test "by_power corrects a lens by the reference lenses on either side of it" wit
   })
 }
 
-test "by_power takes the slope out of a cylinder, whichever direction is stronger" with scenarios {
+test "the slope is taken out of a cylinder, whichever direction is stronger" with scenarios {
   row = "A,1,{each("19.144,20.856", "20.856,19.144")},0,0.5,0"
   with_example(() => {
-    expect report_with(reach_1, sloped_checks(), row)
+    expect report_with(each(reach_1, "null"), sloped_checks(), row)
       == "A,label,+20.0 D cyl 1.50,cylinder,fits,1.5983,1.7983,1.2,1.8,1"
-    expect report_with("null", sloped_checks(), row)
-      == "A,remeasure,,cylinder,borderline,1.612,1.812,1.2,1.8,1"
   })
 }
 
@@ -443,6 +441,56 @@ test "a cylinder still counts when its power is beyond the references" with scen
   with_example(() => {
     expect report_with(reach_1, patchy_checks(), "B,1,20,20.5,,0.5,0")
       == "B,reject,,cylinder,outside_limits,0.4,0.6,,0.25,1"
+  })
+}
+
+// The example's plan, but its toric label is T6, with a cylinder of 6.
+fn t6_plan(power: lens_labeling.Diopters = 20) -> Plan {
+  var plan = json.decode_strict<Plan>(plan_json)
+  plan.catalog[3] = lens_labeling.Label { ..plan.catalog[3], name: "T6", power, cylinder: 6 }
+  plan
+}
+
+// These are 0.125 D low and 0.125 D high, which is within the drift limit.
+const low_at_15 = "REF-15,0,14.877,14.877,0.6\nREF-15,1,14.877,14.877,0.6\n"
+const high_at_25 = "REF-25,0,25.121,25.121,0.58\nREF-25,1,25.121,25.121,0.58\n"
+
+fn run_with(plan: Plan, checks: Str, lenses: [Text]) -> CommandResult {
+  write_file("plan", json.encode(plan))
+  write_file("references", reference_header + checks)
+  write_file("lenses", lens_header + lenses.join("\n"))
+  run_command(arguments)
+}
+
+// On that bench, these are lenses whose true cylinders are 5.68 and 6.28.
+const weak_toric = "A,1,17.089,22.911,0,0.55,0"
+const strong_toric = "B,1,16.782,23.218,0,0.55,0"
+
+test "a sloped bench mislabels no toric lens, with or without by_power" with scenarios {
+  plan = Plan { ..t6_plan(), by_power: each(none, some(lens_labeling.ByPower { reach: 1 })) }
+  lenses: List<Text> = [weak_toric, strong_toric, "C,1,23.125,16.875,0,0.55,0"]
+  with_example(() => {
+    expect run_with(plan, low_at_15 + high_at_25, lenses) == report_of([
+      "A,remeasure,,cylinder,borderline,5.5764,5.7764,5.7,6.3,1",
+      "B,remeasure,,cylinder,borderline,6.175,6.375,5.7,6.3,1",
+      "C,label,T6,cylinder,fits,5.9937,6.1937,5.7,6.3,1",
+    ])
+  })
+}
+
+test "without by_power, the error is level at any distance beyond the references" with scenarios {
+  with_example(() => {
+    expect run_with(t6_plan(25.2), low_at_15 + high_at_25, ["A,1,22.075,28.375,0,0.55,0"])
+      == report_of(["A,remeasure,,cylinder,borderline,6.1269,6.327,5.7,6.3,1"])
+  })
+}
+
+test "one point shows no slope, and nor does a bench whose power has drifted" with scenarios {
+  with_example(() => {
+    expect run_with(t6_plan(), low_at_15, [weak_toric])
+      == report_of(["A,label,T6,cylinder,fits,5.722,5.922,5.7,6.3,1"])
+    expect run_with(t6_plan(), low_at_15 + high_at_25.replace("25.121", "25.196"), [strong_toric])
+      == report_of(["B,reject,,cylinder,outside_limits,6.336,6.536,5.7,6.3,1"])
   })
 }
 
