@@ -136,3 +136,42 @@ test "a cylinder is corrected for slope only if it and the power both count" {
   expect by_power(skewed, toric_15, :power) == :known(span(14.85, 15.1))
   expect by_power(skewed, toric_15, :cylinder) == :drifted(span(1.6, 2.4))
 }
+
+type Offset = measures.Number where -0.15 <= it <= 0.15
+type Skew = measures.Number where -0.05 <= it <= 0.05
+type Meridian = measures.Number where 10.2 <= it <= 19.8
+
+// A bench whose error is straight from 10 to 20 D, and is `skew` higher in its second direction.
+data StraightBench { at_10: Offset, at_20: Offset, skew: Skew }
+
+fn StraightBench.shows(self, truth: Diopters) -> Diopters {
+  rise = (@at_20 - @at_10).units * (truth - 10).units / 10_000
+  truth + @at_10 + measures.Number.units(rise)
+}
+
+test "a lens's true power and cylinder are in its ranges, however the bench slopes" (
+  bench: StraightBench,
+  first: Meridian,
+  second: Meridian,
+) {
+  checks = [weak(0), reference(0), weak(1), reference(1)].map(check => {
+    power = bench.shows(check.power_1)
+    ReferenceReading { ..check, power_1: power, power_2: power + bench.skew }
+  })
+
+  // There's no noise. This uncertainty is for rounding, and for finding the error at the powers
+  // that were read and not at the true ones.
+  plan = Plan {
+    ..sample_plan(),
+    uncertainty: Uncertainty { ..sample_plan().uncertainty, power: 0.02, cylinder: 0.02 },
+    by_power: each(none, some(ByPower { reach: 1 })),
+  }
+
+  reading = LensReading { ..lens(bench.shows(first)), power_2: bench.shows(second) + bench.skew }
+  for (measure, truth) in [
+    (Measure.power, (amount(first) + amount(second)).div(2, :half_even)),
+    (Measure.cylinder, amount(second - first).abs()),
+  ] {
+    expect Bench(plan, checks).estimate(reading, measure) is :known(range) and range.has(truth)
+  }
+}

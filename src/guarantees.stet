@@ -200,6 +200,26 @@ pub proof fn by_power_is_never_wider(plan: Plan, checks: [ReferenceReading], row
   }
 }
 
+// Where a row's power and cylinder count with and without `by_power`, its cylinder has the same
+// range in both. So leaving the setting out never leaves the bench's slope in a cylinder.
+pub proof fn by_power_changes_no_cylinder(
+  plan: Plan,
+  checks: [ReferenceReading],
+  row: LensReading,
+) {
+  spec pooled = Plan { ..plan, by_power: none }
+
+  require counts(plan, checks, row, :power), counts(plan, checks, row, :cylinder)
+  require counts(pooled, checks, row, :power), counts(pooled, checks, row, :cylinder)
+
+  claim if Bench(plan, checks) returns bench and Bench(pooled, checks) returns pooled_bench {
+    if bench.estimate(row, :cylinder) returns estimate
+        and pooled_bench.estimate(row, :cylinder) returns pooled_estimate {
+      estimate is :known(_) and pooled_estimate == estimate
+    }
+  }
+}
+
 // README.md's advice for a bench that doesn't keep its directions apart. `row` and `checks` are
 // what a bench with fixed directions would have given, and the others are what was written down.
 pub proof fn margin_covers_swapped_directions(

@@ -150,6 +150,9 @@ fn each_random_lot(seed: u64) -> Lot {
   if each(false, true) { random_lot_by_power(seed) } else { random_lot(seed) }
 }
 
+// The same reference lenses and checks, but pooled.
+fn without_by_power(lot: Lot) -> Lot { Lot { ..lot, plan: Plan { ..lot.plan, by_power: none } } }
+
 fn fine(number: Number) -> Int { number.units * 10 }
 
 fn raw_value(reading: LensReading, measure: Measure) -> Int? {
@@ -223,7 +226,8 @@ fn model_used(points: [Point], power: Int, reach: Int) -> List<Point> {
 data Spot { low: Int, high: Int, errors: List<Int> }
 
 fn model_spot(lot: Lot, after_batch: Int, power: Number) -> Spot? {
-  used = model_used(model_points(lot, after_batch), fine(power), fine(try lot.plan.by_power?.reach))
+  reach = if lot.plan.by_power is some(setting) { fine(setting.reach) } else { far }
+  used = model_used(model_points(lot, after_batch), fine(power), reach)
   errors = used.flat_map(point => point.errors)
   [a, b] = used else return Spot { low: try errors.min(), high: try errors.max(), errors }
   (along, width) = (fine(power) - a.power, b.power - a.power)
@@ -262,10 +266,10 @@ fn model_bench(lot: Lot, reading: LensReading, measure: Measure) -> BenchState {
 // The errors that a reading which counts is corrected for. Only the least and the greatest matter.
 fn model_corrections(lot: Lot, reading: LensReading, measure: Measure) -> List<Int> {
   pooled = model_errors(lot, reading.batch, measure)
-  if lot.plan.by_power is none or model_bench(lot, reading, :power) is not :good { return pooled }
+  if model_bench(lot, reading, :power) is not :good { return pooled }
   spots = model_spots(lot, reading)
   match measure {
-    :power =>
+    :power if lot.plan.by_power is not none =>
       spots.flat_map(((a, b)) => [(a.low + b.low).floor_div(2), (a.high + b.high).ceil_div(2)])
     :cylinder => {
       differences = spots.flat_map(((a, b)) => [b.low - a.low, b.high - a.high])
@@ -487,6 +491,10 @@ fn checked_rows(lot: Lot) -> List<Text> {
 
 test "every cell of the report is the model's" (seed: u64) {
   _ = checked_rows(each_random_lot(seed))
+}
+
+test "so it is without by_power, with reference lenses among the lenses' powers" (seed: u64) {
+  _ = checked_rows(without_by_power(random_lot_by_power(seed)))
 }
 
 test "fixed lots agree too, and reach every label, deciding measure and reason" {
