@@ -34,14 +34,14 @@ SPEC.md is a brief, and the owner has decided these:
     leading zeros stop the run, as A1 and a1 do. A007 and A7 are two lenses.
 11. **What of a row that's pasted twice, or a file that's cut short in its last number?** Neither is
     noticed. And `borderline` may ask for a retest that can no longer pass.
-12. **With `by_power`, how far from a label may one power be, if the retests are good?** As far as
-    the label's tolerances, the uncertainties and the drift limits allow, with `max_drift.power`
-    counted twice. The second comes from the wide range of a power that's beyond the references, or
-    from the slope in a cylinder. So with the example's figures, if the opening check read only a
+12. **How far from a label may one power be, if the retests are good?** As far as the label's
+    tolerances, the uncertainties and the drift limits allow, with `max_drift.power` counted twice.
+    The second comes from the slope in a cylinder, or from the wide range of a power that's beyond
+    the references. So with `by_power` and the example's figures, if the opening check read only a
     10 D reference, 0.15 D high, a lens that read 20.6 and 20.76 gets +20.0 D by a retest at 20.
-13. **Does a cylinder count when its power doesn't?** Yes, and it isn't corrected for slope. So with
-    `by_power`, a slope that the references showed can still reject a toric lens for good, or be
-    averaged into its label: 0.008 D per diopter adds 0.048 D to a 6 D cylinder.
+13. **Does a cylinder count when its power doesn't?** Yes, and it isn't corrected for slope. So a
+    slope that the references showed can still reject a toric lens for good, or be averaged into its
+    label: 0.008 D per diopter adds 0.048 D to a 6 D cylinder.
 
 ## Rules that must always hold
 1. A lens gets a label only when its whole uncertainty range fits every limit of that label. That
@@ -58,7 +58,9 @@ SPEC.md is a brief, and the owner has decided these:
 5. No good lens is wasted: it gets the nearest label that it fits, and has neither lost nor is held
    back from.
 6. Where a power counts with and without `by_power`, its range with it is never wider at either end.
-7. Without `by_power`, no answer depends on the rules for it. With it, all the rules above hold too.
+   Where the row's cylinder counts too, it has the same range in both.
+7. Without `by_power`, no answer depends on the rules for it, except for the slope in a cylinder.
+   With it, all the rules above hold too.
 8. With `--batches`, every lens that was measured in those batches is in the report, and no other
    lens is. Without it, every lens is.
 9. Choosing batches changes no lens's outcome, which is still from all of its rows in every batch.
@@ -70,20 +72,20 @@ SPEC.md is a brief, and the owner has decided these:
 - With `by_power`, a plan is also refused if a label's power, give or take half its cylinder plus its
   `power_tolerance`, goes more than `reach` below the lowest reference lens or above the highest.
   The first such label is named, if the plan has no other fault.
-- With `by_power`, one check's readings of the same certified power make one point, even if they're
-  of different lenses. Its low and high are their least and greatest power errors. A power, as read,
-  uses the point that it's at, or the two that it's between, or the outermost if it's beyond that by
-  `reach` or less. Further out, that check doesn't cover it. Between two points, its low and high are
-  on the straight lines between theirs, rounded outward to 0.0001.
+- One check's readings of the same certified power make one point, even if they're of different
+  lenses. Its low and high are their least and greatest power errors. A power, as read, uses the
+  point that it's at, or the two that it's between, or the outermost if it's beyond that. With
+  `by_power`, a check doesn't cover a power that's beyond it by more than `reach`. Between two points,
+  a power's low and high are on the straight lines between theirs, rounded outward to 0.0001.
 - With `by_power`, the error in a row's power at one check is from the mean of its two powers' lows
   to the mean of their highs, rounded outward to 0.0001. The bench's error spans both checks.
 - With `by_power`, a row's power is the first of these that applies: `bench_unchecked` if a check is
   missing, `beyond_references` if a check doesn't cover one of its powers, and `bench_drifted` if a
   reading at a point that it uses is past `max_drift.power`. Otherwise it counts. Its wide range is
   still from all the reference readings beside the batch.
-- With `by_power`, if a row's power and cylinder both count, take the low at `power_2` minus the low
-  at `power_1`, and the same for the highs, at each check. The least of the four is added to the low
-  end of the cylinder's error, and the greatest to its high end.
+- With or without `by_power`, if a row's power and cylinder both count, take the low at `power_2`
+  minus the low at `power_1`, and the same for the highs, at each check. The least of the four is
+  added to the low end of the cylinder's error, and the greatest to its high end.
 - One reference reading is enough for a check between batches. If there are several, all of them
   count, so reading a reference lens again doesn't clear a bad check.
 - Marker angles are taken modulo 180 degrees, and only their size counts, so +4 and -4 don't cancel.

@@ -106,10 +106,22 @@ though the run stops if two serials differ only in case, or are digits alone and
 leading zeros, as 007 and 7 do. A row that's pasted twice counts twice. Record each batch's closing
 check first, since until then a retest's power, cylinder and sharpness can only hold a lens back.
 
+## The slope in a cylinder
+A bench's error often grows with power, which stretches a toric lens's cylinder. If a row's power and
+cylinder both count, that slope is taken out of the cylinder. Each certified power that's read at a
+check is a **point**, and the error at each of the row's two powers is found from the point that it's
+at or the two that it's between. NOTES.md has the arithmetic. The limits are:
+- **The error is trusted to be straight between points, and without `by_power`, level at any distance
+  beyond the outermost.** So a check of one reference lens shows no slope. Read reference lenses on
+  both sides of your toric lenses' meridians at every check.
+- A cylinder whose power doesn't count may still count, and then isn't corrected for slope.
+- The error is found at the powers as they were read, and not at the true ones. That leaves about
+  0.004 D in a 6 D cylinder at a slope of 0.025, which `uncertainty.cylinder` should include.
+
 ## Correcting by power
-A bench's error often grows with power. Ordinarily all the reference lenses are pooled, so that slope
-widens every range. To correct each lens by the reference lenses nearest to its power, add `by_power`
-to the plan. Give example/plan.json these, in place of its `references`:
+Ordinarily a power is corrected by all the reference lenses, pooled, so a slope widens every power's
+range. To correct each lens by the reference lenses nearest to its power, add `by_power` to the plan.
+Give example/plan.json these, in place of its `references`:
 
     "by_power": { "reach": 1 },
     "references": [
@@ -124,17 +136,15 @@ first of these rows. Without `by_power` it gets the second.
     A,label,+21.0 D,power,fits,21.1104,21.2704,20.7,21.3,1
     A,remeasure,,power,borderline,21.04,21.36,20.7,21.3,1
 
-Each certified power that's read at a check is a **point**. Each of a row's two powers is corrected
-by the point that it's at or the two that it's between, and only those are held to
-`max_drift.power`. So a 30 D reference that's off in power doesn't stop the 12 D lenses, though one
-that's off in cylinder or sharpness still does. If the power counts, the slope is taken out of the
-cylinder too. NOTES.md has the arithmetic. The limits are:
+Each of a row's two powers is corrected by the point that it's at or the two that it's between, and
+only those are held to `max_drift.power`. So a 30 D reference that's off in power doesn't stop the
+12 D lenses, though one that's off in cylinder or sharpness still does. NOTES.md has the arithmetic.
+The limits are:
 - **The error is trusted to be straight between points, and level for `reach` diopters beyond the
   outermost.** A bend between two reference lenses isn't seen, so space them to suit your bench.
 - **A lens that's further out at either check needs a retest between checks that cover it.** Its
   power is `beyond_references`: it doesn't count, and has a wide range as on a drifted bench. So read
   reference lenses on both sides of your lenses' powers at every check.
-- A cylinder whose power doesn't count may still count, and then isn't corrected for slope.
 - The plan is refused if a label's power, give or take half its cylinder plus its `power_tolerance`,
   is more than `reach` beyond its lowest or highest reference lens.
 
@@ -158,7 +168,7 @@ pub fn print_labels(plan_json: Str, references_csv: Str, lenses_csv: Str) {
 To get only the lenses of batches 5 to 9, import `Batches` too, and pass
 `Batches { first: 5, last: 9 }` to `label_lenses` after the readings.
 
-A reading goes through src/bench.stet (drift and uncertainty, with src/curves.stet for `by_power`),
+A reading goes through src/bench.stet (drift and uncertainty, with src/curves.stet for the slope),
 src/repeats.stet (retests) and src/decisions.stet (the catalog).
 
 ## What's proved, and what's tested
@@ -183,31 +193,33 @@ and the promises that span the whole library are in src/guarantees.stet.
   limit. The marker and flaws count whenever they were measured.
 - In every measure, a reading's range has all the true values that could have given it, and no
   others. That allows for the measure's own uncertainty, and for every error from the lowest to the
-  highest on the reference readings beside the batch. A sharpness beyond 0 or 1 is taken as that end.
+  highest on the reference readings beside the batch. If the row's power counts, a cylinder's error
+  includes the slope, as NOTES.md finds it. A sharpness beyond 0 or 1 is taken as that end.
 - A power, cylinder or sharpness that was measured but doesn't count has a wide range, with all the
   true values that the wider error allows, and no others. It's never combined with other readings.
 - Twice `max_drift.cylinder` more uncertainty is enough to keep the true cylinder in the range, if
   the two directions were swapped in any rows.
 
-**With `by_power`,** these replace the rules above for when a power counts, and for the ranges of power
-and cylinder. All the other promises still hold.
+**With `by_power`,** these replace the rules above for when a power counts, and for its range. All
+the other promises still hold.
 - A power counts exactly when both checks cover both of its directions, and no reading at a point
   that it uses was past the drift limit. It's beyond the references exactly when both checks were
   made and one doesn't cover it.
 - So when a power counts, each check has a reading within the drift limit on each side of each
   direction's power, give or take `reach`.
-- A power's range, and a cylinder's, has all the true values that the errors in NOTES.md and the
-  uncertainty allow, and no others.
-- Where a power counts with and without `by_power`, its range with it is no wider at either end.
+- A power's range has all the true values that the errors in NOTES.md and the uncertainty allow, and
+  no others.
+- Where a power counts with and without `by_power`, its range with it is no wider at either end. If
+  the row's cylinder counts too, it has the same range in both.
 
 **Retests**
 - Each end of a combined range is the mean or the median of those ends, as the plan says, rounded
   outward to 0.0001. Under `worst`, or if the readings disagree or are too many, it spans them all.
 - No lens gets a label if any reading's range or wide range is wholly outside that label's limits.
 - No lens gets a label if a single `power_1` or `power_2` is further from both of that label's
-  meridians than its tolerances, the uncertainties and the drift limits together allow. With
-  `by_power`, they allow `max_drift.power` twice (question 12 in NOTES.md). This is proved only for
-  a batch with both checks, where no reference lens at all was past the limit in power or cylinder.
+  meridians than its tolerances, the uncertainties and the drift limits together allow, with
+  `max_drift.power` counted twice (question 12 in NOTES.md). This is proved only for a batch with
+  both checks, where no reference lens at all was past the limit in power or cylinder.
 - A lens is rejected exactly when it has lost every label. It loses one if a reading's range or wide
   range is wholly outside the limits, though in a batch that's missing a check, a wide range only
   holds it back. It also loses one if its combined range doesn't fit, and the readings disagree, the
@@ -228,8 +240,8 @@ and cylinder. All the other promises still hold.
 - They trust that the bench's error during a batch stayed between those found beside it, and that
   any slope in it is the same in both directions. Without `by_power`, that trust extends to every
   power, however far from the reference lenses that were read.
-- With `by_power`, they trust that the error is straight between points and level within `reach`,
-  and that no slope changed a cylinder whose power doesn't count.
+- For a cylinder, and with `by_power` for a power, they trust that the error is straight between
+  points and level beyond them. They trust that no slope changed a cylinder whose power doesn't count.
 - A reading on a drifted or unchecked bench, or beyond the references, is held to its wide range
   alone. If that reaches a label's limits, other readings can get the lens that label.
 - A rejection is final only under the same plan, and only while no reference reading is added to a
@@ -243,6 +255,8 @@ and cylinder. All the other promises still hold.
 - Which measure and reason are named, and the report's `low`, `high`, `min`, `max` and `readings`.
   Every cell of the report is compared with a separate, slow model's, on random lots and plans,
   with and without `by_power`.
+- That on a bench with a straight slope and no noise, a lens's true power and cylinder are in its
+  ranges, at an uncertainty of 0.02 D.
 - Which label is named when a plan is refused.
 - That the order of the rows changes no decision, and that valid input doesn't crash it.
 - Reading `--batches` and the files, writing the report, the order of its rows, the messages and the

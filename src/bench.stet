@@ -4,10 +4,11 @@ import ./curves { Curve, ends, error_is_exact }
 import ./measures { Degrees, Diopters, Measure, amount }
 import ./physics {
   RowErrors, bench_error, could_be, could_roughly_be, could_stretch_by, counts, drift_limit,
-  is_by_power, is_checked, only_adds_checks, row_errors, row_errors_at, shown,
+  has_drifted, is_by_power, is_checked, only_adds_checks, reach_of, row_errors, row_errors_at,
+  shown,
 }
 import ./plans { ByPower, MaxDrift, Plan, Reference, Uncertainty }
-import ./point_laws { row_errors_are_among_pooled, row_errors_are_kept }
+import ./point_laws { drift_near_is_drift, row_errors_are_among_pooled, row_errors_are_kept }
 import ./ranges { Amount, Range }
 import ./readings { LensReading, ReferenceReading }
 
@@ -58,7 +59,7 @@ data NearbyErrors {
 }
 
 // Returns none if this check doesn't cover both powers.
-fn NearbyErrors.of(curve: Curve, reading: LensReading, reach: Amount) -> NearbyErrors? {
+fn NearbyErrors.of(curve: Curve, reading: LensReading, reach: Amount?) -> NearbyErrors? {
   first = try curve.error_at(amount(try reading.power_1), reach)
   second = try curve.error_at(amount(try reading.power_2), reach)
   lows = second.range.low - first.range.low
@@ -92,7 +93,7 @@ pub type Bench {
   max_drift: MaxDrift,
   by_power: ByPower?,
   errors_after_batch: Map<Int, Errors>,
-  curve_after_batch: Map<Int, Curve>,  // This is empty without `by_power`.
+  curve_after_batch: Map<Int, Curve>,
 }
 
 // Whether the errors at each check run from the lowest to the highest of its reference readings.
@@ -138,7 +139,7 @@ pub spec fn Bench.is_from(self, plan: Plan, checks: [ReferenceReading]) -> Bool 
     and @max_drift == plan.max_drift
     and @by_power == plan.by_power
     and are_errors_of(@errors_after_batch, plan, checks)
-    and (plan.by_power is none or are_curves_of(@curve_after_batch, plan, checks))
+    and are_curves_of(@curve_after_batch, plan, checks)
 }
 
 spec fn are_curves_of(found: Map<Int, Curve>, plan: Plan, checks: [ReferenceReading]) -> Bool {
@@ -164,17 +165,15 @@ pub fn Bench.new(plan: Plan, readings: [ReferenceReading]) -> Bench {
   var errors_after_batch = Map<Int, Errors>(), curve_after_batch = Map<Int, Curve>()
   for at, reading in readings {
     invariant are_errors_of(errors_after_batch, plan, readings[..at])
-    invariant plan.by_power is none or are_curves_of(curve_after_batch, plan, readings[..at])
+    invariant are_curves_of(curve_after_batch, plan, readings[..at])
 
     certified = plan.references.first_where(lens => lens.name == reading.reference)
       else fail UnknownReference { name: reading.reference }
     errors = Errors.of(reading, certified)
     edit so_far = errors_after_batch.get_or_insert(reading.after_batch, errors)
     so_far = so_far.and_also(errors)
-    if plan.by_power is not none {
-      edit curve = curve_after_batch.get_or_insert(reading.after_batch, Curve())
-      curve.add(amount(certified.power), errors.power)
-    }
+    edit curve = curve_after_batch.get_or_insert(reading.after_batch, Curve())
+    curve.add(amount(certified.power), errors.power)
   }
 
   Bench {
@@ -207,7 +206,8 @@ pub fn Bench.estimate(self, reading: LensReading, measure: Measure) -> Estimate 
           + amount(@uncertainty.power)
   }
 
-  nearby = if measure is :power | :cylinder { @nearby_errors(reading) } else { none }
+  needs_nearby = measure is :cylinder or (measure is :power and @by_power is not none)
+  nearby = if needs_nearby { @nearby_errors(reading) } else { none }
   corrected = @corrected(reading, measure, nearby) else return :not_measured
   margin = @uncertainty.of(measure)
   match corrected {
@@ -302,8 +302,7 @@ proof fn signed_cylinder_is_exact(
 }
 
 // A wide range has all the true values that a bench that can't be trusted could have read so, and
-// no others. An ordinary range has none beyond those, unless it's a cylinder's that was corrected
-// for slope.
+// no others.
 pub proof fn wide_range_is_exact(
   bench: Bench,
   plan: Plan,
@@ -317,21 +316,52 @@ pub proof fn wide_range_is_exact(
   claim if bench.estimate(reading, measure) returns estimate
       and estimate is :drifted(wide) | :unchecked(wide) | :beyond(wide) {
     wide.has(truth) == could_roughly_be(plan, checks, reading, measure, truth.units)
+  } by {
+    cases measure
   }
+}
+
+// An ordinary range has no values beyond those, unless it's a cylinder's that was corrected for
+// slope.
+pub proof fn range_is_within_wide_range(
+  bench: Bench,
+  plan: Plan,
+  checks: [ReferenceReading],
+  reading: LensReading,
+  measure: Measure,
+  truth: Amount,
+) {
+  require bench.is_from(plan, checks)
 
   claim if bench.estimate(reading, measure) returns estimate
       and estimate is :known(range)
       and range.has(truth) {
     could_roughly_be(plan, checks, reading, measure, truth.units)
-      or (measure is :cylinder
-        and row_errors(plan, checks, reading) is some(errors)
-        and not errors.has_drifted)
+      or (measure is :cylinder and counts(plan, checks, reading, :power))
   } by {
     cases measure
   }
 
-  nearby_errors_are_exact(bench, plan, checks, reading)
+  counts_on_a_good_bench(bench, plan, checks, reading, measure)
+  range_is_exact(bench, plan, checks, reading, measure, truth)
   row_errors_are_among_pooled(plan, checks, reading)
+}
+
+// If no reference reading beside a batch is past the drift limit, nor is any that a row uses.
+pub proof fn nearby_errors_are_within_drift(
+  bench: Bench,
+  plan: Plan,
+  checks: [ReferenceReading],
+  reading: LensReading,
+) {
+  require bench.is_from(plan, checks), not has_drifted(plan, checks, reading.batch, :power)
+
+  claim if bench.nearby_errors(reading) returns nearby and nearby is some(errors) {
+    errors.worst <= amount(plan.max_drift.power)
+  }
+
+  nearby_errors_are_exact(bench, plan, checks, reading)
+  drift_near_is_drift(plan, checks, reading)
 }
 
 // New checks of the bench change nothing about a reading whose batch already had both.
@@ -393,15 +423,12 @@ proof fn nearby_errors_are_exact(
   }
 
   unfold row_errors(plan, checks, reading)
-  if plan.by_power is some(setting) {
-    reach = amount(setting.reach)
-    if bench.curve_after_batch.get(reading.batch - 1) is some(curve) {
-      one_check_is_exact(curve, plan, checks, reading.batch - 1, reading, reach)
-    }
+  if bench.curve_after_batch.get(reading.batch - 1) is some(curve) {
+    one_check_is_exact(curve, plan, checks, reading.batch - 1, reading, bench.reach())
+  }
 
-    if bench.curve_after_batch.get(reading.batch) is some(curve) {
-      one_check_is_exact(curve, plan, checks, reading.batch, reading, reach)
-    }
+  if bench.curve_after_batch.get(reading.batch) is some(curve) {
+    one_check_is_exact(curve, plan, checks, reading.batch, reading, bench.reach())
   }
 }
 
@@ -411,10 +438,9 @@ proof fn one_check_is_exact(
   checks: [ReferenceReading],
   after: Int,
   reading: LensReading,
-  reach: Amount,
+  reach: Amount?,
 ) {
-  require curve.is_from(plan, checks, after)
-  require plan.by_power is some(setting) and reach == amount(setting.reach)
+  require curve.is_from(plan, checks, after), reach?.units == reach_of(plan)
 
   claim if NearbyErrors.of(curve, reading, reach) returns nearby {
     are_same(nearby, row_errors_at(plan, checks, after, reading), plan)
@@ -466,15 +492,7 @@ fn Bench.corrected(
   before = @errors_after_batch.get(reading.batch - 1)
   after = @errors_after_batch.get(reading.batch)
   match measure {
-    :power => {
-      power = mean_power(try reading.power_1, try reading.power_2)
-      max_drift = amount(@max_drift.power)
-      if @by_power is none {
-        correct(power, before?.power, after?.power, max_drift)
-      } else {
-        correct_by_power(power, before?.power, after?.power, nearby, max_drift)
-      }
-    }
+    :power => @corrected_power(reading, before?.power, after?.power, nearby)
     :cylinder => {
       cylinder = amount(try reading.power_2) - amount(try reading.power_1)
       pooled = correct(cylinder, before?.cylinder, after?.cylinder, amount(@max_drift.cylinder))
@@ -482,7 +500,7 @@ fn Bench.corrected(
       // The slope is known only if the power counts too.
       if pooled is :known(range)
           and nearby is some(errors)
-          and errors.worst <= amount(@max_drift.power) {
+          and @corrected_power(reading, before?.power, after?.power, nearby) is some(:known(_)) {
         :known(range.minus(errors.stretch))
       } else {
         pooled
@@ -497,7 +515,26 @@ fn Bench.corrected(
   }
 }
 
-// Returns none unless the plan has `by_power`, and both checks cover both of the row's powers.
+fn Bench.corrected_power(
+  self,
+  reading: LensReading,
+  before: Range?,
+  after: Range?,
+  nearby: NearbyErrors?,
+) -> Estimate? {
+  power = mean_power(try reading.power_1, try reading.power_2)
+  max_drift = amount(@max_drift.power)
+  if @by_power is none {
+    correct(power, before, after, max_drift)
+  } else {
+    correct_by_power(power, before, after, nearby, max_drift)
+  }
+}
+
+// Without `by_power`, there's no limit.
+fn Bench.reach(self) -> Amount? { amount(try @by_power?.reach) }
+
+// Returns none unless both checks cover both of the row's powers.
 fn Bench.nearby_errors(self, reading: LensReading) -> NearbyErrors? {
   claim if result is some(errors) {
     -errors.worst <= errors.power.low
@@ -506,7 +543,7 @@ fn Bench.nearby_errors(self, reading: LensReading) -> NearbyErrors? {
       and errors.stretch.high <= errors.worst * 2
   }
 
-  reach = amount(try @by_power?.reach)
+  reach = @reach()
   before = try NearbyErrors.of(try @curve_after_batch.get(reading.batch - 1), reading, reach)
   after = try NearbyErrors.of(try @curve_after_batch.get(reading.batch), reading, reach)
   before.and_also(after)

@@ -137,6 +137,16 @@ test "a cylinder is corrected for slope only if it and the power both count" {
   expect by_power(skewed, toric_15, :cylinder) == :drifted(span(1.6, 2.4))
 }
 
+test "without by_power, drift on a far reference lens leaves the slope in a cylinder" {
+  checks = [weak(0, 10.1), reference(0), weak(1, 10.1), reference(1)]
+  expect estimate(checks, toric_15, :cylinder) == :known(span(1.92, 2.12))
+
+  far = Reference { name: "R30", power: 30, sharpness: 0.6 }
+  plan = Plan { ..sample_plan(), references: sample_plan().references + [far] }
+  drifted = checks[..] + [ReferenceReading { ..reference(1, 30.201), reference: "R30" }]
+  expect Bench(plan, drifted).estimate(toric_15, :cylinder) == :known(span(1.9, 2.1))
+}
+
 type Offset = measures.Number where -0.15 <= it <= 0.15
 type Skew = measures.Number where -0.05 <= it <= 0.05
 type Meridian = measures.Number where 10.2 <= it <= 19.8

@@ -2,7 +2,7 @@
 import ./measures { amount }
 import ./physics {
   Ends, bench_error, certified_power, has_drifted_near, is_error_of_point, on_lines, point_above,
-  point_below, point_errors,
+  point_below, point_errors, reach_of,
 }
 import ./plans { Plan }
 import ./ranges { Amount, Range }
@@ -41,8 +41,9 @@ pub data LocalError {
 }
 
 // The error is taken to be straight between two points, and level for `reach` beyond the outermost.
-// Returns none further out, where this check doesn't cover the power.
-pub fn Curve.error_at(self, power: Amount, reach: Amount) -> LocalError? {
+// Returns none further out, where this check doesn't cover the power. With no `reach`, it's level
+// at any distance.
+pub fn Curve.error_at(self, power: Amount, reach: Amount?) -> LocalError? {
   claim if result is some(error) {
     -error.worst <= error.range.low and error.range.high <= error.worst
   }
@@ -64,10 +65,9 @@ pub proof fn error_is_exact(
   checks: [ReferenceReading],
   after: Int,
   power: Amount,
-  reach: Amount,
+  reach: Amount?,
 ) {
-  require curve.is_from(plan, checks, after)
-  require plan.by_power is some(setting) and reach == amount(setting.reach)
+  require curve.is_from(plan, checks, after), reach?.units == reach_of(plan)
 
   claim match curve.error_at(power, reach) {
     none => physics.error_at(plan, checks, after, power.units) is none
@@ -85,11 +85,12 @@ pub proof fn error_is_exact(
 }
 
 // The points on either side of a power. One that's used alone is returned twice.
-fn Curve.points_for(self, power: Amount, reach: Amount) -> (Amount, Amount)? {
+fn Curve.points_for(self, power: Amount, reach: Amount?) -> (Amount, Amount)? {
   (below, above) = @neighbors(power)
   if below is some(left) and above is some(right) { return (left, right) }
   outermost = try (below else above)
-  if (power - outermost).abs() <= reach { (outermost, outermost) } else { none }
+  if reach is some(most) and (power - outermost).abs() > most { return none }
+  (outermost, outermost)
 }
 
 // The highest point at or below a power, and the lowest at or above it.

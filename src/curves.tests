@@ -33,6 +33,12 @@ test "the error is level within reach of the outermost points, and unknown beyon
   expect curve([]).error_at(20, 1000) is none
 }
 
+test "with no reach, the error is level at any distance" {
+  expect uneven().error_at(-1000, none) == uneven().error_at(10, 0)
+  expect uneven().error_at(1000, none) == uneven().error_at(30, 0)
+  expect curve([]).error_at(20, none) is none
+}
+
 test "the largest powers and errors don't overflow" {
   expect curve([(-1000, 2000), (1000, -2000)]).error_at(999.999, 0)?.range
     == span(-1999.998, -1999.998)

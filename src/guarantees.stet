@@ -2,7 +2,8 @@
 // None of this runs.
 import ./batches { Batches }
 import ./bench {
-  Bench, Estimate, counts_on_a_good_bench, estimate_is_kept, range_is_exact, wide_range_is_exact,
+  Bench, Estimate, counts_on_a_good_bench, estimate_is_kept, nearby_errors_are_within_drift,
+  range_is_exact, wide_range_is_exact,
 }
 import ./decisions { Lens, decide, rejection_is_final }
 import ./labeling { is_chosen, label_lenses, rows_of }
@@ -13,8 +14,8 @@ import ./physics {
 }
 import ./plans { Label, Plan }
 import ./point_laws {
-  drift_near_is_drift, row_errors_are_among_pooled, row_errors_are_kept, row_has_good_points,
-  swapping_reverses_stretch,
+  drift_near_is_drift, reach_changes_no_row_errors, row_errors_are_among_pooled,
+  row_errors_are_kept, row_has_good_points, swapping_reverses_stretch,
 }
 import ./ranges { Amount, Range }
 import ./readings { LensReading, ReferenceReading, Serial }
@@ -218,6 +219,24 @@ pub proof fn by_power_changes_no_cylinder(
       estimate is :known(_) and pooled_estimate == estimate
     }
   }
+
+  reach_changes_no_row_errors(plan, checks, row)
+  if Bench(plan, checks) returns bench and Bench(pooled, checks) returns pooled_bench {
+    counts_on_a_good_bench(bench, plan, checks, row, :cylinder)
+    counts_on_a_good_bench(pooled_bench, pooled, checks, row, :cylinder)
+    if bench.estimate(row, :cylinder) returns estimate
+        and pooled_bench.estimate(row, :cylinder) returns pooled_estimate
+        and estimate is :known(range)
+        and pooled_estimate is :known(pooled_range) {
+      prove every truth: Amount { range.has(truth) == pooled_range.has(truth) } by {
+        range_is_exact(bench, plan, checks, row, :cylinder, truth)
+        range_is_exact(pooled_bench, pooled, checks, row, :cylinder, truth)
+      }
+
+      prove pooled_range.has(range.low) and pooled_range.has(range.high)
+      prove range.has(pooled_range.low) and range.has(pooled_range.high)
+    }
+  }
 }
 
 // README.md's advice for a bench that doesn't keep its directions apart. `row` and `checks` are
@@ -238,15 +257,12 @@ pub proof fn margin_covers_swapped_directions(
   require counts(plan, checks, row, :cylinder), counts(wider, written_checks, written, :cylinder)
   require wider.by_power == plan.by_power
 
-  // With `by_power`, the slope is found from the reference readings, so they have to be these ones.
-  require if plan.by_power is not none {
-    wider.references == plan.references
-      and written_checks.size == checks.size
-      and every at, check in checks {
-        written_checks[at] == check
-          or written_checks[at]
-            == ReferenceReading { ..check, power_1: check.power_2, power_2: check.power_1 }
-      }
+  // The slope is found from the reference readings, so they have to be these ones.
+  require wider.references == plan.references, written_checks.size == checks.size
+  require every at, check in checks {
+    written_checks[at] == check
+      or written_checks[at]
+        == ReferenceReading { ..check, power_1: check.power_2, power_2: check.power_1 }
   }
 
   claim if could_be(plan, checks, row, :cylinder, truth) {
@@ -254,9 +270,7 @@ pub proof fn margin_covers_swapped_directions(
   }
 
   swapping_reverses_stretch(plan, checks, row)
-  if plan.by_power is not none {
-    row_errors_are_kept(plan, checks, wider, written_checks, written)
-  }
+  row_errors_are_kept(plan, checks, wider, written_checks, written)
 }
 
 // A rejected lens stays rejected in a later run, whatever lens rows were added, wherever they were
@@ -392,19 +406,20 @@ proof fn row_could_show(
 
   claim could_show(plan, label, power)
 
+  nearby_errors_are_within_drift(bench, plan, checks, row)
+
   // Each measure's range reaches the label's limits, and goes only so far from what was read.
   drift = amount(plan.max_drift.power).units
-  slope = if plan.by_power is none { 0 } else { drift }
   if shown(row, :power) is some(mean) and shown(row, :cylinder) is some(difference) {
     is_beyond = bench.estimate(row, :power) is :beyond(_)
     power_slack = fine(label.power_tolerance)
       + fine(plan.uncertainty.power)
       + drift
-      + (if is_beyond { slope } else { 0 })
+      + (if is_beyond { drift } else { 0 })
     cylinder_slack = fine(label.cylinder_tolerance)
       + fine(plan.uncertainty.cylinder)
       + fine(plan.max_drift.cylinder)
-      + (if is_beyond { 0 } else { slope * 2 })
+      + (if is_beyond { 0 } else { drift * 2 })
     prove -power_slack <= mean - fine(label.power) <= power_slack
     prove -cylinder_slack <= max(difference, -difference) - fine(label.cylinder) <= cylinder_slack
   }

@@ -91,7 +91,7 @@ test "a slope at one check and an offset at the other can excuse the drift limit
       plans.Reference { name: "R19", power: 19.2, sharpness: 0.6 },
       plans.Reference { name: "R20", power: 22, sharpness: 0.6 },
     ],
-    by_power: plans.ByPower { reach: 1 },
+    by_power: each(none, some(plans.ByPower { reach: 1 })),
   }
 
   var references = List<ReferenceReading>()

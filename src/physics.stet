@@ -158,18 +158,23 @@ pub spec fn is_error_of_point(
   }
 }
 
-// A check's low and high at a power, by `by_power`. It's none if the check doesn't cover that
-// power.
+// How far beyond its outermost points a check covers. Without `by_power`, there's no limit.
+pub spec fn reach_of(plan: Plan) -> Int? { fine(try plan.by_power?.reach) }
+
+spec fn reaches(plan: Plan, distance: Int) -> Bool {
+  reach_of(plan) is not some(reach) or distance <= reach
+}
+
+// A check's low and high at a power. It's none if the check doesn't cover that power.
 pub spec fn error_at(plan: Plan, checks: [ReferenceReading], after: Int, power: Int) -> Ends? {
-  reach = fine(try plan.by_power?.reach)
   match (point_below(plan, checks, after, power), point_above(plan, checks, after, power)) {
     (some(left), some(right)) if left < right => {
       first = try point_errors(plan, checks, after, left)
       last = try point_errors(plan, checks, after, right)
       on_lines(first, last, power - left, right - left)
     }
-    (some(point), _) if power - point <= reach => point_errors(plan, checks, after, point)
-    (_, some(point)) if point - power <= reach => point_errors(plan, checks, after, point)
+    (some(point), _) if reaches(plan, power - point) => point_errors(plan, checks, after, point)
+    (_, some(point)) if reaches(plan, point - power) => point_errors(plan, checks, after, point)
     else => none
   }
 }
@@ -189,7 +194,7 @@ pub spec fn on_lines(first: Ends, last: Ends, along: Int, width: Int) -> Ends {
   }
 }
 
-// Whether a reference reading is at a point that `by_power` uses for this power.
+// Whether a reference reading is at a point that's used for this power.
 pub spec fn is_used_for(
   plan: Plan,
   checks: [ReferenceReading],
@@ -244,7 +249,7 @@ pub spec fn row_errors_at(
   }
 }
 
-// It's none unless the plan has `by_power`, and both checks cover both of the row's powers.
+// It's none unless both checks cover both of the row's powers.
 pub spec fn row_errors(plan: Plan, checks: [ReferenceReading], reading: LensReading) -> RowErrors? {
   opaque
   opening = try row_errors_at(plan, checks, reading.batch - 1, reading)
@@ -282,7 +287,8 @@ pub spec fn counts(
 
 // Whether a lens whose true value is `truth` could have given this reading. That allows for the
 // uncertainty, and for any error from the lowest to the highest that was found beside the batch.
-// With `by_power`, a power's error is the one found near it, whose slope adds to the cylinder's.
+// With `by_power`, a power's error is the one found near it. In any plan, the slope there adds to
+// the cylinder's.
 pub spec fn could_be(
   plan: Plan,
   checks: [ReferenceReading],
@@ -294,7 +300,7 @@ pub spec fn could_be(
   margin = uncertainty(plan, measure)
   batch = reading.batch
   match measure {
-    :power if row_errors(plan, checks, reading) is some(errors) =>
+    :power if is_by_power(plan, measure) and row_errors(plan, checks, reading) is some(errors) =>
       errors.power.low - margin <= value - truth <= errors.power.high + margin
     :power => could_err_by(plan, checks, batch, measure, value - truth)
     // Either direction may be the stronger.
@@ -321,7 +327,7 @@ pub spec fn could_stretch_by(
   reading: LensReading,
   error: Int,
 ) -> Bool {
-  if row_errors(plan, checks, reading) is some(errors) and not errors.has_drifted {
+  if counts(plan, checks, reading, :power) and row_errors(plan, checks, reading) is some(errors) {
     could_err_up_to(plan, checks, reading.batch, :cylinder, error - errors.stretch.high)
       and could_err_down_to(plan, checks, reading.batch, :cylinder, error - errors.stretch.low)
   } else {
@@ -457,13 +463,12 @@ pub spec fn is_in_reach(label: Label, references: [Reference], reach: Number) ->
 
 // Whether a bench within its drift limits could have read `power` in one direction, on a lens that
 // is what the label promises. Its two meridians are half a cylinder either side of its power.
-// `by_power` allows the drift in power twice: as the slope in a cylinder, or in a wide range.
+// The drift in power is allowed twice: again as the slope in a cylinder, or in a wide range.
 pub spec fn could_show(plan: Plan, label: Label, power: Number) -> Bool {
   power_slack = fine(label.power_tolerance) + uncertainty(plan, :power) + fine(plan.max_drift.power)
   cylinder_slack =
     fine(label.cylinder_tolerance) + uncertainty(plan, :cylinder) + fine(plan.max_drift.cylinder)
-  slope_slack = if plan.by_power is none { 0 } else { fine(plan.max_drift.power) }
-  slack = (power_slack + slope_slack) * 2 + cylinder_slack
+  slack = (power_slack + fine(plan.max_drift.power)) * 2 + cylinder_slack
   off = (fine(power) - fine(label.power)) * 2
   -slack <= off - fine(label.cylinder) <= slack or -slack <= off + fine(label.cylinder) <= slack
 }

@@ -1,4 +1,4 @@
-// What follows from the definitions of `by_power` in physics.stet. None of this runs.
+// What follows from the definitions of a check's points in physics.stet. None of this runs.
 import ./measures { Number }
 import ./physics {
   bench_error, error_at, fine, has_drifted, has_drifted_near, is_beside, is_between_good_readings,
@@ -29,8 +29,7 @@ pub spec fn has_same_points(
   other_checks: [ReferenceReading],
   after: Int,
 ) -> Bool {
-  plan.by_power == other.by_power
-    and plan.max_drift == other.max_drift
+  plan.max_drift == other.max_drift
     and has_points_of(plan, checks, other, other_checks, after)
     and has_points_of(other, other_checks, plan, checks, after)
 }
@@ -43,6 +42,7 @@ pub proof fn row_errors_are_kept(
   other_checks: [ReferenceReading],
   row: LensReading,
 ) {
+  require plan.by_power == other.by_power
   require has_same_points(plan, checks, other, other_checks, row.batch - 1)
   require has_same_points(plan, checks, other, other_checks, row.batch)
 
@@ -66,7 +66,11 @@ proof fn error_is_kept(
 ) {
   require has_same_points(plan, checks, other, other_checks, after)
 
-  claim error_at(plan, checks, after, power) == error_at(other, other_checks, after, power)
+  claim if plan.by_power == other.by_power
+      or (other.by_power is none and error_at(plan, checks, after, power) is not none) {
+    error_at(plan, checks, after, power) == error_at(other, other_checks, after, power)
+  }
+
   claim has_drifted_near(plan, checks, after, power)
     == has_drifted_near(other, other_checks, after, power)
 
@@ -81,6 +85,21 @@ proof fn error_is_kept(
   if point_above(plan, checks, after, power) is some(point) {
     prove point_errors(plan, checks, after, point)
       == point_errors(other, other_checks, after, point)
+  }
+}
+
+// A row that's within reach has the same errors when there's no limit to the reach.
+pub proof fn reach_changes_no_row_errors(plan: Plan, checks: [ReferenceReading], row: LensReading) {
+  spec pooled = Plan { ..plan, by_power: none }
+  claim if row_errors(plan, checks, row) is some(errors) {
+    row_errors(pooled, checks, row) == errors
+  }
+
+  if row.power_1 is some(first) and row.power_2 is some(second) {
+    error_is_kept(plan, checks, pooled, checks, row.batch - 1, fine(first))
+    error_is_kept(plan, checks, pooled, checks, row.batch - 1, fine(second))
+    error_is_kept(plan, checks, pooled, checks, row.batch, fine(first))
+    error_is_kept(plan, checks, pooled, checks, row.batch, fine(second))
   }
 }
 
@@ -140,9 +159,10 @@ pub proof fn row_has_good_points(
 ) {
   require row.power_1 == power or row.power_2 == power, after == row.batch - 1 or after == row.batch
 
-  claim if row_errors(plan, checks, row) is some(errors) and not errors.has_drifted {
-    plan.by_power is some(setting)
-      and is_between_good_readings(plan, checks, after, power, setting.reach)
+  claim if plan.by_power is some(setting)
+      and row_errors(plan, checks, row) is some(errors)
+      and not errors.has_drifted {
+    is_between_good_readings(plan, checks, after, power, setting.reach)
   }
 
   prove if row_errors(plan, checks, row) is some(errors) and not errors.has_drifted {

@@ -79,6 +79,14 @@ awk -F, -v OFS=, 'NR > 1 {
 "$PROGRAM" by_power.json sloped_references.csv sloped_lenses.csv > report.csv
 cut -d, -f1-3 report.csv | cmp - expected
 
+# Without by_power, the slope is still taken out of the cylinders. This plan has room in power for
+# the pooled errors, and none in cylinder for the slope. A tenth of the lot has every kind of lens.
+sed -e 's/"by_power": {"reach": 1}, //' -e 's/"power": 0.08/"power": 0.04/' \
+  -e 's/"cylinder_tolerance": 0.3/"cylinder_tolerance": 0.11/' by_power.json > pooled.json
+head -n 22001 sloped_lenses.csv > tenth.csv
+"$PROGRAM" pooled.json sloped_references.csv tenth.csv | cut -d, -f1-3 > report.csv
+head -n 20001 expected | cmp - report.csv
+
 # If only the lowest reference lens was read, it vouches for no lens.
 grep -e '^reference,' -e '^R-4,' sloped_references.csv > lowest.csv
 "$PROGRAM" by_power.json lowest.csv sloped_lenses.csv > report.csv
