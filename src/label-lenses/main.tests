@@ -600,6 +600,38 @@ test "a fault outside the chosen batches still stops the run" with scenarios {
   })
 }
 
+// Replaces one of the files, and returns the message, which no choice of batches changes.
+fn refusal_of_any_batches(file: Str, contents: Str) -> Text {
+  message = refusal(file, contents)
+  for batches in ["1", "2", "99"] { expect run_on(batches) == refused(message) }
+  message
+}
+
+fn far_off(reference: Str, after_batch: Int) -> Text {
+  "reference lens \"{reference}\" with after_batch {after_batch} was read more than "
+    + "max_drift.power plus 1 D from its certified power"
+}
+
+test "a mistyped reference row can't erase the failure beside it" with scenarios {
+  with_example(() => {
+    write_file("lenses", lens_header + "A,1,25,25,,0.55,0\nA,2,20.05,20.05,,0.55,0\n")
+    expect run_command(arguments).stdout.contains("A,reject,")
+    expect refusal_of_any_batches("references", references_csv.replace("REF-25,0", "REF-15,0"))
+      == far_off("REF-15", 0)
+  })
+}
+
+test "each power of a reference reading may be off by the drift limit plus 1 D" with scenarios {
+  with_example(() => {
+    write_file("references", references_csv + "REF-15,9,13.852,16.152,0.6\n")
+    expect run_command(arguments) == report_of(example_rows)
+    for powers in ["15.002,16.153", "13.851,15.002"] {
+      expect refusal_of_any_batches("references", references_csv + "REF-15,9,{powers},0.6\n")
+        == far_off("REF-15", 9)
+    }
+  })
+}
+
 test "the help shows --batches" with scenarios {
   with_example(() => {
     expect run_command("--help").stdout.contains("--batches FIRST[-LAST]")
