@@ -10,7 +10,7 @@ import ./labeling { is_chosen, label_lenses, rows_of }
 import ./measures { Diopters, Measure, amount }
 import ./physics {
   could_be, could_roughly_be, could_show, counts, fine, has_drifted, is_between_good_readings,
-  is_checked, keeps_promise, only_adds_checks, shown,
+  is_checked, is_excusable, keeps_promise, only_adds_checks, shown,
 }
 import ./plans { Label, Plan }
 import ./point_laws {
@@ -154,6 +154,28 @@ pub proof fn no_reading_is_forgotten(
       wide_has(history, other => bench.estimate(other, measure), row)
       row_is_outside(plan, bench, checks, row, measure, label)
     }
+  }
+}
+
+// Whatever is in the reference readings, they can't get a lens a label that's far from a power on
+// its record. That holds whether or not the row counts, and whatever the retests show.
+pub proof fn no_reference_excuses_a_far_power(
+  plan: Plan,
+  checks: [ReferenceReading],
+  rows: [LensReading],
+  batches: Batches?,
+  row: LensReading,
+  label: Label,
+) {
+  require rows.has(row), shown(row, :power) is some(power) and not is_excusable(plan, label, power)
+
+  claim if label_lenses(plan, checks, rows, batches) returns decided {
+    if decided.get(row.serial)?.outcome is some(:label(given)) { given != label }
+  }
+
+  if label_lenses(plan, checks, rows, batches) returns _ {
+    row_errors_are_among_pooled(plan, checks, row)
+    no_reading_is_forgotten(plan, checks, rows, batches, row, :power, label)
   }
 }
 

@@ -2,6 +2,7 @@
 import ./batches { Batches }
 import ./bench { Bench }
 import ./decisions { Decision, Lens, decide }
+import ./physics { is_near_certificate }
 import ./plans { Plan }
 import ./readings { LensReading, ReferenceReading, Serial }
 
@@ -22,12 +23,13 @@ pub fn label_lenses(
   readings: [LensReading],
   batches: Batches?,
 ) -> Map<Serial, Decision> {
-  // It refuses a bad plan, an unknown reference lens and ambiguous serials, and nothing else,
-  // whichever batches are chosen.
+  // It refuses a bad plan, a reference lens that's unknown or was read far off, and ambiguous
+  // serials, and nothing else, whichever batches are chosen.
   claim succeeds
     == (plan.is_usable()
       and (every check in references {
-        any lens in plan.references { lens.name == check.reference }
+        (any lens in plan.references { lens.name == check.reference })
+          and is_near_certificate(plan, check)
       })
       and every a in readings {
         every b in readings { not may_be_one_lens(a.serial, b.serial) }

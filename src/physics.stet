@@ -77,6 +77,14 @@ pub spec fn certified_power(plan: Plan, check: ReferenceReading) -> Number {
   plan.references.first_where(lens => lens.name == check.reference)?.power else 0
 }
 
+// Whether each of its powers is within the drift limit plus 1 D of the certified power.
+pub spec fn is_near_certificate(plan: Plan, check: ReferenceReading) -> Bool {
+  most = fine(plan.max_drift.power) + one
+  certified = fine(certified_power(plan, check))
+  -most <= fine(check.power_1) - certified <= most
+    and -most <= fine(check.power_2) - certified <= most
+}
+
 // The point that this reading belongs to, if it's from the check after that batch.
 pub spec fn point_of(plan: Plan, check: ReferenceReading, after: Int) -> Int? {
   if check.after_batch == after { fine(certified_power(plan, check)) } else { none }
@@ -459,6 +467,13 @@ pub spec fn is_in_reach(label: Label, references: [Reference], reach: Number) ->
   (any lens in references {
     fine(lens.power) - (fine(label.power) - spread) <= fine(reach)
   }) and (any lens in references { fine(label.power) + spread - fine(lens.power) <= fine(reach) })
+}
+
+// Whether a row's mean power is near enough to a label's for any bench at all to be blamed.
+pub spec fn is_excusable(plan: Plan, label: Label, power: Int) -> Bool {
+  drift = fine(plan.max_drift.power)
+  slack = fine(label.power_tolerance) + uncertainty(plan, :power) + drift * 2 + one
+  -slack <= power - fine(label.power) <= slack
 }
 
 // Whether a bench within its drift limits could have read `power` in one direction, on a lens that
