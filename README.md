@@ -87,6 +87,12 @@ is the MTF, from 0 to 1. The numbers in example/ are made up, and aren't from an
 one with `after_batch` 6 and one with 7. For a new day or another bench, skip a batch number, so
 that its first batch has an opening check of its own.
 
+**The run stops if either power of a reference reading is more than `max_drift.power` plus 1 D from
+its certified power,** since so large an error would excuse the failures beside it. The message names
+the reference lens and its `after_batch`. Correct the row. If the bench truly was that far off, remove
+that whole check, which is every row with that `after_batch`. That leaves the batches on both sides
+of it unchecked. A smaller slip, or one in sharpness, passes for drift.
+
 **The lens readings** (example/lenses.csv) have a row for each time that a lens was measured, in any
 order. `marker` is the angle from the flat meridian to the axis marks, and `flaws` is a count. Leave
 a cell empty if it wasn't measured. A row with just one of the two powers is refused.
@@ -137,9 +143,9 @@ first of these rows. Without `by_power` it gets the second.
     A,remeasure,,power,borderline,21.04,21.36,20.7,21.3,1
 
 Each of a row's two powers is corrected by the point that it's at or the two that it's between, and
-only those are held to `max_drift.power`. So a 30 D reference that's off in power doesn't stop the
-12 D lenses, though one that's off in cylinder or sharpness still does. NOTES.md has the arithmetic.
-The limits are:
+only those are held to `max_drift.power`. So a 30 D reference that has drifted in power doesn't stop
+the 12 D lenses, though one that's off in cylinder or sharpness, or far enough to stop the run, still
+does. NOTES.md has the arithmetic. The limits are:
 - **The error is trusted to be straight between points, and level for `reach` diopters beyond the
   outermost.** A bend between two reference lenses isn't seen, so space them to suit your bench.
 - **A lens that's further out at either check needs a retest between checks that cover it.** Its
@@ -184,8 +190,8 @@ and the promises that span the whole library are in src/guarantees.stet.
   one with the least error in the worse direction, and the earlier in a tie.
 - Every serial that was read has exactly one decision, made from all of its readings and no others.
 - Once the files are read, the run is refused exactly when the plan has one of the faults in
-  NOTES.md, a reference lens isn't in the plan, or two serials differ only in case or, if they're
-  digits alone, in leading zeros.
+  NOTES.md, a reference lens isn't in the plan or has a power read more than `max_drift.power` plus
+  1 D off, or two serials differ only in case or, if they're digits alone, in leading zeros.
 
 **The bench**
 - Power, cylinder and sharpness each count exactly when they were measured, at least one reference
@@ -220,6 +226,8 @@ the other promises still hold.
   meridians than its tolerances, the uncertainties and the drift limits together allow, with
   `max_drift.power` counted twice (question 12 in NOTES.md). This is proved only for a batch with
   both checks, where no reference lens at all was past the limit in power or cylinder.
+- Whatever is in the reference readings, no lens gets a label if the mean of any row's two powers is
+  further from it than `power_tolerance`, `uncertainty.power`, twice `max_drift.power` and 1 D together.
 - A lens is rejected exactly when it has lost every label. It loses one if a reading's range or wide
   range is wholly outside the limits, though in a batch that's missing a check, a wide range only
   holds it back. It also loses one if its combined range doesn't fit, and the readings disagree, the

@@ -25,7 +25,7 @@ pub fn label_lenses(
   references: [ReferenceReading],
   readings: [LensReading],
   batches: Batches? = none,
-) -> Map<Serial, Decision> fails BadPlan | UnknownReference | AmbiguousSerials {
+) -> Map<Serial, Decision> fails BadPlan | UnknownReference | FarOffReference | AmbiguousSerials {
   claim same as labeling.label_lenses
 
   labeling.label_lenses(plan, references, readings, batches)
@@ -85,5 +85,6 @@ pub type Amount = ranges.Amount
 // Why input is refused.
 pub type BadPlan = plans.BadPlan
 pub type UnknownReference = bench.UnknownReference
+pub type FarOffReference = bench.FarOffReference
 pub type AmbiguousSerials = labeling.AmbiguousSerials
 pub type HiddenRow = rows.HiddenRow

@@ -4,8 +4,8 @@ import ./curves { Curve, ends, error_is_exact }
 import ./measures { Degrees, Diopters, Measure, amount }
 import ./physics {
   RowErrors, bench_error, could_be, could_roughly_be, could_stretch_by, counts, drift_limit,
-  has_drifted, is_by_power, is_checked, only_adds_checks, reach_of, row_errors, row_errors_at,
-  shown,
+  has_drifted, is_by_power, is_checked, is_near_certificate, only_adds_checks, reach_of, row_errors,
+  row_errors_at, shown,
 }
 import ./plans { ByPower, MaxDrift, Plan, Reference, Uncertainty }
 import ./point_laws { drift_near_is_drift, row_errors_are_among_pooled, row_errors_are_kept }
@@ -88,6 +88,17 @@ pub UnknownReference is Shown {
   fn text(self) -> Text { "the plan has no reference lens named \"{@name}\"" }
 }
 
+// Such a reading is likelier a slip than drift, and as drift it would widen the wide ranges beside
+// it enough to excuse any failure.
+pub data FarOffReference { name: Text, after_batch: Int }
+
+pub FarOffReference is Shown {
+  fn text(self) -> Text {
+    "reference lens \"{@name}\" with after_batch {@after_batch} was read more than "
+      + "max_drift.power plus 1 D from its certified power"
+  }
+}
+
 pub type Bench {
   uncertainty: Uncertainty,
   max_drift: MaxDrift,
@@ -149,7 +160,8 @@ spec fn are_curves_of(found: Map<Int, Curve>, plan: Plan, checks: [ReferenceRead
 
 pub fn Bench.new(plan: Plan, readings: [ReferenceReading]) -> Bench {
   claim succeeds == every reading in readings {
-    any lens in plan.references { lens.name == reading.reference }
+    (any lens in plan.references { lens.name == reading.reference })
+      and is_near_certificate(plan, reading)
   }
 
   claim if succeeds { result.is_from(plan, readings) }
@@ -169,6 +181,11 @@ pub fn Bench.new(plan: Plan, readings: [ReferenceReading]) -> Bench {
 
     certified = plan.references.first_where(lens => lens.name == reading.reference)
       else fail UnknownReference { name: reading.reference }
+    off = max((reading.power_1 - certified.power).abs(), (reading.power_2 - certified.power).abs())
+    if off > plan.max_drift.power + 1 {
+      fail FarOffReference { name: reading.reference, after_batch: reading.after_batch }
+    }
+
     errors = Errors.of(reading, certified)
     edit so_far = errors_after_batch.get_or_insert(reading.after_batch, errors)
     so_far = so_far.and_also(errors)

@@ -44,7 +44,7 @@ test "drift in one direction is taken out of the cylinder" {
 
 test "every reference reading beside the batch counts, and no other" {
   weak = ReferenceReading { ..reference(1, 9.9), reference: "R10" }
-  checks = [reference(2), weak, reference(1), reference(0, 25), reference(3, 25)]
+  checks = [reference(2), weak, reference(1), reference(0, 21.2), reference(3, 21.2)]
   expect estimate(checks, lens(25, batch: 2), :power) == :known(span(24.9, 25.2))
 }
 
@@ -65,10 +65,10 @@ test "drift beyond its limit isn't corrected, even if a second reference reading
 }
 
 test "a wide range allows for the largest error beside the batch, either way" {
-  expect estimate([reference(2, 25)], lens(20), :power) == :unchecked(span(19.7, 20.3))
+  expect estimate([reference(2, 21.2)], lens(20), :power) == :unchecked(span(19.7, 20.3))
   expect estimate([reference(each(0, 1), each(19, 21))], lens(20), :power)
     == :unchecked(span(18.7, 21.3))
-  expect estimate([reference(0, 20.3), reference(1, 19.5), reference(2, 25)], lens(20), :power)
+  expect estimate([reference(0, 20.3), reference(1, 19.5), reference(2, 21.2)], lens(20), :power)
     == :drifted(span(19.2, 20.8))
 }
 
@@ -86,6 +86,26 @@ test "a reference lens has to be in the plan" {
   expect Bench(sample_plan(), [
     ReferenceReading { ..reference(0), reference: "R99" },
   ]) fails UnknownReference { name: "R99" }
+}
+
+test "each power of a reference reading is held to the drift limit plus 1 D, by itself" {
+  _ = Bench(sample_plan(), [
+    ReferenceReading { ..reference(7, each(18.8, 21.2)), power_2: each(18.8, 21.2) },
+  ])
+
+  // The last two have a mean that's within the drift limit.
+  pairs: List<(Diopters, Diopters)> = [
+    (18.799, 20),
+    (21.201, 20),
+    (20, 18.799),
+    (20, 21.201),
+    (18.799, 21.2),
+    (30, 10),
+  ]
+  for (power_1, power_2) in pairs {
+    checks = [reference(0), ReferenceReading { ..reference(7), power_1, power_2 }]
+    expect Bench(sample_plan(), checks) fails FarOffReference { name: "R20", after_batch: 7 }
+  }
 }
 
 test "no marker is more than 90 degrees off" {

@@ -184,6 +184,27 @@ test "the largest numbers that may be supplied are decided exactly" {
   )["A1"].outcome is :label(_)
 }
 
+// Moves each power that's more than the drift limit plus 1 D off to just that far off.
+fn pulled_in(plan: Plan, check: ReferenceReading) -> ReferenceReading {
+  certified = plan.references.filter(known => known.name == check.reference)[0].power
+  most = plan.max_drift.power + 1
+  ReferenceReading {
+    ..check,
+    power_1: check.power_1.clamp(certified - most, certified + most),
+    power_2: check.power_2.clamp(certified - most, certified + most),
+  }
+}
+
+// Reference readings that are far off have to be refused, and then accepted once they're pulled in.
+fn expect_one_outcome(plan: Plan, references: [ReferenceReading], one_lens: [LensReading]) {
+  near = references.map(check => pulled_in(plan, check))
+  if near != references {
+    expect label_lenses(plan, references, one_lens, none) fails bench.FarOffReference(_)
+  }
+
+  expect label_lenses(plan, near, one_lens, none).size == min(one_lens.size, 1)
+}
+
 test "any readings at all give one outcome" (
   readings: List<LensReading>,
   references: List<ReferenceReading>,
@@ -193,10 +214,10 @@ test "any readings at all give one outcome" (
   plan = Plan { ..sample_plan(), max_drift, repeats }
   known = references.map(check => ReferenceReading { ..check, reference: "R20" })
   one_lens = readings.map(reading => LensReading { ..reading, serial: "A1" })
-  expect label_lenses(plan, known + checks, one_lens, none).size == min(readings.size, 1)
+  expect_one_outcome(plan, known + checks, one_lens)
 }
 
-test "any readings at all give one outcome with by_power" (
+test "any readings at all give one outcome with many reference lenses, pooled or not" (
   readings: List<LensReading>,
   references: List<(ReferenceReading, Diopters)>,
   max_drift: plans.MaxDrift,
@@ -213,9 +234,10 @@ test "any readings at all give one outcome with by_power" (
     known.push(ReferenceReading { ..check, reference: "R{at}", after_batch: at % 2 })
   }
 
-  plan = Plan { ..sample_plan(), max_drift, references: lenses, by_power: plans.ByPower { reach } }
+  by_power = each(none, some(plans.ByPower { reach }))
+  plan = Plan { ..sample_plan(), max_drift, references: lenses, by_power }
   one_lens = readings.map(reading => LensReading { ..reading, serial: "A1", batch: 1 })
-  expect label_lenses(plan, known, one_lens, none).size == min(readings.size, 1)
+  expect_one_outcome(plan, known, one_lens)
 }
 
 test "any usable plan gives one outcome, on a bench that was checked" (
@@ -243,5 +265,5 @@ test "any usable plan gives one outcome, on a bench that was checked" (
     ReferenceReading { ..closing, reference: certified.name, after_batch: 1 },
   ]
   one_lens = readings.map(reading => LensReading { ..reading, serial: "A1", batch: 1 })
-  expect label_lenses(plan, references, one_lens, none).size == min(readings.size, 1)
+  expect_one_outcome(plan, references, one_lens)
 }
