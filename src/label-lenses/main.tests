@@ -632,6 +632,28 @@ test "each power of a reference reading may be off by the drift limit plus 1 D" 
   })
 }
 
+const lens_of_21 = lens_header + "A,1,21.03,21.03,,0.55,0\n"
+
+test "a label that was copied, or lost its cylinder, stops the run" with scenarios {
+  with_example(() => {
+    write_file("lenses", lens_of_21)
+    expect refusal_of_any_batches("plan", plan_json.replace(`"power": 20.5`, `"power": 21`))
+      == `labels "+20.5 D" and "+21.0 D" have the same power and cylinder`
+    expect refusal_of_any_batches("plan", plan_json.replace(`"cylinder": 1.5, `, ""))
+      == `labels "+20.0 D" and "+20.0 D cyl 1.50" have the same power and cylinder`
+  })
+}
+
+test "labels' limits may overlap" with scenarios {
+  loose = plan_json.replace(`20.5, "power_tolerance": 0.3`, `20.5, "power_tolerance": 1`)
+  expect loose != plan_json
+  with_example(() => {
+    write_file("lenses", lens_of_21)
+    write_file("plan", loose)
+    expect run_command(arguments) == report_of(["A,label,+21.0 D,cylinder,fits,0,0.1,,0.25,1"])
+  })
+}
+
 test "the help shows --batches" with scenarios {
   with_example(() => {
     expect run_command("--help").stdout.contains("--batches FIRST[-LAST]")
