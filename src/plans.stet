@@ -113,6 +113,7 @@ pub spec fn Plan.is_usable(self) -> Bool {
   not @catalog.is_empty()
     and not @references.is_empty()
     and @catalog.all_distinct(label => label.name)
+    and @catalog.all_distinct(label => (label.power, label.cylinder))
     and @references.all_distinct(lens => lens.name)
     and every label in @catalog {
       label.power_tolerance >= @uncertainty.power
