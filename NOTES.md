@@ -66,11 +66,12 @@ SPEC.md is a brief, and the owner has decided these:
 9. Choosing batches changes no lens's outcome, which is still from all of its rows in every batch.
    Nor does it change which files are refused.
 10. No lens gets an outcome if either power of any reference reading is more than `max_drift.power`
-    plus 1 D from its certified power.
+    plus 1 D from its certified power, or if two labels have the same power and the same cylinder.
 
 ## Other rules that a user would notice
 - A plan is refused if it has no labels or no reference lenses, a name is repeated, a toric label
-  has no marker tolerance, or a label's limits leave no room for the uncertainty.
+  has no marker tolerance, a label's limits leave no room for the uncertainty, or two labels have the
+  same power and cylinder. Then the first label that repeats an earlier one is named, with that one.
 - With `by_power`, a plan is also refused if a label's power, give or take half its cylinder plus its
   `power_tolerance`, goes more than `reach` below the lowest reference lens or above the highest.
   The first such label is named, if the plan has no other fault.

@@ -80,7 +80,9 @@ is the MTF, from 0 to 1. The numbers in example/ are made up, and aren't from an
   With more readings than that, or readings that disagree, every one has to fit by itself.
 - `references`: each reference lens's certified power and sharpness.
 - `catalog`: each label's values and tolerances. `power` is the mean of the two directions, and
-  `cylinder` is their difference. A toric label also needs a `marker_tolerance`.
+  `cylinder` is their difference. A toric label also needs a `marker_tolerance`. A plan is
+  refused if two labels have the same power and the same cylinder, which is 0 if it's left out. Limits
+  may overlap, so **a mistyped tolerance isn't noticed.** Nor is a wrong power that no other label has.
 - `by_power`, which is optional: see the next section.
 
 **The reference readings** (example/references.csv) say which batch they came after. Batch 7 needs
@@ -265,7 +267,7 @@ the other promises still hold.
   with and without `by_power`.
 - That on a bench with a straight slope and no noise, a lens's true power and cylinder are in its
   ranges, at an uncertainty of 0.02 D.
-- Which label is named when a plan is refused.
+- Which labels are named when a plan is refused.
 - That the order of the rows changes no decision, and that valid input doesn't crash it.
 - Reading `--batches` and the files, writing the report, the order of its rows, the messages and the
   exit codes.

@@ -92,6 +92,7 @@ pub type BadPlan =
   | no_marker_tolerance(Text)
   | too_tight(Text, Measure)
   | out_of_reach(Text)
+  | twin_labels(Text, Text)
 
 pub BadPlan is Shown {
   fn text(self) -> Text {
@@ -105,6 +106,8 @@ pub BadPlan is Shown {
         "label \"{name}\" leaves no room for the uncertainty in {measure.name}"
       :out_of_reach(name) =>
         "label \"{name}\" goes further beyond the reference lenses than by_power's reach"
+      :twin_labels(first, second) =>
+        "labels \"{first}\" and \"{second}\" have the same power and cylinder"
     }
   }
 }
@@ -149,6 +152,11 @@ pub fn Plan.validate(self) fails BadPlan {
     if label.too_tight_in(@uncertainty) is some(measure) { fail :too_tight(label.name, measure) }
   }
 
+  if first_repeat(@catalog.map(label => (label.power, label.cylinder))) is some(values) {
+    twins = @catalog.filter(label => (label.power, label.cylinder) == values)
+    fail :twin_labels(twins[0].name, twins[1].name)
+  }
+
   setting = @by_power else return
   certified = Range.covering(@references.map(lens => Range.exactly(amount(lens.power))))
   covered = certified.widened(amount(setting.reach))
@@ -164,16 +172,16 @@ fn Label.meridians(self) -> Range {
   Range.exactly(amount(@power)).widened(half_cylinder + amount(@power_tolerance))
 }
 
-fn first_repeat(names: [Name]) -> Text? {
-  claim (result is none) == names.all_distinct(name => name)
+fn first_repeat<Item: Key + Copy + Owned>(items: [Item]) -> Item? {
+  claim (result is none) == items.all_distinct(item => item)
 
-  var seen = Set<Text>()
-  for at, name in names {
-    invariant every text in seen { names[..at].has(text) }
-    invariant every text in names[..at] { seen.has(text) }
+  var seen = Set<Item>()
+  for at, item in items {
+    invariant every earlier in seen { items[..at].has(earlier) }
+    invariant every earlier in items[..at] { seen.has(earlier) }
 
-    if seen.has(name) { return name }
-    seen.add(name)
+    if seen.has(item) { return item }
+    seen.add(item)
   }
 
   none

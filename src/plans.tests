@@ -27,6 +27,32 @@ test "a plan that's incomplete or ambiguous is refused" {
   }.validate() fails :repeated_reference("R10")
 }
 
+test "two labels may share a power or a cylinder, but not both, whatever else differs" {
+  validate_catalog([
+    spherical("20", 20),
+    spherical("20.001", 20.001),
+    toric(),
+    Label { ..toric(), name: "20 T2.001", cylinder: 2.001 },
+    Label { ..toric(), name: "21 T2", power: 21 },
+  ])
+
+  twin = Label {
+    name: "B",
+    power: 20,
+    power_tolerance: 0.2,
+    cylinder: each(0, 2),
+    cylinder_tolerance: 0.2,
+    marker_tolerance: 3,
+    min_sharpness: 0.5,
+    max_flaws: 0,
+  }
+
+  first = if twin.cylinder == 0 { "20" } else { "20 T2" }
+  expect validate_catalog(
+    sample_plan().catalog + [twin, Label { ..twin, name: "C" }]
+  ) fails :twin_labels(a, "B") and a == first
+}
+
 test "a label that no lens could fit is refused" {
   label = toric()
   expect validate_catalog([Label { ..label, power_tolerance: 0.099 }]) fails :too_tight(_, :power)
