@@ -654,6 +654,29 @@ test "labels' limits may overlap" with scenarios {
   })
 }
 
+fn good_lenses(serials: [Str]) -> Text {
+  lens_header + serials.map(serial => "{serial},1,20.03,20.03,,0.55,0\n").join("")
+}
+
+test "a serial that a spreadsheet may have rounded stops the run" with scenarios {
+  with_example(() => {
+    for serials in ["1.23457E+11 1.23457E+11", "1.23457E+11", "1e+11", "1e+11 1E+11"] {
+      words = serials.words().list()
+      expect refusal_of_any_batches("lenses", good_lenses(words))
+        == "a spreadsheet may have rounded the serial {words[0]}"
+    }
+  })
+}
+
+test "serials that only resemble a rounded one are printed as written" with scenarios {
+  serials = ["123456789012", "1E5", "1.10", "A1E+11", "1E+11A"]
+  with_example(() => {
+    write_file("lenses", good_lenses(serials))
+    expect run_command(arguments)
+      == report_of(serials.map(serial => "{serial},label,+20.0 D,cylinder,fits,0,0.1,,0.25,1"))
+  })
+}
+
 test "the help shows --batches" with scenarios {
   with_example(() => {
     expect run_command("--help").stdout.contains("--batches FIRST[-LAST]")
