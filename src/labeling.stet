@@ -23,14 +23,15 @@ pub fn label_lenses(
   readings: [LensReading],
   batches: Batches?,
 ) -> Map<Serial, Decision> {
-  // It refuses a bad plan, a reference lens that's unknown or was read far off, and ambiguous
-  // serials, and nothing else, whichever batches are chosen.
+  // It refuses a bad plan, a reference lens that's unknown or was read far off, and serials that
+  // are rounded or ambiguous, and nothing else, whichever batches are chosen.
   claim succeeds
     == (plan.is_usable()
       and (every check in references {
         (any lens in plan.references { lens.name == check.reference })
           and is_near_certificate(plan, check)
       })
+      and (every reading in readings { not may_be_rounded(reading.serial) })
       and every a in readings {
         every b in readings { not may_be_one_lens(a.serial, b.serial) }
       })
@@ -104,6 +105,24 @@ pub spec fn is_chosen(reading: LensReading, batches: Batches?) -> Bool {
 
 pub spec fn rows_of(serial: Serial, readings: [LensReading]) -> [LensReading] {
   readings.filter(reading => reading.serial == serial)
+}
+
+// Digits, optionally a point and more digits, then `E+` or `e+`, and then digits.
+spec fn may_be_rounded(serial: Serial) -> Bool {
+  any plus in 1..serial.size {
+    serial[plus] == '+'
+      and serial[plus - 1] is 'E' | 'e'
+      and are_digits(serial, plus + 1, serial.size)
+      and (are_digits(serial, 0, plus - 1) or any point in 0..plus {
+        serial[point] == '.'
+          and are_digits(serial, 0, point)
+          and are_digits(serial, point + 1, plus - 1)
+      })
+  }
+}
+
+spec fn are_digits(serial: Serial, from: Int, to: Int) -> Bool {
+  0 <= from < to <= serial.size and every at in from..to { serial[at] is '0'..='9' }
 }
 
 spec fn may_be_one_lens(a: Serial, b: Serial) -> Bool {
