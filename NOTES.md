@@ -66,7 +66,8 @@ SPEC.md is a brief, and the owner has decided these:
 9. Choosing batches changes no lens's outcome, which is still from all of its rows in every batch.
    Nor does it change which files are refused.
 10. No lens gets an outcome if either power of any reference reading is more than `max_drift.power`
-    plus 1 D from its certified power, or if two labels have the same power and the same cylinder.
+    plus 1 D from its certified power, if two labels have the same power and the same cylinder, or if
+    a whole serial is digits, optionally a point and more digits, then `E+` or `e+`, and then digits.
 
 ## Other rules that a user would notice
 - A plan is refused if it has no labels or no reference lenses, a name is repeated, a toric label

@@ -114,6 +114,9 @@ though the run stops if two serials differ only in case, or are digits alone and
 leading zeros, as 007 and 7 do. A row that's pasted twice counts twice. Record each batch's closing
 check first, since until then a retest's power, cylinder and sharpness can only hold a lens back.
 
+**The run stops at a serial such as `1.23457E+11` or `1e+11`,** since a spreadsheet may have rounded
+it, and different lenses would then share it. Restore the serials, and keep their column as text.
+
 ## The slope in a cylinder
 A bench's error often grows with power, which stretches a toric lens's cylinder. If a row's power and
 cylinder both count, that slope is taken out of the cylinder. Each certified power that's read at a
@@ -193,7 +196,8 @@ and the promises that span the whole library are in src/guarantees.stet.
 - Every serial that was read has exactly one decision, made from all of its readings and no others.
 - Once the files are read, the run is refused exactly when the plan has one of the faults in
   NOTES.md, a reference lens isn't in the plan or has a power read more than `max_drift.power` plus
-  1 D off, or two serials differ only in case or, if they're digits alone, in leading zeros.
+  1 D off, a serial has the rounded form in NOTES.md, or two serials differ only in case or, if
+  they're digits alone, in leading zeros.
 
 **The bench**
 - Power, cylinder and sharpness each count exactly when they were measured, at least one reference

@@ -25,7 +25,8 @@ pub fn label_lenses(
   references: [ReferenceReading],
   readings: [LensReading],
   batches: Batches? = none,
-) -> Map<Serial, Decision> fails BadPlan | UnknownReference | FarOffReference | AmbiguousSerials {
+) -> Map<Serial, Decision>
+    fails BadPlan | UnknownReference | FarOffReference | RoundedSerial | AmbiguousSerials {
   claim same as labeling.label_lenses
 
   labeling.label_lenses(plan, references, readings, batches)
@@ -86,5 +87,6 @@ pub type Amount = ranges.Amount
 pub type BadPlan = plans.BadPlan
 pub type UnknownReference = bench.UnknownReference
 pub type FarOffReference = bench.FarOffReference
+pub type RoundedSerial = labeling.RoundedSerial
 pub type AmbiguousSerials = labeling.AmbiguousSerials
 pub type HiddenRow = rows.HiddenRow

@@ -16,6 +16,14 @@ pub AmbiguousSerials is Shown {
   }
 }
 
+// Many serials round to the same one, so its rows may be of several lenses, or part of one's
+// record.
+pub data RoundedSerial { serial: Text }
+
+pub RoundedSerial is Shown {
+  fn text(self) -> Text { "a spreadsheet may have rounded the serial {@serial}" }
+}
+
 // Callers reach this through lens_labeling.stet, which says how to use it.
 pub fn label_lenses(
   plan: Plan,
@@ -76,7 +84,9 @@ pub fn label_lenses(
   plan.validate()
   bench = Bench(plan, references)
   histories = readings.group_by(reading => reading.serial)
-  refuse_ambiguous(histories.keys())
+  serials = histories.keys()
+  if serials.first_where(is_rounded) is some(serial) { fail RoundedSerial { serial } }
+  refuse_ambiguous(serials)
 
   var decisions = Map<Serial, Decision>()
   for serial, history in histories {
@@ -159,4 +169,19 @@ fn plain_spelling(serial: Serial) -> Text {
   if is_number(serial) { serial.trim_start_chars("0") } else { serial.upper_ascii() }
 }
 
-fn is_number(serial: Str) -> Bool { serial.bytes.all(byte => byte.is_digit()) }
+// Whether it's written as a spreadsheet writes a long number, such as 1.23457E+11.
+fn is_rounded(serial: Serial) -> Bool {
+  claim result == may_be_rounded(serial)
+
+  (before, exponent) = serial.cut('+')
+  mantissa = (before.strip_suffix("E") else before.strip_suffix("e")) else return false
+  (whole, fraction) = mantissa.cut('.')
+  is_number(whole)
+    and (fraction is not some(places) or is_number(places))
+    and exponent is some(digits)
+    and is_number(digits)
+}
+
+fn is_number(text: Str) -> Bool {
+  not text.is_empty() and text.bytes.all(byte => byte.is_digit())
+}

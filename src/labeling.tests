@@ -148,6 +148,26 @@ test "serials too long for a number are compared digit by digit" {
     == "{long}1=20 {long}2=20"
 }
 
+test "a serial is refused as rounded only if the whole of it has that form" {
+  for serial in [
+    "1E+1",
+    "0e+0",
+    "12.50E+011",
+    "1.23457e+11",
+    "{"9".repeat(40)}E+{"9".repeat(40)}",
+  ] {
+    expect outcomes([lens(20), lens(20, serial: serial)]) fails RoundedSerial(e)
+      and e.serial == serial
+  }
+
+  for serial in [
+    "E+11", "1E+", "1.E+11", "1.2.3E+11", "1,2E+11", "1E-11", "1E11", "1+11", "1EE+11", "1eE+11",
+    "1E++11", "1E+1.1", "1E+1E+1", "1.2AE+11", "1D+11",
+  ] {
+    expect outcomes([lens(20, serial: serial)]) == "{serial}=20"
+  }
+}
+
 test "a bad plan decides nothing" {
   expect label_lenses(
     Plan { ..sample_plan(), catalog: [] },
