@@ -114,6 +114,21 @@ test "a spreadsheet's export is read" with scenarios {
   })
 }
 
+fn with_two_columns(file: Str, names: Str) -> Text {
+  lines = file.lines()
+  "{lines[0]},{names}\n" + lines[1..].map(row => "{row},D,D\n").join("")
+}
+
+test "extra columns are ignored in both files, even if their names repeat" with scenarios {
+  with_example(() => {
+    write_file("references", with_two_columns(references_csv, "unit,unit"))
+    write_file("lenses", with_two_columns(lenses_csv, "unit,unit"))
+    expect run_command(arguments) == report_of(example_rows)
+    expect refusal("lenses", with_two_columns(lenses_csv, "unit,flaws"))
+      == "lenses: two columns have the same name, on line 1"
+  })
+}
+
 test "no lenses give an empty report" with scenarios {
   with_example(() => {
     write_file("lenses", lens_header)
