@@ -34,3 +34,48 @@ test "a note that's quoted properly may have commas, quotes and several lines" {
   )
   expect rows.map(row => row.after_batch) == [0, 1]
 }
+
+const read_cells = [
+  ("reference", "R"),
+  ("after_batch", "3"),
+  ("power_1", "20"),
+  ("power_2", "21"),
+  ("sharpness", "0.6"),
+]
+
+const only_reading = ReferenceReading {
+  reference: "R",
+  after_batch: 3,
+  power_1: 20,
+  power_2: 21,
+  sharpness: 0.6,
+}
+
+// A file of that one reading, with these columns on either side. Their cells would suit any column.
+fn between_columns(before: [Str], after: [Str]) -> Text {
+  cells = before.map(name => (name, "1")) + read_cells + after.map(name => (name, "1"))
+  "{cells.map(cell => cell.0).join(",")}\n{cells.map(cell => cell.1).join(",")}\n"
+}
+
+// `flaws` is read only from a lens's row, so it's extra here.
+fn any_extra_name() -> Str { each("unit", " unit", `"unit"`, "", " ", "flaws", "Power_1") }
+
+test "no names of extra columns change what's read" {
+  text = between_columns([any_extra_name()], [any_extra_name(), any_extra_name()])
+  expect from_csv<ReferenceReading>(text) == [only_reading]
+}
+
+test "a column that's read is never repeated, however it's padded or quoted" {
+  name = each(read_cells).0
+  spellings: List<Text> = [name, " {name}", "{name}\t", "\"{name}\""]
+  text = between_columns(["unit"], ["unit", "other"]).replace(name, each(spellings))
+  expect from_csv<ReferenceReading>(text) == [only_reading]
+
+  _ = from_csv<ReferenceReading>(text.replace("other", each(spellings))) catch _ { return }
+  expect false
+}
+
+test "an extra column may be of any size" {
+  text = between_columns([], ["note"]).trim_end() + "x".repeat(1_100_000)
+  expect from_csv<ReferenceReading>(text) == [only_reading]
+}
