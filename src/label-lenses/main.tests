@@ -211,6 +211,18 @@ test "ditto marks in a column of notes can't hide a row" with scenarios {
   })
 }
 
+// To CSV, this is all one header, of 17 columns.
+test "ditto marks can't join the rows onto the header" with scenarios {
+  rows = """
+    lot,serial,batch,power_1,power_2,marker,sharpness,flaws,"
+    ",A,1,20.01,20.02,,0.55,5,dusty
+    """
+  with_example(() => {
+    expect refusal("lenses", rows)
+      == "lenses: a quoted cell seems to have another row inside it, on line 1"
+  })
+}
+
 // No label is near 35 diopters, so the good retest mustn't get this lens one.
 test "a retest can't erase a power that was read in one direction alone" with scenarios {
   powers = each("35,", ",35")
