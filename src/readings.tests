@@ -8,11 +8,12 @@ table Note | written: Str {
 }
 
 // The notes are written as they were typed, as by a bench that doesn't know CSV's rules for quotes.
+// No two values are alike, so that rows which are taken for headings repeat no name.
 fn with_notes(headings: (Note, Note), notes: [(Note, Note)]) -> Text {
   var text =
     "{headings.0.written},reference,after_batch,power_1,power_2,sharpness,{headings.1.written}\n"
   for at, (first, last) in notes {
-    text.add("{first.written},R,{at},20,20,0.6,{last.written}\n")
+    text.add("{first.written},R{at},{at},2{at},3{at},0.6{at},{last.written}\n")
   }
 
   text
@@ -33,6 +34,18 @@ test "a note that's quoted properly may have commas, quotes and several lines" {
       + "R,1,20,20,0.6,\"a, b, c, d, e, f, g\"\n"
   )
   expect rows.map(row => row.after_batch) == [0, 1]
+}
+
+test "a heading may have several lines, wherever it is, and however many columns follow" {
+  heading = "\"checked\nby\""
+  others = ["a", "b", "c", "d", "e", "f", "g"]
+  for text in [between_columns([heading], others), between_columns([], [heading] + others)] {
+    expect from_csv<ReferenceReading>(text) == [only_reading]
+  }
+
+  narrow = between_columns([], [heading])
+  expect from_csv<ReferenceReading>(narrow.trim_suffix("1\n") + heading) == [only_reading]
+  expect from_csv<ReferenceReading>(narrow.lines()[..2].join("\n")).is_empty()
 }
 
 const read_cells = [
