@@ -118,7 +118,8 @@ SPEC.md is a brief, and the owner has decided these:
   was written.
 - One malformed row stops the whole run. Columns are found by name, and extra ones are ignored.
 - A cell with a line break and as many commas as a row has stops the run too, since stray quotes may
-  have hidden a row in it.
+  have hidden a row in it. So does a header that has two lines with enough commas for a row, unless
+  the next row is on one line and is as wide as the header.
 - A lens was measured in a batch if it has a row there, even one that's empty or doesn't count.
 - The numbers in `--batches` may have leading zeros, and any number of digits.
 - `--batches` is refused if it's given twice, since using either value would leave out lenses that

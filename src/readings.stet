@@ -47,7 +47,9 @@ pub ReferenceReading is Csv
 // Reads either kind of reading from CSV with a header. One bad row fails it all, because leaving a
 // row out could erase a failure.
 pub fn from_csv<Reading: Csv + Owned>(text: Str) -> List<Reading> {
+  columns = csv.column_names<Reading>()
   refuse_hidden_rows(text)
+  refuse_rows_in_header(text, columns.size)
   csv.decode<Reading>(text, ',', csv.RecordOptions { trim_cells: true })
 }
 
@@ -68,4 +70,19 @@ fn refuse_hidden_rows(text: Str) {
       fail HiddenRow { line: reader.line }
     }
   }
+}
+
+// Stray quotes can also join rows onto the header, which is then too wide for the test above. Two
+// of its lines then have enough commas for a row. A real heading may have a line break too, but
+// then a plain row of that width follows.
+fn refuse_rows_in_header(text: Str, least_cells: Size) {
+  var reader = csv.reader(text, ',')
+  if not reader.next() { return }
+  (line, width) = (reader.line, reader.row.size)
+  if reader.row.join(",").lines().count(part => part.count(",") >= least_cells - 1) < 2 { return }
+  if reader.next() and reader.row.size == width and not reader.row.any(cell => cell.has('\n')) {
+    return
+  }
+
+  fail HiddenRow { line }
 }
