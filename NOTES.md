@@ -116,7 +116,8 @@ SPEC.md is a brief, and the owner has decided these:
   `marker_tolerance` ignores the marks.
 - A serial is printable ASCII with no spaces, and begins with a letter or a digit. It's printed as it
   was written.
-- One malformed row stops the whole run. Columns are found by name, and extra ones are ignored.
+- One malformed row stops the whole run. Columns are found by name, and extra ones are ignored, even
+  if their names repeat. A repeated column that's read stops the run.
 - A cell with a line break and as many commas as a row has stops the run too, since stray quotes may
   have hidden a row in it. So does a header that has two lines with enough commas for a row, unless
   the next row is on one line and is as wide as the header.

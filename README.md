@@ -71,6 +71,7 @@ joined by a hyphen with the first no greater than the second.
 ## The input
 Numbers have at most three decimal places. Powers are in diopters, angles in degrees, and sharpness
 is the MTF, from 0 to 1. The numbers in example/ are made up, and aren't from any standard.
+In both kinds of readings, extra columns are ignored, even if their names repeat.
 
 **The plan** (example/plan.json) has:
 - `uncertainty`: how far either way one corrected reading may be from the truth. Include the

@@ -50,8 +50,27 @@ pub fn from_csv<Reading: Csv + Owned>(text: Str) -> List<Reading> {
   columns = csv.column_names<Reading>()
   refuse_hidden_rows(text)
   refuse_rows_in_header(text, columns.size)
-  csv.decode<Reading>(text, ',', csv.RecordOptions { trim_cells: true })
+  refuse_repeated_columns(text, columns)
+  options = csv.Options {
+    header_rules: csv.HeaderRules { duplicate_names: :first },
+    max_row_bytes: text.size,  // The default would refuse a long note.
+  }
+
+  csv.decode_with<Reading>(text, options, records: csv.RecordOptions { trim_cells: true })
 }
+
+// Extra columns may share a name. One that's read may not, since either could hold a failure.
+fn refuse_repeated_columns(text: Str, columns: [Text]) {
+  var header = csv.reader(text, ',')
+  if not header.next() { return }
+  names = header.row.map(name => name.trim_chars(padding))
+  if columns.any(column => names.count(name => name == column) > 1) {
+    fail csv.ParseError { line: header.line, kind: :duplicate_column }
+  }
+}
+
+// This is what `trim_cells` removes.
+const padding = ascii_set(" \t")
 
 pub data HiddenRow { line: Int }
 

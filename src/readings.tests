@@ -84,8 +84,11 @@ test "a column that's read is never repeated, however it's padded or quoted" {
   text = between_columns(["unit"], ["unit", "other"]).replace(name, each(spellings))
   expect from_csv<ReferenceReading>(text) == [only_reading]
 
-  _ = from_csv<ReferenceReading>(text.replace("other", each(spellings))) catch _ { return }
-  expect false
+  repeated = text.replace("other", each(spellings))
+  expect from_csv<ReferenceReading>(repeated) fails csv.ParseError {
+    line: 1,
+    kind: :duplicate_column,
+  }
 }
 
 test "an extra column may be of any size" {
