@@ -42,6 +42,24 @@ SPEC.md is a brief, and the owner has decided these:
 13. **Does a cylinder count when its power doesn't?** Yes, and it isn't corrected for slope. So a
     slope that the references showed can still reject a toric lens for good, or be averaged into its
     label: 0.008 D per diopter adds 0.048 D to a 6 D cylinder.
+14. **Should a check need every reference lens?** No, so one that leaves a lens out can miss drift
+    or a slope. Without `by_power`, a lens needn't be near any that was read.
+15. **Should a lens wait while one of its batches lacks a closing check?** No, and a report on other
+    batches doesn't show that the check then took its label away.
+16. **Are reference lenses of nearly the same power one point?** No, so with `by_power` a good one
+    can hide a bad one.
+17. **Is each direction's power corrected by its own slope?** No. A point's error is the mean of its
+    two directions', as if both had the same slope.
+18. **Is a retest under another spelling, such as L5 for L005, the same lens?** No, so it starts
+    afresh, unless the two spellings stop the run (question 10).
+19. **May labels' limits overlap?** Yes, so a mistyped tolerance isn't noticed.
+20. **Does a wide range that misses the lens's combined range hold it back?** No, so long as it
+    reaches the label's limits.
+21. **May a reference reading that's too high excuse a reading that's too low?** Yes, since a wide
+    range allows for the error either way. The report doesn't show that it did. A slip in a
+    reference's sharpness, or a last row that's cut short there, passes for drift.
+22. **Do markers that were read on a drifted bench use up `max_readings`?** Yes, so retests there can
+    scrap a lens for its marker.
 
 ## Rules that must always hold
 1. A lens gets a label only when its whole uncertainty range fits every limit of that label. That
@@ -52,9 +70,10 @@ SPEC.md is a brief, and the owner has decided these:
    or checks that were missing, are added.
 4. Power, cylinder and sharpness count only if reference lenses were read before and after the
    batch and the bench was within its drift limit, and then they're corrected for that drift.
-   Each direction is corrected by the reference readings in that same direction. With `by_power`,
-   a power counts only if both checks cover both directions, by readings within the drift limit, and
-   the other reference readings don't matter to it.
+   A power is corrected by the mean of the reference readings' errors in the two directions, and a
+   cylinder by their difference, so both directions are taken to have the same slope. With
+   `by_power`, a power counts only if both checks cover both directions, by readings within the drift
+   limit, and the other reference readings don't matter to it, unless they stop the run (rule 10).
 5. No good lens is wasted: it gets the nearest label that it fits, and has neither lost nor is held
    back from.
 6. Where a power counts with and without `by_power`, its range with it is never wider at either end.

@@ -39,9 +39,11 @@ measure is the one that came closest to a limit.
 A power, cylinder or sharpness that was read on a drifted or unchecked bench doesn't count, but it
 has a **wide range**. That's like an ordinary range, but allows for a bench error either way of
 `max_drift` plus the largest error on any reference readings beside the batch. A lens never gets a
-label if a wide range is wholly outside that label's limits. That rule has two limits:
+label if a wide range is wholly outside that label's limits. That rule has these limits:
 - A reading whose wide range reaches a label's limits, or just touches them, says nothing against
-  that label. The further off the bench was, the more it excuses.
+  that label. That's so even if it misses the lens's other ranges, as when two lenses were mixed up.
+- The further off the bench was, the more it excuses, either way. So one reference reading that's too
+  high can undo a rejection for a low reading, and the report doesn't show that it did.
 - A lens that's held back for a check that was never made has to be set aside.
 
 The command exits with 0 once every lens has an outcome, with 2 for bad input, when it prints no
@@ -64,6 +66,9 @@ prints
 decided from its readings in every batch, earlier or later, so L005 is rejected for its sharpness in
 batch 1. A retested lens is in the report for each batch that it was measured in.
 
+A lens's label can be taken away by a later retest, or by the closing check of a batch that it was in.
+A report on other batches doesn't show that, so run those batches again.
+
 If those batches have no lenses, the header is printed alone. A fault anywhere in the files still
 stops the run. So does a value that isn't a number of 1 or more, in digits alone, or two of them
 joined by a hyphen with the first no greater than the second.
@@ -84,17 +89,19 @@ In both kinds of readings, extra columns are ignored, even if their names repeat
   `cylinder` is their difference. A toric label also needs a `marker_tolerance`. A plan is
   refused if two labels have the same power and the same cylinder, which is 0 if it's left out. Limits
   may overlap, so **a mistyped tolerance isn't noticed.** Nor is a wrong power that no other label has.
-- `by_power`, which is optional: see the next section.
+- `by_power`, which is optional: see "Correcting by power".
 
 **The reference readings** (example/references.csv) say which batch they came after. Batch 7 needs
 one with `after_batch` 6 and one with 7. For a new day or another bench, skip a batch number, so
-that its first batch has an opening check of its own.
+that its first batch has an opening check of its own. One reading is enough for a check, so a check
+that leaves out a reference lens can miss drift that only that lens would show.
 
 **The run stops if either power of a reference reading is more than `max_drift.power` plus 1 D from
 its certified power,** since so large an error would excuse the failures beside it. The message names
 the reference lens and its `after_batch`. Correct the row. If the bench truly was that far off, remove
 that whole check, which is every row with that `after_batch`. That leaves the batches on both sides
-of it unchecked. A smaller slip, or one in sharpness, passes for drift.
+of it unchecked. A smaller slip, or one in sharpness, passes for drift. So does a sharpness that's cut
+short at the end of the file.
 
 **The lens readings** (example/lenses.csv) have a row for each time that a lens was measured, in any
 order. `marker` is the angle from the flat meridian to the axis marks, and `flaws` is a count. Leave
@@ -114,6 +121,8 @@ failure that's left out of the file isn't seen. Nor is one under another spellin
 though the run stops if two serials differ only in case, or are digits alone and differ only in
 leading zeros, as 007 and 7 do. A row that's pasted twice counts twice. Record each batch's closing
 check first, since until then a retest's power, cylinder and sharpness can only hold a lens back.
+Don't retest on a bench that has drifted: its markers still count and use up `max_readings`, which
+can scrap a lens whose marker is borderline.
 
 **The run stops at a serial such as `1.23457E+11` or `1e+11`,** since a spreadsheet may have rounded
 it, and different lenses would then share it. Restore the serials, and keep their column as text.
@@ -127,6 +136,7 @@ at or the two that it's between. NOTES.md has the arithmetic. The limits are:
   beyond the outermost.** So a check of one reference lens shows no slope. Read reference lenses on
   both sides of your toric lenses' meridians at every check.
 - A cylinder whose power doesn't count may still count, and then isn't corrected for slope.
+- Both directions are taken to have the same slope, for a power as well as for a cylinder.
 - The error is found at the powers as they were read, and not at the true ones. That leaves about
   0.004 D in a 6 D cylinder at a slope of 0.025, which `uncertainty.cylinder` should include.
 
@@ -157,6 +167,8 @@ does. NOTES.md has the arithmetic. The limits are:
 - **A lens that's further out at either check needs a retest between checks that cover it.** Its
   power is `beyond_references`: it doesn't count, and has a wide range as on a drifted bench. So read
   reference lenses on both sides of your lenses' powers at every check.
+- Only reference lenses of exactly the same certified power make one point. So a good one at 20.002 D
+  can hide a bad one at 20 D from the lenses above it.
 - The plan is refused if a label's power, give or take half its cylinder plus its `power_tolerance`,
   is more than `reach` beyond its lowest or highest reference lens.
 
@@ -259,8 +271,8 @@ the other promises still hold.
   points and level beyond them. They trust that no slope changed a cylinder whose power doesn't count.
 - A reading on a drifted or unchecked bench, or beyond the references, is held to its wide range
   alone. If that reaches a label's limits, other readings can get the lens that label.
-- A rejection is final only under the same plan, and only while no reference reading is added to a
-  check that already had one (question 4 in NOTES.md).
+- A rejection is final only under the same plan, and only while no reference reading is removed, or
+  added to a check that already had one (question 4 in NOTES.md).
 - A label isn't final. A retest or a late check can take it away, and a report on other batches
   won't show that.
 - They cover the outcome and the label. Of the reason, apart from `awaiting_check`, they show only
@@ -272,7 +284,7 @@ the other promises still hold.
   with and without `by_power`.
 - That on a bench with a straight slope and no noise, a lens's true power and cylinder are in its
   ranges, at an uncertainty of 0.02 D.
-- Which labels are named when a plan is refused.
+- Which labels, reference reading or serials are named when a run is refused.
 - That the order of the rows changes no decision, and that valid input doesn't crash it.
 - Reading `--batches` and the files, writing the report, the order of its rows, the messages and the
   exit codes.

@@ -1,4 +1,7 @@
 # Reviews
+The owner has decided every gap below. Gaps 1, 7 and 11, the copied label and the missing cylinder in
+gap 8, and the repeated extra columns were mended. The rest stay as they are, and are questions 14 to
+22 in NOTES.md.
 
 ## 2027-01-09, of f105436
 **No bug was found.** These were tried on the built command, which calls the library as any caller would:
