@@ -355,11 +355,8 @@ pub proof fn range_is_within_wide_range(
       and range.has(truth) {
     could_roughly_be(plan, checks, reading, measure, truth.units)
       or (measure is :cylinder and counts(plan, checks, reading, :power))
-  } by {
-    cases measure
   }
 
-  counts_on_a_good_bench(bench, plan, checks, reading, measure)
   range_is_exact(bench, plan, checks, reading, measure, truth)
   row_errors_are_among_pooled(plan, checks, reading)
 }
