@@ -6,8 +6,34 @@ const references_csv: Str = embed "../../example/references.csv"
 const lenses_csv: Str = embed "../../example/lenses.csv"
 
 const arguments = "plan references lenses"
+const reference_header = "reference,after_batch,power_1,power_2,sharpness\n"
 const lens_header = "serial,batch,power_1,power_2,marker,sharpness,flaws\n"
 const report_header = "serial,outcome,label,measure,reason,low,high,min,max,readings\n"
+
+// Runs the command on a machine that has these three files, which are the example's by default.
+fn run_main(
+  plan: Str = plan_json,
+  references: Str = references_csv,
+  lenses: Str = lenses_csv,
+  command_line: Str = arguments,
+) -> CommandResult {
+  files = [("plan", plan.bytes), ("references", references.bytes), ("lenses", lenses.bytes)]
+  var result = CommandResult {}
+  scenarios.run(main, autostart: false, files: files, () => { result = run_command(command_line) })
+  result
+}
+
+fn reference_file(rows: [Text]) -> Text { reference_header + rows.join("\n") }
+fn lens_file(rows: [Text]) -> Text { lens_header + rows.join("\n") }
+fn on_batches(batches: Str) -> Text { "--batches '{batches}' {arguments}" }
+
+fn report_of(rows: [Text]) -> CommandResult {
+  CommandResult { stdout: report_header + rows.map(row => "{row}\n").join("") }
+}
+
+fn refused(message: Str) -> CommandResult {
+  CommandResult { exit_code: 2, stderr: "label-lenses: {message}\n" }
+}
 
 fn with_example(scene: fn()) {
   files = [
@@ -35,10 +61,6 @@ const example_rows: List<Text> = [
   "L006,reject,,marker,outside_limits,7,9,,5,1",
   "L007,remeasure,,power,bench_drifted,,,20.2,20.8,0",
 ]
-
-fn report_of(rows: [Text]) -> CommandResult {
-  CommandResult { stdout: report_header + rows.map(row => "{row}\n").join("") }
-}
 
 test "the example" with scenarios {
   with_example(() => { expect run_command(arguments) == report_of(example_rows) })
@@ -103,56 +125,10 @@ test "twice the drift limit in the uncertainty allows for swapped directions" wi
   })
 }
 
-test "a spreadsheet's export is read" with scenarios {
-  with_example(() => {
-    write_file(
-      "lenses",
-      "\u{feff}batch,serial,operator,power_1,power_2,marker,sharpness,flaws\r\n1, A ,Mira,20,20,,0.5,2\r\n",
-    )
-    expect run_command(arguments).stdout
-      == report_header + "A,reject,,flaws,outside_limits,2,2,,1,1\n"
-  })
-}
-
-fn with_two_columns(file: Str, names: Str) -> Text {
-  lines = file.lines()
-  "{lines[0]},{names}\n" + lines[1..].map(row => "{row},D,D\n").join("")
-}
-
-test "extra columns are ignored in both files, even if their names repeat" with scenarios {
-  with_example(() => {
-    write_file("references", with_two_columns(references_csv, "unit,unit"))
-    write_file("lenses", with_two_columns(lenses_csv, "unit,unit"))
-    expect run_command(arguments) == report_of(example_rows)
-    expect refusal("lenses", with_two_columns(lenses_csv, "unit,flaws"))
-      == "lenses: two columns have the same name, on line 1"
-  })
-}
-
 test "no lenses give an empty report" with scenarios {
   with_example(() => {
     write_file("lenses", lens_header)
     expect run_command(arguments) == CommandResult { stdout: report_header }
-  })
-}
-
-test "one bad row stops the run, and is named" with scenarios {
-  with_example(() => {
-    expect refusal("lenses", lenses_csv + "L001,2,20.5,2o.5,,0.5,0\n")
-      == "lenses: power_2: must be a number with at most 3 decimal places, on line 11"
-    expect refusal("lenses", lenses_csv + "L001,2,20.5,20.5001,,0.5,0\n")
-      == "lenses: power_2: must be a number with at most 3 decimal places, on line 11"
-    expect refusal("lenses", lenses_csv + "L001,2,20.5,20.5,,55,0\n")
-      == "lenses: sharpness: must be 0 to 1, on line 11"
-    expect refusal("lenses", lenses_csv + "L 01,2,20.5,20.5,,0.5,0\n")
-      == "lenses: serial: must begin with a letter or a digit, and be ASCII with no spaces, on line 11"
-    expect refusal("lenses", lenses_csv + "L001,2,20.5\n")
-      == "lenses: a row has a different number of cells than the header, on line 11"
-    expect refusal("lenses", lenses_csv + "l001,2,20.5,20.5,,0.5,0\n")
-      == "the serials L001 and l001 differ only in case"
-    expect refusal("lenses", lenses_csv.replace("marker", "mark"))
-      == "lenses: marker: there's no column with this name (no field matches 'mark'), on line 1"
-    expect refusal("lenses", "") == "lenses: serial: there's no column with this name, on line 1"
   })
 }
 
@@ -186,53 +162,6 @@ test "each fault of a plan is named" with scenarios {
   })
 }
 
-// Reading on in any of these cases could drop the five flaws.
-test "a file that could hide a failure stops the run" with scenarios {
-  noted = lens_header.replace("\n", ",note\n")
-  with_example(() => {
-    expect refusal("lenses", noted.replace("note", "flaws") + "A,1,20,20,,0.55,0,5\n")
-      == "lenses: two columns have the same name, on line 1"
-    expect refusal("lenses", noted + "A,1,20,20,,0.55,0,\"dust\nA,1,20,20,,0.55,5,\n")
-      == "lenses: a quote isn't closed, on line 2"
-  })
-}
-
-// To CSV, these two ditto marks are the quotes around one cell, which has the row of five flaws.
-test "ditto marks in a column of notes can't hide a row" with scenarios {
-  rows = """
-    serial,batch,power_1,power_2,marker,sharpness,flaws,note
-    A,1,20,20,,0.55,0,dusty
-    B,1,20,20,,0.55,0,"
-    A,1,20,20,,0.55,5,"
-    """
-  with_example(() => {
-    expect refusal("lenses", rows)
-      == "lenses: a quoted cell seems to have another row inside it, on line 3"
-  })
-}
-
-// To CSV, this is all one header, of 17 columns.
-test "ditto marks can't join the rows onto the header" with scenarios {
-  rows = """
-    lot,serial,batch,power_1,power_2,marker,sharpness,flaws,"
-    ",A,1,20.01,20.02,,0.55,5,dusty
-    """
-  with_example(() => {
-    expect refusal("lenses", rows)
-      == "lenses: a quoted cell seems to have another row inside it, on line 1"
-  })
-}
-
-// No label is near 35 diopters, so the good retest mustn't get this lens one.
-test "a retest can't erase a power that was read in one direction alone" with scenarios {
-  powers = each("35,", ",35")
-  with_example(() => {
-    expect refusal("lenses", lens_header + "A,1,{powers},,0.55,0\nA,2,20.05,20.05,,0.55,0\n")
-      == "lenses: power_1 and power_2 must both be given, or neither, on line 2"
-  })
-}
-
-const reference_header = "reference,after_batch,power_1,power_2,sharpness\n"
 const good_row = "A,2,20,20,,0.5,0"
 
 fn good_check(after_batch: Int) -> Text { "REF-15,{after_batch},15.002,15.002,0.6" }
@@ -308,24 +237,6 @@ test "a remeasured lens is reported against a label that it isn't held back from
   with_example(() => {
     expect report_on([], ["A,2,20.24,20.24,,0.5,0", "A,3,20.6,20.6,,0.5,0"])
       == "A,remeasure,,power,borderline,20.16,20.32,20.2,20.8,1"
-  })
-}
-
-test "a retest can't escape its record when a spreadsheet drops its zeros" with scenarios {
-  with_example(() => {
-    write_file("references", reference_header + [0, 1, 2].map(good_check).join("\n"))
-    expect refusal("lenses", lens_header + "007,1,20,20,,0.1,0\n7,2,20,20,,0.5,0\n")
-      == "the serials 007 and 7 differ only in leading zeros"
-    expect refusal("lenses", lens_header + "0,1,20,20,,0.1,0\n000,2,20,20,,0.5,0\n")
-      == "the serials 0 and 000 differ only in leading zeros"
-  })
-}
-
-test "other serials with zeros are separate lenses, and are printed as written" with scenarios {
-  serials = ["007", "70", "A007", "A7"]
-  with_example(() => {
-    expect report_on([good_check(0)], serials.map(serial => "{serial},2,20,20,,0.5,0"))
-      == serials.map(serial => "{serial},label,+20.0 D,cylinder,fits,0,0.1,,0.25,1").join("\n")
   })
 }
 
@@ -583,10 +494,6 @@ test "--batches tells the last possible batch from the numbers past it" with sce
   })
 }
 
-fn refused(message: Str) -> CommandResult {
-  CommandResult { exit_code: 2, stderr: "label-lenses: {message}\n" }
-}
-
 test "a bad --batches is refused, and named" with scenarios {
   misfit = refused(
     "--batches must be a batch of 1 or more, such as 7, or a range from low to high, such as 5-9 (see --help)"
@@ -681,29 +588,6 @@ test "labels' limits may overlap" with scenarios {
   })
 }
 
-fn good_lenses(serials: [Str]) -> Text {
-  lens_header + serials.map(serial => "{serial},1,20.03,20.03,,0.55,0\n").join("")
-}
-
-test "a serial that a spreadsheet may have rounded stops the run" with scenarios {
-  with_example(() => {
-    for serials in ["1.23457E+11 1.23457E+11", "1.23457E+11", "1e+11", "1e+11 1E+11"] {
-      words = serials.words().list()
-      expect refusal_of_any_batches("lenses", good_lenses(words))
-        == "a spreadsheet may have rounded the serial {words[0]}"
-    }
-  })
-}
-
-test "serials that only resemble a rounded one are printed as written" with scenarios {
-  serials = ["123456789012", "1E5", "1.10", "A1E+11", "1E+11A"]
-  with_example(() => {
-    write_file("lenses", good_lenses(serials))
-    expect run_command(arguments)
-      == report_of(serials.map(serial => "{serial},label,+20.0 D,cylinder,fits,0,0.1,,0.25,1"))
-  })
-}
-
 test "the help shows --batches" with scenarios {
   with_example(() => {
     expect run_command("--help").stdout.contains("--batches FIRST[-LAST]")
@@ -716,4 +600,127 @@ test "a report that nobody received is an error" with scenarios {
     process.close_output()
     expect process.wait_for_exit(1m) == 3
   })
+}
+
+// Refusing a lens file, and reading one that only looks odd.
+
+// A fault in the files stops the run whichever batches are chosen, even ones that it isn't in.
+fn any_batches() -> Text {
+  batches = each(none, some(1), some(2), some(3), some(9), some(99)) else return arguments
+  on_batches("{batches}")
+}
+
+fn with_two_columns(file: Str, names: Str) -> Text {
+  lines = file.lines()
+  "{lines[0]},{names}\n" + lines[1..].map(row => "{row},D,D\n").join("")
+}
+
+test "a spreadsheet's export is read" with scenarios {
+  lenses = "\u{feff}batch,serial,operator,power_1,power_2,marker,sharpness,flaws\r\n"
+    + "1, A ,Mira,20,20,,0.5,2\r\n"
+  expect run_main(lenses: lenses) == report_of(["A,reject,,flaws,outside_limits,2,2,,1,1"])
+}
+
+test "extra columns are ignored in both files, even if their names repeat" with scenarios {
+  references = with_two_columns(references_csv, "unit,unit")
+  expect run_main(plan_json, references, with_two_columns(lenses_csv, "unit,unit"))
+    == report_of(example_rows)
+  expect run_main(plan_json, references, with_two_columns(lenses_csv, "unit,flaws"))
+    == refused("lenses: two columns have the same name, on line 1")
+}
+
+test "one bad row stops the run, and is named" with scenarios {
+  (row, fault) = each(
+    ("L001,2,20.5,2o.5,,0.5,0", "power_2: must be a number with at most 3 decimal places"),
+    ("L001,2,20.5,20.5001,,0.5,0", "power_2: must be a number with at most 3 decimal places"),
+    ("L001,2,20.5,20.5,,55,0", "sharpness: must be 0 to 1"),
+    (
+      "L 01,2,20.5,20.5,,0.5,0",
+      "serial: must begin with a letter or a digit, and be ASCII with no spaces",
+    ),
+    ("L001,2,20.5", "a row has a different number of cells than the header"),
+  )
+  expect run_main(lenses: "{lenses_csv}{row}\n", command_line: any_batches())
+    == refused("lenses: {fault}, on line 11")
+}
+
+test "a missing column stops the run" with scenarios {
+  expect run_main(lenses: lenses_csv.replace("marker", "mark")) == refused(
+    "lenses: marker: there's no column with this name (no field matches 'mark'), on line 1"
+  )
+  expect run_main(lenses: "")
+    == refused("lenses: serial: there's no column with this name, on line 1")
+}
+
+// No label is near 35 diopters, so the good retest mustn't get this lens one.
+test "a retest can't erase a power that was read in one direction alone" with scenarios {
+  lenses = lens_file(
+    each(
+      ["A,1,35,,,0.55,0", "A,2,20.05,20.05,,0.55,0"],
+      ["A,1,,35,,0.55,0", "A,2,20.05,20.05,,0.55,0"],
+      ["A,1,20,,,0.55,0", "B,2,20.05,20.05,,0.55,0"],
+    )
+  )
+  expect run_main(lenses: lenses, command_line: any_batches())
+    == refused("lenses: power_1 and power_2 must both be given, or neither, on line 2")
+}
+
+// Reading on in either of these cases could drop the five flaws.
+test "a file that could hide a failure stops the run" with scenarios {
+  noted = lens_header.replace("\n", ",note\n")
+  expect run_main(lenses: noted.replace("note", "flaws") + "A,1,20,20,,0.55,0,5\n")
+    == refused("lenses: two columns have the same name, on line 1")
+  expect run_main(lenses: noted + "A,1,20,20,,0.55,0,\"dust\nA,1,20,20,,0.55,5,\n")
+    == refused("lenses: a quote isn't closed, on line 2")
+}
+
+// To CSV, these two ditto marks are the quotes around one cell, which has the row of five flaws.
+test "ditto marks in a column of notes can't hide a row" with scenarios {
+  lenses = """
+    serial,batch,power_1,power_2,marker,sharpness,flaws,note
+    A,1,20,20,,0.55,0,dusty
+    B,1,20,20,,0.55,0,"
+    A,1,20,20,,0.55,5,"
+    """
+  expect run_main(lenses: lenses)
+    == refused("lenses: a quoted cell seems to have another row inside it, on line 3")
+}
+
+// To CSV, this is all one header, of 17 columns.
+test "ditto marks can't join the rows onto the header" with scenarios {
+  lenses = """
+    lot,serial,batch,power_1,power_2,marker,sharpness,flaws,"
+    ",A,1,20.01,20.02,,0.55,5,dusty
+    """
+  expect run_main(lenses: lenses)
+    == refused("lenses: a quoted cell seems to have another row inside it, on line 1")
+}
+
+// Refusing serials.
+
+fn good_lenses(serials: [Str]) -> Text {
+  lens_file(serials.map(serial => "{serial},1,20.03,20.03,,0.55,0"))
+}
+
+test "two serials that differ only in case stop the run" with scenarios {
+  expect run_main(lenses: lenses_csv + "l001,2,20.5,20.5,,0.5,0\n", command_line: any_batches())
+    == refused("the serials L001 and l001 differ only in case")
+}
+
+test "a retest can't escape its record when a spreadsheet drops its zeros" with scenarios {
+  (first, second) = each(("007", "7"), ("0", "000"))
+  expect run_main(lenses: lens_file(["{first},1,20,20,,0.1,0", "{second},2,20,20,,0.5,0"]))
+    == refused("the serials {first} and {second} differ only in leading zeros")
+}
+
+test "a serial that a spreadsheet may have rounded stops the run" with scenarios {
+  serials = each("1.23457E+11 1.23457E+11", "1.23457E+11", "1e+11", "1e+11 1E+11").words().list()
+  expect run_main(lenses: good_lenses(serials), command_line: any_batches())
+    == refused("a spreadsheet may have rounded the serial {serials[0]}")
+}
+
+test "serials that only resemble those are separate lenses, printed as written" with scenarios {
+  serials = ["007", "70", "A007", "A7", "123456789012", "1E5", "1.10", "A1E+11", "1E+11A"]
+  expect run_main(lenses: good_lenses(serials))
+    == report_of(serials.map(serial => "{serial},label,+20.0 D,cylinder,fits,0,0.1,,0.25,1"))
 }
