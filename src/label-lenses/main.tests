@@ -44,14 +44,6 @@ fn with_example(scene: fn()) {
   scenarios.run(main, autostart: false, files: files, scene)
 }
 
-// Replaces one of the files, and returns the message with which the run is refused.
-fn refusal(file: Str, contents: Str) -> Text {
-  write_file(file, contents)
-  ran = run_command(arguments)
-  expect ran.exit_code == 2 and ran.stdout == ""
-  ran.stderr.trim_prefix("label-lenses: ").trim_end()
-}
-
 const example_rows: List<Text> = [
   "L001,label,+20.5 D,cylinder,fits,0,0.16,,0.25,1",
   "L002,label,+20.0 D cyl 1.50,marker,fits,1.5,3.5,,5,1",
@@ -129,36 +121,6 @@ test "no lenses give an empty report" with scenarios {
   with_example(() => {
     write_file("lenses", lens_header)
     expect run_command(arguments) == CommandResult { stdout: report_header }
-  })
-}
-
-test "a bad plan or reference stops the run" with scenarios {
-  with_example(() => {
-    expect refusal("references", references_csv + "REF-9,3,9,9,0.6\n")
-      == `the plan has no reference lens named "REF-9"`
-    expect refusal("plan", plan_json.replace("marker_tolerance", "marker_tolerence"))
-      == `plan: "catalog[3]": line 27: marker_tolerence isn't allowed here. Did you mean marker_tolerance?`
-    expect refusal("plan", plan_json.replace("0.08", "0.8"))
-      == `label "+20.0 D" leaves no room for the uncertainty in power`
-    expect refusal("plan", plan_json.replace("0.08", "-0.08"))
-      == `plan: "uncertainty.power": must be 0 to 1000`
-    expect run_command("missing references lenses")
-      == CommandResult { exit_code: 2, stderr: "label-lenses: missing: no such file or folder\n" }
-  })
-}
-
-test "each fault of a plan is named" with scenarios {
-  plan = json.decode_strict<Plan>(plan_json)
-  with_example(() => {
-    expect refusal("plan", json.encode(Plan { ..plan, catalog: [] })) == "the catalog is empty"
-    expect refusal("plan", json.encode(Plan { ..plan, references: [] }))
-      == "there are no reference lenses"
-    expect refusal("plan", plan_json.replace("+20.5 D", "+21.0 D"))
-      == `two labels are named "+21.0 D"`
-    expect refusal("plan", plan_json.replace("REF-25", "REF-15"))
-      == `two reference lenses are named "REF-15"`
-    expect refusal("plan", plan_json.replace(`"marker_tolerance": 5,`, ""))
-      == `label "+20.0 D cyl 1.50" has a cylinder, but no marker_tolerance`
   })
 }
 
@@ -248,22 +210,6 @@ fn plan_by_power(setting: Str, powers: [Int] = [10, 20, 30]) -> Text {
 
   plan = json.encode(Plan { ..json.decode_strict<Plan>(plan_json), references })
   `{"by_power": ` + setting + ", " + plan.trim_prefix(`{`)
-}
-
-test "a plan is refused if its reach is bad, or too short for a label" with scenarios {
-  with_example(() => {
-    write_file("references", reference_header + "R20,0,20,20,0.6\nR20,1,20,20,0.6\n")
-    write_file("lenses", lens_header + "A,1,20,20,,0.5,0\n")
-    write_file("plan", plan_by_power(`{"reach": 1.3}`, [20]))
-    expect run_command(arguments)
-      == CommandResult { stdout: report_header + "A,label,+20.0 D,cylinder,fits,0,0.1,,0.25,1\n" }
-
-    expect refusal("plan", plan_by_power(`{"reach": 1.299}`, [20]))
-      == `label "+21.0 D" goes further beyond the reference lenses than by_power's reach`
-    expect refusal("plan", plan_by_power(`{"reach": -1}`, [20]))
-      == `plan: "by_power.reach": must be 0 to 1000`
-    expect refusal("plan", plan_by_power(`{}`, [20])) == `plan: "by_power.reach": is needed`
-  })
 }
 
 const reach_1 = `{"reach": 1}`
@@ -513,81 +459,6 @@ test "a bad --batches is refused, and named" with scenarios {
   })
 }
 
-test "a fault outside the chosen batches still stops the run" with scenarios {
-  with_example(() => {
-    write_file("lenses", lens_header + "A,1,20,,,0.55,0\nB,2,20.05,20.05,,0.55,0\n")
-    expect run_on("2")
-      == refused("lenses: power_1 and power_2 must both be given, or neither, on line 2")
-
-    write_file("lenses", lenses_csv + "l001,2,20.5,20.5,,0.5,0\n")
-    for batches in ["2", "3", "9"] {
-      expect run_on(batches) == refused("the serials L001 and l001 differ only in case")
-    }
-
-    write_file("lenses", lenses_csv)
-    write_file("references", references_csv + "REF-9,3,9,9,0.6\n")
-    expect run_on("1") == refused(`the plan has no reference lens named "REF-9"`)
-
-    write_file("references", references_csv)
-    write_file("plan", plan_json.replace("+20.5 D", "+21.0 D"))
-    expect run_on("9") == refused(`two labels are named "+21.0 D"`)
-  })
-}
-
-// Replaces one of the files, and returns the message, which no choice of batches changes.
-fn refusal_of_any_batches(file: Str, contents: Str) -> Text {
-  message = refusal(file, contents)
-  for batches in ["1", "2", "99"] { expect run_on(batches) == refused(message) }
-  message
-}
-
-fn far_off(reference: Str, after_batch: Int) -> Text {
-  "reference lens \"{reference}\" with after_batch {after_batch} was read more than "
-    + "max_drift.power plus 1 D from its certified power"
-}
-
-test "a mistyped reference row can't erase the failure beside it" with scenarios {
-  with_example(() => {
-    write_file("lenses", lens_header + "A,1,25,25,,0.55,0\nA,2,20.05,20.05,,0.55,0\n")
-    expect run_command(arguments).stdout.contains("A,reject,")
-    expect refusal_of_any_batches("references", references_csv.replace("REF-25,0", "REF-15,0"))
-      == far_off("REF-15", 0)
-  })
-}
-
-test "each power of a reference reading may be off by the drift limit plus 1 D" with scenarios {
-  with_example(() => {
-    write_file("references", references_csv + "REF-15,9,13.852,16.152,0.6\n")
-    expect run_command(arguments) == report_of(example_rows)
-    for powers in ["15.002,16.153", "13.851,15.002"] {
-      expect refusal_of_any_batches("references", references_csv + "REF-15,9,{powers},0.6\n")
-        == far_off("REF-15", 9)
-    }
-  })
-}
-
-const lens_of_21 = lens_header + "A,1,21.03,21.03,,0.55,0\n"
-
-test "a label that was copied, or lost its cylinder, stops the run" with scenarios {
-  with_example(() => {
-    write_file("lenses", lens_of_21)
-    expect refusal_of_any_batches("plan", plan_json.replace(`"power": 20.5`, `"power": 21`))
-      == `labels "+20.5 D" and "+21.0 D" have the same power and cylinder`
-    expect refusal_of_any_batches("plan", plan_json.replace(`"cylinder": 1.5, `, ""))
-      == `labels "+20.0 D" and "+20.0 D cyl 1.50" have the same power and cylinder`
-  })
-}
-
-test "labels' limits may overlap" with scenarios {
-  loose = plan_json.replace(`20.5, "power_tolerance": 0.3`, `20.5, "power_tolerance": 1`)
-  expect loose != plan_json
-  with_example(() => {
-    write_file("lenses", lens_of_21)
-    write_file("plan", loose)
-    expect run_command(arguments) == report_of(["A,label,+21.0 D,cylinder,fits,0,0.1,,0.25,1"])
-  })
-}
-
 test "the help shows --batches" with scenarios {
   with_example(() => {
     expect run_command("--help").stdout.contains("--batches FIRST[-LAST]")
@@ -723,4 +594,97 @@ test "serials that only resemble those are separate lenses, printed as written" 
   serials = ["007", "70", "A007", "A7", "123456789012", "1E5", "1.10", "A1E+11", "1E+11A"]
   expect run_main(lenses: good_lenses(serials))
     == report_of(serials.map(serial => "{serial},label,+20.0 D,cylinder,fits,0,0.1,,0.25,1"))
+}
+
+// Refusing a plan.
+
+test "a plan that can't be read stops the run" with scenarios {
+  expect run_main(plan_json.replace("marker_tolerance", "marker_tolerence")) == refused(
+    `plan: "catalog[3]": line 27: marker_tolerence isn't allowed here. Did you mean marker_tolerance?`
+  )
+  expect run_main(plan_json.replace("0.08", "-0.08"))
+    == refused(`plan: "uncertainty.power": must be 0 to 1000`)
+  expect run_main(command_line: "missing references lenses")
+    == refused("missing: no such file or folder")
+}
+
+test "each fault of a plan is named" with scenarios {
+  example = json.decode_strict<Plan>(plan_json)
+  (plan, fault) = each(
+    (json.encode(Plan { ..example, catalog: [] }), "the catalog is empty"),
+    (json.encode(Plan { ..example, references: [] }), "there are no reference lenses"),
+    (plan_json.replace("+20.5 D", "+21.0 D"), `two labels are named "+21.0 D"`),
+    (plan_json.replace("REF-25", "REF-15"), `two reference lenses are named "REF-15"`),
+    (
+      plan_json.replace(`"marker_tolerance": 5,`, ""),
+      `label "+20.0 D cyl 1.50" has a cylinder, but no marker_tolerance`,
+    ),
+    (
+      plan_json.replace("0.08", "0.8"),
+      `label "+20.0 D" leaves no room for the uncertainty in power`,
+    ),
+  )
+  expect run_main(plan, command_line: any_batches()) == refused(fault)
+}
+
+test "a plan is refused if its reach is bad, or too short for a label" with scenarios {
+  references = reference_file(["R20,0,20,20,0.6", "R20,1,20,20,0.6"])
+  lenses = lens_file(["A,1,20,20,,0.5,0"])
+  expect run_main(plan_by_power(`{"reach": 1.3}`, [20]), references, lenses)
+    == report_of(["A,label,+20.0 D,cylinder,fits,0,0.1,,0.25,1"])
+  expect run_main(plan_by_power(`{"reach": 1.299}`, [20]), references, lenses)
+    == refused(`label "+21.0 D" goes further beyond the reference lenses than by_power's reach`)
+  expect run_main(plan_by_power(`{"reach": -1}`, [20]), references, lenses)
+    == refused(`plan: "by_power.reach": must be 0 to 1000`)
+  expect run_main(plan_by_power(`{}`, [20]), references, lenses)
+    == refused(`plan: "by_power.reach": is needed`)
+}
+
+const lens_of_21 = lens_file(["A,1,21.03,21.03,,0.55,0"])
+
+test "a label that was copied, or lost its cylinder, stops the run" with scenarios {
+  command_line = any_batches()
+  copied = plan_json.replace(`"power": 20.5`, `"power": 21`)
+  expect run_main(copied, references_csv, lens_of_21, command_line)
+    == refused(`labels "+20.5 D" and "+21.0 D" have the same power and cylinder`)
+
+  spherical = plan_json.replace(`"cylinder": 1.5, `, "")
+  expect run_main(spherical, references_csv, lens_of_21, command_line)
+    == refused(`labels "+20.0 D" and "+20.0 D cyl 1.50" have the same power and cylinder`)
+}
+
+test "labels' limits may overlap" with scenarios {
+  loose = plan_json.replace(`20.5, "power_tolerance": 0.3`, `20.5, "power_tolerance": 1`)
+  expect loose != plan_json
+  expect run_main(loose, references_csv, lens_of_21)
+    == report_of(["A,label,+21.0 D,cylinder,fits,0,0.1,,0.25,1"])
+}
+
+// Refusing reference readings.
+
+fn far_off(reference: Str, after_batch: Int) -> Text {
+  "reference lens \"{reference}\" with after_batch {after_batch} was read more than "
+    + "max_drift.power plus 1 D from its certified power"
+}
+
+test "a reference lens that isn't in the plan stops the run" with scenarios {
+  expect run_main(references: references_csv + "REF-9,3,9,9,0.6\n", command_line: any_batches())
+    == refused(`the plan has no reference lens named "REF-9"`)
+}
+
+test "a mistyped reference row can't erase the failure beside it" with scenarios {
+  lenses = lens_file(["A,1,25,25,,0.55,0", "A,2,20.05,20.05,,0.55,0"])
+  expect run_main(lenses: lenses)
+    == report_of(["A,reject,,power,outside_limits,19.91,20.09,20.7,21.3,2"])
+
+  mistyped = references_csv.replace("REF-25,0", "REF-15,0")
+  expect run_main(plan_json, mistyped, lenses, any_batches()) == refused(far_off("REF-15", 0))
+}
+
+test "each power of a reference reading may be off by the drift limit plus 1 D" with scenarios {
+  expect run_main(references: references_csv + "REF-15,9,13.852,16.152,0.6\n")
+    == report_of(example_rows)
+
+  further = references_csv + "REF-15,9,{each("15.002,16.153", "13.851,15.002")},0.6\n"
+  expect run_main(references: further, command_line: any_batches()) == refused(far_off("REF-15", 9))
 }
