@@ -44,164 +44,6 @@ fn with_example(scene: fn()) {
   scenarios.run(main, autostart: false, files: files, scene)
 }
 
-const example_rows: List<Text> = [
-  "L001,label,+20.5 D,cylinder,fits,0,0.16,,0.25,1",
-  "L002,label,+20.0 D cyl 1.50,marker,fits,1.5,3.5,,5,1",
-  "L003,remeasure,,power,borderline,20.16,20.34,19.7,20.3,1",
-  "L004,label,+20.0 D,power,fits,20.11,20.29,19.7,20.3,2",
-  "L005,reject,,sharpness,outside_limits,0.36,0.4,0.43,,2",
-  "L006,reject,,marker,outside_limits,7,9,,5,1",
-  "L007,remeasure,,power,bench_drifted,,,20.2,20.8,0",
-]
-
-test "the example" with scenarios {
-  with_example(() => { expect run_command(arguments) == report_of(example_rows) })
-}
-
-test "the reasons that the example lacks" with scenarios {
-  lenses = """
-    A,1,20.28,20.28,,0.55,0
-    A,1,19.8,19.8,,0.55,0
-    B,1,20.28,20.28,,0.55,0
-    B,1,20.28,20.28,,0.55,0
-    B,1,20.28,20.28,,0.55,0
-    C,4,20,20,,0.55,0
-    D,1,20,20,,0.55,
-    """
-  rows = """
-    A,reject,,power,readings_disagree,19.68,20.34,19.7,20.3,2
-    B,reject,,power,still_borderline,20.16,20.34,19.7,20.3,3
-    C,remeasure,,power,bench_unchecked,,,19.7,20.3,0
-    D,remeasure,,flaws,not_measured,,,,1,0
-    """
-  with_example(() => {
-    write_file("lenses", lens_header + lenses)
-    expect run_command(arguments) == CommandResult { stdout: "{report_header}{rows}\n" }
-  })
-}
-
-// The bench reads 0.09 higher in its second direction, so A's cylinder is 1.85 and B's is 1.67.
-const skewed_references = """
-  reference,after_batch,power_1,power_2,sharpness
-  REF-15,0,14.957,15.047,0.6
-  REF-15,1,14.957,15.047,0.6
-  """
-const crossed_lenses = lens_header + "A,1,20.88,19.12,0,0.55,0\nB,1,19.12,20.88,0,0.55,0\n"
-
-test "each power column is one direction of the bench, in both files" with scenarios {
-  rows = """
-    A,remeasure,,cylinder,borderline,1.75,1.95,1.2,1.8,1
-    B,label,+20.0 D cyl 1.50,cylinder,fits,1.57,1.77,1.2,1.8,1
-    """
-  with_example(() => {
-    // It doesn't matter which direction is called the first, as long as the files agree.
-    for columns in ["power_1,power_2", "power_2,power_1"] {
-      write_file("references", skewed_references.replace("power_1,power_2", columns))
-      write_file("lenses", crossed_lenses.replace("power_1,power_2", columns))
-      expect run_command(arguments) == CommandResult { stdout: "{report_header}{rows}\n" }
-    }
-  })
-}
-
-test "twice the drift limit in the uncertainty allows for swapped directions" with scenarios {
-  rows = """
-    A,remeasure,,cylinder,borderline,1.55,2.15,1.2,1.8,1
-    B,remeasure,,cylinder,borderline,1.37,1.97,1.2,1.8,1
-    """
-  with_example(() => {
-    wider = plan_json.replace(`"cylinder": 0.1, "marker"`, `"cylinder": 0.3, "marker"`)
-    write_file("plan", wider.replace(`"cylinder_tolerance": 0.25`, `"cylinder_tolerance": 0.3`))
-    write_file("references", skewed_references)
-    write_file("lenses", crossed_lenses)
-    expect run_command(arguments) == CommandResult { stdout: "{report_header}{rows}\n" }
-  })
-}
-
-test "no lenses give an empty report" with scenarios {
-  with_example(() => {
-    write_file("lenses", lens_header)
-    expect run_command(arguments) == CommandResult { stdout: report_header }
-  })
-}
-
-const good_row = "A,2,20,20,,0.5,0"
-
-fn good_check(after_batch: Int) -> Text { "REF-15,{after_batch},15.002,15.002,0.6" }
-
-// Runs these rows against the example's plan, with good checks on both sides of batch 2. Returns
-// the report without its header.
-fn report_on(more_references: [Text], lenses: [Text]) -> Text {
-  references = more_references + [good_check(1), good_check(2)]
-  write_file("references", reference_header + references.join("\n"))
-  write_file("lenses", lens_header + lenses.join("\n"))
-  ran = run_command(arguments)
-  expect ran.exit_code == 0 and ran.stderr == ""
-  ran.stdout.trim_prefix(report_header).trim_end()
-}
-
-// The bench read 0.22 D high before batch 1, so it may have been 0.37 D off either way.
-const drifted_check = "REF-15,0,15.222,15.222,0.6"
-
-test "a retest can't erase a power that no drift explains" with scenarios {
-  with_example(() => {
-    expect report_on([drifted_check], ["A,1,35,35,,0.5,0", good_row])
-      == "A,reject,,power,far_outside,34.55,35.45,19.7,20.3,1"
-  })
-}
-
-test "a wide range that touches a limit isn't outside it" with scenarios {
-  with_example(() => {
-    expect report_on([drifted_check], ["A,1,20.75,20.75,,0.5,0", good_row])
-      == "A,label,+20.0 D,cylinder,fits,0,0.1,,0.25,2"
-    expect report_on([drifted_check], ["A,1,20.751,20.751,,0.5,0", good_row])
-      == "A,reject,,power,far_outside,20.301,21.201,19.7,20.3,1"
-  })
-}
-
-test "a retest can't erase a cylinder that no drift explains" with scenarios {
-  with_example(() => {
-    expect report_on(["REF-15,0,14.902,15.102,0.6"], ["A,1,19.25,20.75,,0.5,0", good_row])
-      == "A,reject,,cylinder,far_outside,1.1,1.9,,0.25,1"
-  })
-}
-
-test "a retest can't erase a sharpness that no drift explains" with scenarios {
-  with_example(() => {
-    expect report_on([good_check(0), "REF-15,0,15.002,15.002,0.5"], ["A,1,20,20,,0.1,0", good_row])
-      == "A,reject,,sharpness,far_outside,0,0.26,0.43,,1"
-  })
-}
-
-test "a failed retest holds a lens back until its closing check is recorded" with scenarios {
-  lenses: List<Text> = [good_row, "A,3,20,20,,0.1,0"]
-  with_example(() => {
-    expect report_on([], lenses) == "A,remeasure,,sharpness,awaiting_check,0.04,0.16,0.43,,1"
-    expect report_on([good_check(3)], lenses)
-      == "A,reject,,sharpness,outside_limits,0.08,0.12,0.43,,2"
-    expect report_on(["REF-15,3,15.002,15.002,0.2"], lenses)
-      == "A,label,+20.0 D,cylinder,fits,0,0.1,,0.25,2"
-  })
-}
-
-test "when no reading counts, the nearest label is found from the wide ranges" with scenarios {
-  with_example(() => {
-    expect report_on([drifted_check], ["A,1,35,35,,0.5,0"])
-      == "A,reject,,power,far_outside,34.55,35.45,20.7,21.3,0"
-    expect report_on([], ["A,3,21,21,,0.5,0"]) == "A,remeasure,,power,bench_unchecked,,,20.7,21.3,0"
-
-    // This is near the toric label, so it's blamed for its sharpness and not for its cylinder.
-    expect report_on([], ["A,3,19.25,20.75,0,0.1,0"])
-      == "A,remeasure,,sharpness,awaiting_check,0.04,0.16,0.43,,0"
-  })
-}
-
-test "a remeasured lens is reported against a label that it isn't held back from" with scenarios {
-  with_example(() => {
-    expect report_on([], ["A,2,20.24,20.24,,0.5,0", "A,3,20.6,20.6,,0.5,0"])
-      == "A,remeasure,,power,borderline,20.16,20.32,20.2,20.8,1"
-  })
-}
-
 // The example's plan, with this `by_power` and reference lenses such as R10 at these powers.
 fn plan_by_power(setting: Str, powers: [Int] = [10, 20, 30]) -> Text {
   references = powers.map(power => {
@@ -471,6 +313,134 @@ test "a report that nobody received is an error" with scenarios {
     process.close_output()
     expect process.wait_for_exit(1m) == 3
   })
+}
+
+// The report.
+
+const example_rows: List<Text> = [
+  "L001,label,+20.5 D,cylinder,fits,0,0.16,,0.25,1",
+  "L002,label,+20.0 D cyl 1.50,marker,fits,1.5,3.5,,5,1",
+  "L003,remeasure,,power,borderline,20.16,20.34,19.7,20.3,1",
+  "L004,label,+20.0 D,power,fits,20.11,20.29,19.7,20.3,2",
+  "L005,reject,,sharpness,outside_limits,0.36,0.4,0.43,,2",
+  "L006,reject,,marker,outside_limits,7,9,,5,1",
+  "L007,remeasure,,power,bench_drifted,,,20.2,20.8,0",
+]
+
+test "the example" with scenarios { expect run_main() == report_of(example_rows) }
+
+test "the reasons that the example lacks" with scenarios {
+  lenses = lens_file([
+    "A,1,20.28,20.28,,0.55,0",
+    "A,1,19.8,19.8,,0.55,0",
+    "B,1,20.28,20.28,,0.55,0",
+    "B,1,20.28,20.28,,0.55,0",
+    "B,1,20.28,20.28,,0.55,0",
+    "C,4,20,20,,0.55,0",
+    "D,1,20,20,,0.55,",
+  ])
+  expect run_main(lenses: lenses) == report_of([
+    "A,reject,,power,readings_disagree,19.68,20.34,19.7,20.3,2",
+    "B,reject,,power,still_borderline,20.16,20.34,19.7,20.3,3",
+    "C,remeasure,,power,bench_unchecked,,,19.7,20.3,0",
+    "D,remeasure,,flaws,not_measured,,,,1,0",
+  ])
+}
+
+test "no lenses give an empty report" with scenarios {
+  expect run_main(lenses: lens_file([])) == report_of([])
+}
+
+// The bench's two directions.
+
+// The bench reads 0.09 higher in its second direction, so A's cylinder is 1.85 and B's is 1.67.
+const skewed_references =
+  reference_file(["REF-15,0,14.957,15.047,0.6", "REF-15,1,14.957,15.047,0.6"])
+
+const crossed_lenses = lens_file(["A,1,20.88,19.12,0,0.55,0", "B,1,19.12,20.88,0,0.55,0"])
+
+test "each power column is one direction of the bench, in both files" with scenarios {
+  // It doesn't matter which direction is called the first, as long as the files agree.
+  columns = each("power_1,power_2", "power_2,power_1")
+  references = skewed_references.replace("power_1,power_2", columns)
+  lenses = crossed_lenses.replace("power_1,power_2", columns)
+  expect run_main(plan_json, references, lenses) == report_of([
+    "A,remeasure,,cylinder,borderline,1.75,1.95,1.2,1.8,1",
+    "B,label,+20.0 D cyl 1.50,cylinder,fits,1.57,1.77,1.2,1.8,1",
+  ])
+}
+
+test "twice the drift limit in the uncertainty allows for swapped directions" with scenarios {
+  wider = plan_json
+    .replace(`"cylinder": 0.1, "marker"`, `"cylinder": 0.3, "marker"`)
+    .replace(`"cylinder_tolerance": 0.25`, `"cylinder_tolerance": 0.3`)
+  expect run_main(wider, skewed_references, crossed_lenses) == report_of([
+    "A,remeasure,,cylinder,borderline,1.55,2.15,1.2,1.8,1",
+    "B,remeasure,,cylinder,borderline,1.37,1.97,1.2,1.8,1",
+  ])
+}
+
+// Readings that don't count.
+
+// The bench is exact on both sides of batch 2, in which lens A is good.
+const good_checks: List<Text> = ["REF-15,1,15.002,15.002,0.6", "REF-15,2,15.002,15.002,0.6"]
+const good_row = "A,2,20,20,,0.5,0"
+
+// Batch 3 has no closing check. The bench read 0.22 D high before batch 1, so in that batch it may
+// have been 0.37 D off either way.
+const unchecked_references = reference_file(good_checks)
+const drifted_references = reference_file(["REF-15,0,15.222,15.222,0.6"] + good_checks)
+
+test "a retest can't erase a power that no drift explains" with scenarios {
+  expect run_main(plan_json, drifted_references, lens_file(["A,1,35,35,,0.5,0", good_row]))
+    == report_of(["A,reject,,power,far_outside,34.55,35.45,19.7,20.3,1"])
+}
+
+test "a retest can't erase a cylinder that no drift explains" with scenarios {
+  references = reference_file(["REF-15,0,14.902,15.102,0.6"] + good_checks)
+  expect run_main(plan_json, references, lens_file(["A,1,19.25,20.75,,0.5,0", good_row]))
+    == report_of(["A,reject,,cylinder,far_outside,1.1,1.9,,0.25,1"])
+}
+
+test "a retest can't erase a sharpness that no drift explains" with scenarios {
+  references =
+    reference_file(["REF-15,0,15.002,15.002,0.6", "REF-15,0,15.002,15.002,0.5"] + good_checks)
+  expect run_main(plan_json, references, lens_file(["A,1,20,20,,0.1,0", good_row]))
+    == report_of(["A,reject,,sharpness,far_outside,0,0.26,0.43,,1"])
+}
+
+test "a wide range that touches a limit isn't outside it" with scenarios {
+  expect run_main(plan_json, drifted_references, lens_file(["A,1,20.75,20.75,,0.5,0", good_row]))
+    == report_of(["A,label,+20.0 D,cylinder,fits,0,0.1,,0.25,2"])
+  expect run_main(plan_json, drifted_references, lens_file(["A,1,20.751,20.751,,0.5,0", good_row]))
+    == report_of(["A,reject,,power,far_outside,20.301,21.201,19.7,20.3,1"])
+}
+
+test "a failed retest holds a lens back until its closing check is recorded" with scenarios {
+  lenses = lens_file([good_row, "A,3,20,20,,0.1,0"])
+  expect run_main(plan_json, unchecked_references, lenses)
+    == report_of(["A,remeasure,,sharpness,awaiting_check,0.04,0.16,0.43,,1"])
+  expect run_main(plan_json, reference_file(["REF-15,3,15.002,15.002,0.6"] + good_checks), lenses)
+    == report_of(["A,reject,,sharpness,outside_limits,0.08,0.12,0.43,,2"])
+  expect run_main(plan_json, reference_file(["REF-15,3,15.002,15.002,0.2"] + good_checks), lenses)
+    == report_of(["A,label,+20.0 D,cylinder,fits,0,0.1,,0.25,2"])
+}
+
+test "when no reading counts, the nearest label is found from the wide ranges" with scenarios {
+  expect run_main(plan_json, drifted_references, lens_file(["A,1,35,35,,0.5,0"]))
+    == report_of(["A,reject,,power,far_outside,34.55,35.45,20.7,21.3,0"])
+  expect run_main(plan_json, unchecked_references, lens_file(["A,3,21,21,,0.5,0"]))
+    == report_of(["A,remeasure,,power,bench_unchecked,,,20.7,21.3,0"])
+
+  // This is near the toric label, so it's blamed for its sharpness and not for its cylinder.
+  expect run_main(plan_json, unchecked_references, lens_file(["A,3,19.25,20.75,0,0.1,0"]))
+    == report_of(["A,remeasure,,sharpness,awaiting_check,0.04,0.16,0.43,,0"])
+}
+
+test "a remeasured lens is reported against a label that it isn't held back from" with scenarios {
+  lenses = lens_file(["A,2,20.24,20.24,,0.5,0", "A,3,20.6,20.6,,0.5,0"])
+  expect run_main(plan_json, unchecked_references, lenses)
+    == report_of(["A,remeasure,,power,borderline,20.16,20.32,20.2,20.8,1"])
 }
 
 // Refusing a lens file, and reading one that only looks odd.
