@@ -1,4 +1,5 @@
 // These tests run the real main on a simulated machine.
+import lens_labeling { ByPower, Diopters, Label, Number, Reference }
 import server/scenarios { CommandResult, run_command, start_command, write_file }
 
 const plan_json: Str = embed "../../example/plan.json"
@@ -42,182 +43,6 @@ fn with_example(scene: fn()) {
     ("lenses", lenses_csv.bytes),
   ]
   scenarios.run(main, autostart: false, files: files, scene)
-}
-
-// The example's plan, with this `by_power` and reference lenses such as R10 at these powers.
-fn plan_by_power(setting: Str, powers: [Int] = [10, 20, 30]) -> Text {
-  references = powers.map(power => {
-    lens_labeling.Reference { name: "R{power}", power: lens_labeling.Number(power), sharpness: 0.6 }
-  })
-
-  plan = json.encode(Plan { ..json.decode_strict<Plan>(plan_json), references })
-  `{"by_power": ` + setting + ", " + plan.trim_prefix(`{`)
-}
-
-const reach_1 = `{"reach": 1}`
-
-// The rows of one check, with these errors on R10, R20 and R30. One that's none wasn't read.
-fn check_of(after_batch: Int, errors: [lens_labeling.Number?]) -> Text {
-  var rows = ""
-  for at, error in errors {
-    certified = 10 * (at + 1)
-    power = lens_labeling.Number(certified) + (error else continue)
-    rows.add("R{certified},{after_batch},{power},{power},0.6\n")
-  }
-
-  rows
-}
-
-// Returns the report without its header.
-fn report_with(setting: Str, checks: Str, lenses: Str) -> Text {
-  write_file("plan", plan_by_power(setting))
-  write_file("references", reference_header + checks)
-  write_file("lenses", lens_header + lenses)
-  ran = run_command(arguments)
-  expect ran.exit_code == 0 and ran.stderr == ""
-  ran.stdout.trim_prefix(report_header).trim_end()
-}
-
-fn sloped_checks() -> Text {
-  check_of(0, [-0.08, 0, 0.08]) + check_of(1, [-0.08, 0, 0.08])
-}
-
-test "by_power corrects a lens by the reference lenses on either side of it" with scenarios {
-  with_example(() => {
-    expect report_with(reach_1, sloped_checks(), "A,1,21.2,21.2,,0.5,0")
-      == "A,label,+21.0 D,power,fits,21.1104,21.2704,20.7,21.3,1"
-    expect report_with("null", sloped_checks(), "A,1,21.2,21.2,,0.5,0")
-      == "A,remeasure,,power,borderline,21.04,21.36,20.7,21.3,1"
-  })
-}
-
-test "the slope is taken out of a cylinder, whichever direction is stronger" with scenarios {
-  row = "A,1,{each("19.144,20.856", "20.856,19.144")},0,0.5,0"
-  with_example(() => {
-    expect report_with(each(reach_1, "null"), sloped_checks(), row)
-      == "A,label,+20.0 D cyl 1.50,cylinder,fits,1.5983,1.7983,1.2,1.8,1"
-  })
-}
-
-test "each check has its own points, and the error spans both checks" with scenarios {
-  checks = check_of(0, [0, 0.02, 0.05]) + "R20,0,20.04,20.04,0.6\n" + check_of(1, [0, none, 0.03])
-  with_example(() => {
-    expect report_with(reach_1, checks, "A,1,21.201,21.21,,0.5,0")
-      == "A,label,+21.0 D,power,fits,21.0842,21.2687,20.7,21.3,1"
-  })
-}
-
-test "a bad reference reading stops only the powers that use it" with scenarios {
-  checks = check_of(0, [0, 0, 0]) + check_of(1, [0, 0, 0.2])
-  with_example(() => {
-    expect report_with(reach_1, checks, "A,1,20,20,,0.5,0")
-      == "A,label,+20.0 D,cylinder,fits,0,0.1,,0.25,1"
-    expect report_with(reach_1, checks, "B,1,20,20.001,,0.5,0")
-      == "B,remeasure,,power,bench_drifted,,,19.7,20.3,0"
-    expect report_with(reach_1, checks, "C,1,19.8,19.8,,0.5,0")
-      == "C,label,+20.0 D,power,fits,19.72,19.88,19.7,20.3,1"
-  })
-}
-
-test "both of a row's powers have to be within reach at both checks" with scenarios {
-  checks = check_of(0, [0, 0, 0]) + check_of(1, [none, 0.1, none])
-  with_example(() => {
-    expect report_with(reach_1, checks, "A,1,21,21,,0.5,0")
-      == "A,label,+21.0 D,power,fits,20.82,21.08,20.7,21.3,1"
-    expect report_with(reach_1, checks, "B,1,21,21.001,,0.5,0")
-      == "B,remeasure,,power,beyond_references,,,20.7,21.3,0"
-    expect report_with(reach_1, checks, "C,1,18.999,20.5,0,0.5,0")
-      == "C,remeasure,,power,beyond_references,,,19.7,20.3,0"
-  })
-}
-
-// Only R10 was read before batch 1.
-fn patchy_checks() -> Text {
-  check_of(0, [0]) + check_of(1, [0, 0, 0]) + check_of(2, [0, 0, 0])
-}
-
-test "a power beyond the references loses a label only by its wide range" with scenarios {
-  with_example(() => {
-    expect report_with(reach_1, patchy_checks(), "A,1,35,35,,0.5,0\nA,2,20,20,,0.5,0")
-      == "A,reject,,power,far_outside,34.77,35.23,19.7,20.3,1"
-    expect report_with(reach_1, patchy_checks(), "B,1,20.4,20.4,,0.5,0\nB,2,20.2,20.2,,0.5,0")
-      == "B,label,+20.0 D,power,fits,20.12,20.28,19.7,20.3,1"
-  })
-}
-
-// This is question 12 of NOTES.md.
-test "a wide range can excuse more of a power than the pooled references would" with scenarios {
-  checks = check_of(0, [0.15]) + check_of(1, [0, 0, 0]) + check_of(2, [0, 0, 0])
-  lenses = "A,1,20.6,20.76,,0.5,0\nA,2,20,20,,0.5,0"
-  with_example(() => {
-    expect report_with(reach_1, checks, lenses) == "A,label,+20.0 D,cylinder,fits,0.03,0.18,,0.25,2"
-    expect report_with("null", checks, lenses)
-      == "A,reject,,power,outside_limits,19.92,20.08,20.2,20.8,2"
-  })
-}
-
-test "a missing check is named before a power that's beyond the references" with scenarios {
-  with_example(() => {
-    expect report_with(reach_1, patchy_checks(), "A,1,20,20,,0.5,0\nA,3,20,20,,0.5,0")
-      == "A,remeasure,,power,bench_unchecked,,,19.7,20.3,0"
-  })
-}
-
-test "a cylinder still counts when its power is beyond the references" with scenarios {
-  with_example(() => {
-    expect report_with(reach_1, patchy_checks(), "B,1,20,20.5,,0.5,0")
-      == "B,reject,,cylinder,outside_limits,0.4,0.6,,0.25,1"
-  })
-}
-
-// The example's plan, but its toric label is T6, with a cylinder of 6.
-fn t6_plan(power: lens_labeling.Diopters = 20) -> Plan {
-  var plan = json.decode_strict<Plan>(plan_json)
-  plan.catalog[3] = lens_labeling.Label { ..plan.catalog[3], name: "T6", power, cylinder: 6 }
-  plan
-}
-
-// These are 0.125 D low and 0.125 D high, which is within the drift limit.
-const low_at_15 = "REF-15,0,14.877,14.877,0.6\nREF-15,1,14.877,14.877,0.6\n"
-const high_at_25 = "REF-25,0,25.121,25.121,0.58\nREF-25,1,25.121,25.121,0.58\n"
-
-fn run_with(plan: Plan, checks: Str, lenses: [Text]) -> CommandResult {
-  write_file("plan", json.encode(plan))
-  write_file("references", reference_header + checks)
-  write_file("lenses", lens_header + lenses.join("\n"))
-  run_command(arguments)
-}
-
-// On that bench, these are lenses whose true cylinders are 5.68 and 6.28.
-const weak_toric = "A,1,17.089,22.911,0,0.55,0"
-const strong_toric = "B,1,16.782,23.218,0,0.55,0"
-
-test "a sloped bench mislabels no toric lens, with or without by_power" with scenarios {
-  plan = Plan { ..t6_plan(), by_power: each(none, some(lens_labeling.ByPower { reach: 1 })) }
-  lenses: List<Text> = [weak_toric, strong_toric, "C,1,23.125,16.875,0,0.55,0"]
-  with_example(() => {
-    expect run_with(plan, low_at_15 + high_at_25, lenses) == report_of([
-      "A,remeasure,,cylinder,borderline,5.5764,5.7764,5.7,6.3,1",
-      "B,remeasure,,cylinder,borderline,6.175,6.375,5.7,6.3,1",
-      "C,label,T6,cylinder,fits,5.9937,6.1937,5.7,6.3,1",
-    ])
-  })
-}
-
-test "without by_power, the error is level at any distance beyond the references" with scenarios {
-  with_example(() => {
-    expect run_with(t6_plan(25.2), low_at_15 + high_at_25, ["A,1,22.075,28.375,0,0.55,0"])
-      == report_of(["A,remeasure,,cylinder,borderline,6.1269,6.327,5.7,6.3,1"])
-  })
-}
-
-test "one point shows no slope, and nor does a bench whose power has drifted" with scenarios {
-  with_example(() => {
-    expect run_with(t6_plan(), low_at_15, [weak_toric])
-      == report_of(["A,label,T6,cylinder,fits,5.722,5.922,5.7,6.3,1"])
-    expect run_with(t6_plan(), low_at_15 + high_at_25.replace("25.121", "25.196"), [strong_toric])
-      == report_of(["B,reject,,cylinder,outside_limits,6.336,6.536,5.7,6.3,1"])
-  })
 }
 
 fn run_on(batches: Str) -> CommandResult { run_command("--batches '{batches}' {arguments}") }
@@ -441,6 +266,153 @@ test "a remeasured lens is reported against a label that it isn't held back from
   lenses = lens_file(["A,2,20.24,20.24,,0.5,0", "A,3,20.6,20.6,,0.5,0"])
   expect run_main(plan_json, unchecked_references, lenses)
     == report_of(["A,remeasure,,power,borderline,20.16,20.32,20.2,20.8,1"])
+}
+
+// The slope in a cylinder.
+
+// The example's plan, but its toric label is T6, with a cylinder of 6.
+fn t6_plan(power: Diopters = 20, by_power: ByPower? = none) -> Text {
+  var plan = Plan { ..json.decode_strict<Plan>(plan_json), by_power }
+  plan.catalog[3] = Label { ..plan.catalog[3], name: "T6", power, cylinder: 6 }
+  json.encode(plan)
+}
+
+// These are 0.125 D low and 0.125 D high, which is within the drift limit.
+const low_at_15: List<Text> = ["REF-15,0,14.877,14.877,0.6", "REF-15,1,14.877,14.877,0.6"]
+const high_at_25: List<Text> = ["REF-25,0,25.121,25.121,0.58", "REF-25,1,25.121,25.121,0.58"]
+const steep_references = reference_file(low_at_15 + high_at_25)
+
+// On that bench, these are lenses whose true cylinders are 5.68 and 6.28.
+const weak_toric = "A,1,17.089,22.911,0,0.55,0"
+const strong_toric = "B,1,16.782,23.218,0,0.55,0"
+
+test "a sloped bench mislabels no toric lens, with or without by_power" with scenarios {
+  plan = t6_plan(by_power: each(none, some(ByPower { reach: 1 })))
+  lenses = lens_file([weak_toric, strong_toric, "C,1,23.125,16.875,0,0.55,0"])
+  expect run_main(plan, steep_references, lenses) == report_of([
+    "A,remeasure,,cylinder,borderline,5.5764,5.7764,5.7,6.3,1",
+    "B,remeasure,,cylinder,borderline,6.175,6.375,5.7,6.3,1",
+    "C,label,T6,cylinder,fits,5.9937,6.1937,5.7,6.3,1",
+  ])
+}
+
+test "without by_power, the error is level at any distance beyond the references" with scenarios {
+  expect run_main(t6_plan(25.2), steep_references, lens_file(["A,1,22.075,28.375,0,0.55,0"]))
+    == report_of(["A,remeasure,,cylinder,borderline,6.1269,6.327,5.7,6.3,1"])
+}
+
+test "one point shows no slope, and nor does a bench whose power has drifted" with scenarios {
+  expect run_main(t6_plan(), reference_file(low_at_15), lens_file([weak_toric]))
+    == report_of(["A,label,T6,cylinder,fits,5.722,5.922,5.7,6.3,1"])
+
+  drifted = steep_references.replace("25.121", "25.196")
+  expect run_main(t6_plan(), drifted, lens_file([strong_toric]))
+    == report_of(["B,reject,,cylinder,outside_limits,6.336,6.536,5.7,6.3,1"])
+}
+
+// Correcting by power.
+
+// The example's plan, with this `by_power` and reference lenses such as R10 at these powers.
+fn plan_by_power(setting: Str = `{"reach": 1}`, powers: [Int] = [10, 20, 30]) -> Text {
+  references =
+    powers.map(power => Reference { name: "R{power}", power: Number(power), sharpness: 0.6 })
+  plan = json.encode(Plan { ..json.decode_strict<Plan>(plan_json), references })
+  `{"by_power": ` + setting + ", " + plan.trim_prefix(`{`)
+}
+
+fn pooled_plan() -> Text { plan_by_power("null") }
+
+const sloped_references = reference_file([
+  "R10,0,9.92,9.92,0.6", "R20,0,20,20,0.6", "R30,0,30.08,30.08,0.6",
+  "R10,1,9.92,9.92,0.6", "R20,1,20,20,0.6", "R30,1,30.08,30.08,0.6",
+])
+
+test "by_power corrects a lens by the reference lenses on either side of it" with scenarios {
+  lenses = lens_file(["A,1,21.2,21.2,,0.5,0"])
+  expect run_main(plan_by_power(), sloped_references, lenses)
+    == report_of(["A,label,+21.0 D,power,fits,21.1104,21.2704,20.7,21.3,1"])
+  expect run_main(pooled_plan(), sloped_references, lenses)
+    == report_of(["A,remeasure,,power,borderline,21.04,21.36,20.7,21.3,1"])
+}
+
+test "the slope is taken out of a cylinder, whichever direction is stronger" with scenarios {
+  lenses = lens_file(["A,1,{each("19.144,20.856", "20.856,19.144")},0,0.5,0"])
+  expect run_main(each(plan_by_power(), pooled_plan()), sloped_references, lenses)
+    == report_of(["A,label,+20.0 D cyl 1.50,cylinder,fits,1.5983,1.7983,1.2,1.8,1"])
+}
+
+test "each check has its own points, and the error spans both checks" with scenarios {
+  references = reference_file([
+    "R10,0,10,10,0.6", "R20,0,20.02,20.02,0.6", "R30,0,30.05,30.05,0.6", "R20,0,20.04,20.04,0.6",
+    "R10,1,10,10,0.6", "R30,1,30.03,30.03,0.6",
+  ])
+  expect run_main(plan_by_power(), references, lens_file(["A,1,21.201,21.21,,0.5,0"]))
+    == report_of(["A,label,+21.0 D,power,fits,21.0842,21.2687,20.7,21.3,1"])
+}
+
+test "a bad reference reading stops only the powers that use it" with scenarios {
+  references = reference_file([
+    "R10,0,10,10,0.6", "R20,0,20,20,0.6", "R30,0,30,30,0.6",
+    "R10,1,10,10,0.6", "R20,1,20,20,0.6", "R30,1,30.2,30.2,0.6",
+  ])
+  lenses = lens_file(["A,1,20,20,,0.5,0", "B,1,20,20.001,,0.5,0", "C,1,19.8,19.8,,0.5,0"])
+  expect run_main(plan_by_power(), references, lenses) == report_of([
+    "A,label,+20.0 D,cylinder,fits,0,0.1,,0.25,1",
+    "B,remeasure,,power,bench_drifted,,,19.7,20.3,0",
+    "C,label,+20.0 D,power,fits,19.72,19.88,19.7,20.3,1",
+  ])
+}
+
+test "both of a row's powers have to be within reach at both checks" with scenarios {
+  references =
+    reference_file(["R10,0,10,10,0.6", "R20,0,20,20,0.6", "R30,0,30,30,0.6", "R20,1,20.1,20.1,0.6"])
+  lenses = lens_file(["A,1,21,21,,0.5,0", "B,1,21,21.001,,0.5,0", "C,1,18.999,20.5,0,0.5,0"])
+  expect run_main(plan_by_power(), references, lenses) == report_of([
+    "A,label,+21.0 D,power,fits,20.82,21.08,20.7,21.3,1",
+    "B,remeasure,,power,beyond_references,,,20.7,21.3,0",
+    "C,remeasure,,power,beyond_references,,,19.7,20.3,0",
+  ])
+}
+
+// Only R10 was read before batch 1.
+const patchy_references = reference_file([
+  "R10,0,10,10,0.6",
+  "R10,1,10,10,0.6", "R20,1,20,20,0.6", "R30,1,30,30,0.6",
+  "R10,2,10,10,0.6", "R20,2,20,20,0.6", "R30,2,30,30,0.6",
+])
+
+test "a power beyond the references loses a label only by its wide range" with scenarios {
+  lenses = lens_file([
+    "A,1,35,35,,0.5,0",
+    "A,2,20,20,,0.5,0",
+    "B,1,20.4,20.4,,0.5,0",
+    "B,2,20.2,20.2,,0.5,0",
+  ])
+  expect run_main(plan_by_power(), patchy_references, lenses) == report_of([
+    "A,reject,,power,far_outside,34.77,35.23,19.7,20.3,1",
+    "B,label,+20.0 D,power,fits,20.12,20.28,19.7,20.3,1",
+  ])
+}
+
+// This is one of the two ways in which a power is excused by twice `max_drift.power`.
+test "a wide range can excuse more of a power than the pooled references would" with scenarios {
+  references = patchy_references.replace("R10,0,10,10", "R10,0,10.15,10.15")
+  lenses = lens_file(["A,1,20.6,20.76,,0.5,0", "A,2,20,20,,0.5,0"])
+  expect run_main(plan_by_power(), references, lenses)
+    == report_of(["A,label,+20.0 D,cylinder,fits,0.03,0.18,,0.25,2"])
+  expect run_main(pooled_plan(), references, lenses)
+    == report_of(["A,reject,,power,outside_limits,19.92,20.08,20.2,20.8,2"])
+}
+
+test "a missing check is named before a power that's beyond the references" with scenarios {
+  lenses = lens_file(["A,1,20,20,,0.5,0", "A,3,20,20,,0.5,0"])
+  expect run_main(plan_by_power(), patchy_references, lenses)
+    == report_of(["A,remeasure,,power,bench_unchecked,,,19.7,20.3,0"])
+}
+
+test "a cylinder still counts when its power is beyond the references" with scenarios {
+  expect run_main(plan_by_power(), patchy_references, lens_file(["B,1,20,20.5,,0.5,0"]))
+    == report_of(["B,reject,,cylinder,outside_limits,0.4,0.6,,0.25,1"])
 }
 
 // Refusing a lens file, and reading one that only looks odd.
