@@ -1,6 +1,7 @@
-// These tests run the real main on a simulated machine.
+// These tests run the real main on a simulated machine. They're grouped by subject, and the
+// refusals come last.
 import lens_labeling { ByPower, Diopters, Label, Number, Reference }
-import server/scenarios { CommandResult, run_command, start_command, write_file }
+import server/scenarios { CommandResult, run_command, start_command }
 
 const plan_json: Str = embed "../../example/plan.json"
 const references_csv: Str = embed "../../example/references.csv"
@@ -18,15 +19,25 @@ fn run_main(
   lenses: Str = lenses_csv,
   command_line: Str = arguments,
 ) -> CommandResult {
-  files = [("plan", plan.bytes), ("references", references.bytes), ("lenses", lenses.bytes)]
   var result = CommandResult {}
-  scenarios.run(main, autostart: false, files: files, () => { result = run_command(command_line) })
+  with_files(plan, references, lenses, () => { result = run_command(command_line) })
   result
+}
+
+fn with_files(plan: Str, references: Str, lenses: Str, scene: fn()) {
+  files = [("plan", plan.bytes), ("references", references.bytes), ("lenses", lenses.bytes)]
+  scenarios.run(main, autostart: false, files: files, scene)
 }
 
 fn reference_file(rows: [Text]) -> Text { reference_header + rows.join("\n") }
 fn lens_file(rows: [Text]) -> Text { lens_header + rows.join("\n") }
 fn on_batches(batches: Str) -> Text { "--batches '{batches}' {arguments}" }
+
+// A fault in the files stops the run whichever batches are chosen, even ones that it isn't in.
+fn any_batches() -> Text {
+  batches = each(none, some(1), some(2), some(3), some(9), some(99)) else return arguments
+  on_batches("{batches}")
+}
 
 fn report_of(rows: [Text]) -> CommandResult {
   CommandResult { stdout: report_header + rows.map(row => "{row}\n").join("") }
@@ -34,110 +45,6 @@ fn report_of(rows: [Text]) -> CommandResult {
 
 fn refused(message: Str) -> CommandResult {
   CommandResult { exit_code: 2, stderr: "label-lenses: {message}\n" }
-}
-
-fn with_example(scene: fn()) {
-  files = [
-    ("plan", plan_json.bytes),
-    ("references", references_csv.bytes),
-    ("lenses", lenses_csv.bytes),
-  ]
-  scenarios.run(main, autostart: false, files: files, scene)
-}
-
-fn run_on(batches: Str) -> CommandResult { run_command("--batches '{batches}' {arguments}") }
-
-test "--batches chooses one batch, before or after the files" with scenarios {
-  with_example(() => {
-    for batches in ["3", "3-3"] {
-      expect run_on(batches) == report_of(example_rows[6..])
-      expect run_command("{arguments} --batches {batches}") == report_of(example_rows[6..])
-    }
-  })
-}
-
-test "--batches includes both ends of a range, and may choose no lenses" with scenarios {
-  with_example(() => {
-    expect run_on("1-2") == report_of(example_rows[..6])
-    expect run_on("1-3") == report_of(example_rows)
-    expect run_on("1-1000000000") == report_of(example_rows)
-    expect run_on("4") == report_of([])
-    expect run_on("4-9") == report_of([])
-  })
-}
-
-// By their rows in batch 1 alone, L004 would be remeasured. By batch 2 alone, L005 would be
-// labeled.
-test "--batches leaves a retested lens's row as it is in the whole report" with scenarios {
-  with_example(() => {
-    expect run_on("1") == report_of(example_rows[..6])
-    expect run_on("2") == report_of(example_rows[3..5])
-  })
-}
-
-test "--batches keeps the order of the lens file" with scenarios {
-  lenses = """
-    C,2,20.55,20.55,,0.55,0
-    A,1,20.03,20.03,,0.55,0
-    D,4,21,21,,0.55,0
-    B,2,20.05,20.05,,0.3,0
-    E,3,20,20,,0.55,0
-    """
-  with_example(() => {
-    write_file("lenses", lens_header + lenses)
-    expect run_on("2") == report_of([
-      "C,label,+20.5 D,cylinder,fits,0,0.1,,0.25,1",
-      "B,reject,,sharpness,outside_limits,0.28,0.325,0.43,,1",
-    ])
-    expect run_on("3-4") == report_of([
-      "D,remeasure,,power,bench_unchecked,,,20.7,21.3,0",
-      "E,remeasure,,power,bench_drifted,,,19.7,20.3,0",
-    ])
-  })
-}
-
-test "--batches tells the last possible batch from the numbers past it" with scenarios {
-  last = i128(Int.max_value())
-  row = "A,remeasure,,power,bench_unchecked,,,19.7,20.3,0"
-  with_example(() => {
-    write_file("lenses", lens_header + "A,{last},20,20,,0.55,0")
-    expect run_on("{last}") == report_of([row])
-    expect run_on("1-{"9".repeat(50)}") == report_of([row])
-    expect run_on("{last + 1}") == report_of([])
-  })
-}
-
-test "a bad --batches is refused, and named" with scenarios {
-  misfit = refused(
-    "--batches must be a batch of 1 or more, such as 7, or a range from low to high, such as 5-9 (see --help)"
-  )
-  with_example(() => {
-    for batches in ["0", "0-2", "3-2", "2-", "1-2-3", "1,3", "+2", "1.5", "x", "", "-2"] {
-      expect run_on(batches) == misfit
-    }
-
-    // A shell variable that's empty leaves no value, so the plan's name is taken for one.
-    expect run_command("--batches {arguments}")
-      == refused("--batches needs a value, as well as the three files (see --help)")
-    expect run_command("plan references")
-      == refused("too few arguments for PLAN REFERENCES LENSES: expected 3 (see --help)")
-    expect run_command("--batches 1 {arguments} --batches 3")
-      == refused("--batches was given twice (see --help)")
-  })
-}
-
-test "the help shows --batches" with scenarios {
-  with_example(() => {
-    expect run_command("--help").stdout.contains("--batches FIRST[-LAST]")
-  })
-}
-
-test "a report that nobody received is an error" with scenarios {
-  with_example(() => {
-    process = start_command(arguments)
-    process.close_output()
-    expect process.wait_for_exit(1m) == 3
-  })
 }
 
 // The report.
@@ -174,6 +81,14 @@ test "the reasons that the example lacks" with scenarios {
 
 test "no lenses give an empty report" with scenarios {
   expect run_main(lenses: lens_file([])) == report_of([])
+}
+
+test "a report that nobody received is an error" with scenarios {
+  with_files(plan_json, references_csv, lenses_csv, () => {
+    process = start_command(arguments)
+    process.close_output()
+    expect process.wait_for_exit(1m) == 3
+  })
 }
 
 // The bench's two directions.
@@ -415,13 +330,79 @@ test "a cylinder still counts when its power is beyond the references" with scen
     == report_of(["B,reject,,cylinder,outside_limits,0.4,0.6,,0.25,1"])
 }
 
-// Refusing a lens file, and reading one that only looks odd.
+// Choosing batches.
 
-// A fault in the files stops the run whichever batches are chosen, even ones that it isn't in.
-fn any_batches() -> Text {
-  batches = each(none, some(1), some(2), some(3), some(9), some(99)) else return arguments
-  on_batches("{batches}")
+test "--batches chooses one batch, before or after the files" with scenarios {
+  batches = each("3", "3-3")
+  expect run_main(command_line: each(on_batches(batches), "{arguments} --batches {batches}"))
+    == report_of(example_rows[6..])
 }
+
+test "--batches includes both ends of a range, and may choose no lenses" with scenarios {
+  expect run_main(command_line: on_batches("1-2")) == report_of(example_rows[..6])
+  expect run_main(command_line: on_batches("1-3")) == report_of(example_rows)
+  expect run_main(command_line: on_batches("1-1000000000")) == report_of(example_rows)
+  expect run_main(command_line: on_batches("4")) == report_of([])
+  expect run_main(command_line: on_batches("4-9")) == report_of([])
+}
+
+// By their rows in batch 1 alone, L004 would be remeasured. By batch 2 alone, L005 would be
+// labeled.
+test "--batches leaves a retested lens's row as it is in the whole report" with scenarios {
+  expect run_main(command_line: on_batches("1")) == report_of(example_rows[..6])
+  expect run_main(command_line: on_batches("2")) == report_of(example_rows[3..5])
+}
+
+test "--batches keeps the order of the lens file" with scenarios {
+  lenses = lens_file([
+    "C,2,20.55,20.55,,0.55,0",
+    "A,1,20.03,20.03,,0.55,0",
+    "D,4,21,21,,0.55,0",
+    "B,2,20.05,20.05,,0.3,0",
+    "E,3,20,20,,0.55,0",
+  ])
+  expect run_main(lenses: lenses, command_line: on_batches("2")) == report_of([
+    "C,label,+20.5 D,cylinder,fits,0,0.1,,0.25,1",
+    "B,reject,,sharpness,outside_limits,0.28,0.325,0.43,,1",
+  ])
+  expect run_main(lenses: lenses, command_line: on_batches("3-4")) == report_of([
+    "D,remeasure,,power,bench_unchecked,,,20.7,21.3,0",
+    "E,remeasure,,power,bench_drifted,,,19.7,20.3,0",
+  ])
+}
+
+test "--batches tells the last possible batch from the numbers past it" with scenarios {
+  last = i128(Int.max_value())
+  lenses = lens_file(["A,{last},20,20,,0.55,0"])
+  expect run_main(lenses: lenses, command_line: on_batches("{last + 1}")) == report_of([])
+  expect run_main(lenses: lenses, command_line: on_batches(each("{last}", "1-{"9".repeat(50)}")))
+    == report_of(["A,remeasure,,power,bench_unchecked,,,19.7,20.3,0"])
+}
+
+test "the help shows --batches" with scenarios {
+  expect run_main(command_line: "--help").stdout.contains("--batches FIRST[-LAST]")
+}
+
+// Refusing a command line.
+
+test "a bad --batches is refused, and named" with scenarios {
+  batches = each("0", "0-2", "3-2", "2-", "1-2-3", "1,3", "+2", "1.5", "x", "", "-2")
+  expect run_main(command_line: on_batches(batches)) == refused(
+    "--batches must be a batch of 1 or more, such as 7, or a range from low to high, such as 5-9 (see --help)"
+  )
+}
+
+test "a missing or repeated argument is refused, and named" with scenarios {
+  // A shell variable that's empty leaves no value, so the plan's name is taken for one.
+  expect run_main(command_line: "--batches {arguments}")
+    == refused("--batches needs a value, as well as the three files (see --help)")
+  expect run_main(command_line: "plan references")
+    == refused("too few arguments for PLAN REFERENCES LENSES: expected 3 (see --help)")
+  expect run_main(command_line: "--batches 1 {arguments} --batches 3")
+    == refused("--batches was given twice (see --help)")
+}
+
+// Refusing a lens file, and reading one that only looks odd.
 
 fn with_two_columns(file: Str, names: Str) -> Text {
   lines = file.lines()
