@@ -83,6 +83,12 @@ test "no lenses give an empty report" with scenarios {
   expect run_main(lenses: lens_file([])) == report_of([])
 }
 
+test "a power may be negative, and a label's name is quoted as CSV needs" with scenarios {
+  plan = plan_json.replace(`"+20.0 D", "power": 20.0`, `"-5.0 D, \"thin\"", "power": -5`)
+  expect run_main(plan, references_csv, lens_file(["A,1,-5.2,-5.14,,0.55,0"]))
+    == report_of([`A,label,"-5.0 D, ""thin""",power,fits,-5.29,-5.11,-5.3,-4.7,1`])
+}
+
 test "a report that nobody received is an error" with scenarios {
   with_files(plan_json, references_csv, lenses_csv, () => {
     process = start_command(arguments)
@@ -181,6 +187,29 @@ test "a remeasured lens is reported against a label that it isn't held back from
   lenses = lens_file(["A,2,20.24,20.24,,0.5,0", "A,3,20.6,20.6,,0.5,0"])
   expect run_main(plan_json, unchecked_references, lenses)
     == report_of(["A,remeasure,,power,borderline,20.16,20.32,20.2,20.8,1"])
+}
+
+// The example's bench had drifted in batch 3.
+test "markers that were read on a drifted bench count, and use up retests" with scenarios {
+  (drifted, retest) = ("A,3,19.28,20.78,4.2,0.55,0", "A,2,19.3,20.8,3,0.55,0")
+  expect run_main(lenses: lens_file([drifted, retest]))
+    == report_of(["A,label,+20.0 D cyl 1.50,marker,fits,2.6,4.6,,5,2"])
+  expect run_main(lenses: lens_file([drifted, drifted, drifted, retest]))
+    == report_of(["A,reject,,marker,still_borderline,2,5.2,,5,4"])
+}
+
+// The first row's wide range is 20.25 to 21.15, so no true power explains both rows.
+test "a wide range is held only to the label, and not to the lens's other ranges" with scenarios {
+  expect run_main(lenses: lens_file(["A,3,20.7,20.7,,0.55,0", "A,2,19.87,19.87,,0.55,0"]))
+    == report_of(["A,label,+20.0 D,power,fits,19.73,19.91,19.7,20.3,1"])
+}
+
+test "a reference lens that reads high can excuse a low reading" with scenarios {
+  lenses = lens_file(["A,1,20.03,20.03,,0.35,0", "A,2,20.05,20.05,,0.55,0"])
+  expect run_main(lenses: lenses)
+    == report_of(["A,reject,,sharpness,outside_limits,0.33,0.37,0.43,,2"])
+  expect run_main(plan_json, references_csv + "REF-15,0,15.022,15.022,0.641\n", lenses)
+    == report_of(["A,label,+20.0 D,cylinder,fits,0,0.1,,0.25,2"])
 }
 
 // The slope in a cylinder.
@@ -330,6 +359,25 @@ test "a cylinder still counts when its power is beyond the references" with scen
     == report_of(["B,reject,,cylinder,outside_limits,0.4,0.6,,0.25,1"])
 }
 
+test "reference lenses of nearly the same power are separate points" with scenarios {
+  var plan = Plan { ..json.decode_strict<Plan>(plan_json), by_power: ByPower { reach: 2 } }
+  plan.references = [
+    Reference { name: "X", power: 20, sharpness: 0.6 },
+    Reference { name: "Y", power: 20.002, sharpness: 0.6 },
+  ]
+  references = reference_file([
+    "X,0,20.5,20.5,0.6", "Y,0,20.002,20.002,0.6",
+    "X,1,20.5,20.5,0.6", "Y,1,20.002,20.002,0.6",
+  ])
+  lenses = lens_file(["A,1,20.5,20.5,,0.55,0"])
+  expect run_main(json.encode(plan), references, lenses)
+    == report_of(["A,label,+20.5 D,cylinder,fits,0,0.1,,0.25,1"])
+
+  plan.references[1].power = 20
+  expect run_main(json.encode(plan), references.replace("20.002", "20"), lenses)
+    == report_of(["A,remeasure,,power,bench_drifted,,,20.2,20.8,0"])
+}
+
 // Choosing batches.
 
 test "--batches chooses one batch, before or after the files" with scenarios {
@@ -377,6 +425,16 @@ test "--batches tells the last possible batch from the numbers past it" with sce
   expect run_main(lenses: lenses, command_line: on_batches("{last + 1}")) == report_of([])
   expect run_main(lenses: lenses, command_line: on_batches(each("{last}", "1-{"9".repeat(50)}")))
     == report_of(["A,remeasure,,power,bench_unchecked,,,19.7,20.3,0"])
+}
+
+test "a late check can take a label away, unseen by a report on other batches" with scenarios {
+  lenses = lens_file(["A,1,20.03,20.03,,0.55,0", "A,2,20.05,20.05,,0.38,0"])
+  up_to_batch_1 = references_csv.lines()[..5].join("\n")
+  expect run_main(plan_json, up_to_batch_1, lenses, on_batches("2"))
+    == report_of(["A,label,+20.0 D,cylinder,fits,0,0.1,,0.25,1"])
+  expect run_main(plan_json, references_csv, lenses, on_batches("2"))
+    == report_of(["A,reject,,sharpness,outside_limits,0.36,0.405,0.43,,2"])
+  expect run_main(plan_json, references_csv, lenses, on_batches("3")) == report_of([])
 }
 
 test "the help shows --batches" with scenarios {
@@ -610,4 +668,19 @@ test "each power of a reference reading may be off by the drift limit plus 1 D" 
 
   further = references_csv + "REF-15,9,{each("15.002,16.153", "13.851,15.002")},0.6\n"
   expect run_main(references: further, command_line: any_batches()) == refused(far_off("REF-15", 9))
+}
+
+// Refusing input that has several faults.
+
+test "the fault that's named is the plan's, then a reference's, then a serial's" with scenarios {
+  plan = plan_json.replace(`"power": 20.5`, `"power": 21`)
+  references = references_csv + "REF-15,9,25,25,0.6\n"
+  rows: List<Text> = ["007,1,20,20,,0.55,0", "7,1,20,20,,0.55,0", "1e+11,1,20,20,,0.55,0"]
+  expect run_main(plan, references, lens_file(rows))
+    == refused(`labels "+20.5 D" and "+21.0 D" have the same power and cylinder`)
+  expect run_main(plan_json, references, lens_file(rows)) == refused(far_off("REF-15", 9))
+  expect run_main(lenses: lens_file(rows))
+    == refused("a spreadsheet may have rounded the serial 1e+11")
+  expect run_main(lenses: lens_file(rows[..2]))
+    == refused("the serials 007 and 7 differ only in leading zeros")
 }
