@@ -53,12 +53,19 @@ fn random_plan(edit rng: random.Rng) -> Plan {
   }
 }
 
-fn random_references(edit rng: random.Rng, plan: Plan) -> List<ReferenceReading> {
+// The checks around batches 1 to 4, of which a few are missing. The others have up to
+// `most_readings` each, and one reading in `wild_one_in` strays ten times as far as the rest.
+fn random_references(
+  edit rng: random.Rng,
+  lenses: [Reference],
+  most_readings: Int,
+  wild_one_in: Int,
+) -> List<ReferenceReading> {
   var references = List<ReferenceReading>()
   for after_batch in 0..=4 {
-    for _ in 0..(if rng.below(10) == 0 { 0 } else { 1 + rng.below(2) }) {
-      certified = plan.references[rng.below(2)]
-      steps = if rng.below(8) == 0 { 10 } else { 1 }
+    for _ in 0..(if rng.below(10) == 0 { 0 } else { 1 + rng.below(most_readings) }) {
+      certified = lenses[rng.below(lenses.size)]
+      steps = if rng.below(wild_one_in) == 0 { 10 } else { 1 }
       power_1 = near(edit rng, certified.power, 0.025, steps)
       references.push(ReferenceReading {
         reference: certified.name,
@@ -107,7 +114,7 @@ fn random_history(edit rng: random.Rng, serial: Serial) -> List<LensReading> {
 fn random_lot(seed: u64) -> Lot {
   var rng = random.new(seed)
   plan = random_plan(edit rng)
-  references = random_references(edit rng, plan)
+  references = random_references(edit rng, plan.references, most_readings: 2, wild_one_in: 8)
   var readings = List<LensReading>()
   for number in 0..12 { readings.append(random_history(edit rng, "S{number}")) }
   rng.shuffle(edit readings)
@@ -126,22 +133,7 @@ fn random_lot_by_power(seed: u64) -> Lot {
     sharpness: 0.6,
   })
 
-  var references = List<ReferenceReading>()
-  for after_batch in 0..=4 {
-    for _ in 0..(if rng.below(10) == 0 { 0 } else { 1 + rng.below(9) }) {
-      certified = lenses[rng.below(lenses.size)]
-      steps = if rng.below(20) == 0 { 10 } else { 1 }
-      power_1 = near(edit rng, certified.power, 0.025, steps)
-      references.push(ReferenceReading {
-        reference: certified.name,
-        after_batch,
-        power_1,
-        power_2: near(edit rng, power_1, 0.015, steps),
-        sharpness: near(edit rng, certified.sharpness, 0.01, steps),
-      })
-    }
-  }
-
+  references = random_references(edit rng, lenses, most_readings: 9, wild_one_in: 20)
   by_power = ByPower { reach: one_of(edit rng, [0, 0.1, 0.25, 1]) }
   Lot { ..lot, plan: Plan { ..lot.plan, references: lenses, by_power }, references }
 }
