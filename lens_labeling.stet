@@ -13,6 +13,7 @@ import ./src/ranges
 import ./src/readings as rows
 import ./src/repeats
 import ./src/report
+import ./src/serials
 
 // Returns a decision for each serial number, in the order in which they first appear. With
 // `batches`, it leaves out the lenses that have no reading in any of those batches. The others are
@@ -57,7 +58,7 @@ pub type Name = plans.Name
 // The readings.
 pub type LensReading = rows.LensReading
 pub type ReferenceReading = rows.ReferenceReading
-pub type Serial = rows.Serial
+pub type Serial = serials.Serial
 pub type Batch = rows.Batch
 
 // The numbers in both.
@@ -87,6 +88,6 @@ pub type Amount = ranges.Amount
 pub type BadPlan = plans.BadPlan
 pub type UnknownReference = bench.UnknownReference
 pub type FarOffReference = bench.FarOffReference
-pub type RoundedSerial = labeling.RoundedSerial
-pub type AmbiguousSerials = labeling.AmbiguousSerials
+pub type RoundedSerial = serials.RoundedSerial
+pub type AmbiguousSerials = serials.AmbiguousSerials
 pub type HiddenRow = rows.HiddenRow

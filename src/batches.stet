@@ -1,4 +1,5 @@
 // Which batches a report covers.
+import ./digits { is_digits }
 import ./readings { Batch }
 
 // From `first` to `last`, with both ends included.
@@ -30,7 +31,7 @@ pub Batches is FromText {
 // This is none unless the text is digits alone, and at least 1.
 fn significant_digits(text: Str) -> Str? {
   digits = text.trim_start_chars("0")
-  if digits.is_empty() or not digits.bytes.all(byte => byte.is_digit()) { none } else { digits }
+  if is_digits(digits) { digits } else { none }
 }
 
 // Digits fail only by being too large. They're then past every Batch, as the largest bound is.

@@ -18,7 +18,8 @@ import ./point_laws {
   row_errors_are_kept, row_has_good_points, swapping_reverses_stretch,
 }
 import ./ranges { Amount, Range }
-import ./readings { LensReading, ReferenceReading, Serial }
+import ./readings { LensReading, ReferenceReading }
+import ./serials { Serial }
 
 // No patient gets a lens that isn't what its label says, as long as each reading that counts was
 // as near to the truth as the plan says.

@@ -1,20 +1,5 @@
 import ./measures { Diopters, Margin }
-import ./samples { lens, reference, sample_plan }
-
-const checks = [reference(0), reference(1), reference(2)]
-
-fn outcomes(readings: [LensReading], batches: Batches? = none) -> Text {
-  decided = label_lenses(sample_plan(), checks, readings, batches)
-  decided
-    .map((serial, decision) => {
-      if decision.outcome is :label(label) {
-        "{serial}={label.name}"
-      } else {
-        "{serial}={decision.outcome}"
-      }
-    })
-    .join(" ")
-}
+import ./samples { lens, outcomes, reference, sample_plan, steady_checks }
 
 test "each serial gets one outcome, from all of its readings and no others" {
   expect outcomes([
@@ -65,7 +50,7 @@ test "a row with nothing in it still puts its lens in that batch" {
 
 test "a new check leaves a rejection alone, but another reading at an old one can undo it" {
   rows = [lens(20.95), lens(20.5, batch: 4)]
-  retested = checks[..] + [reference(3), reference(4)]
+  retested = steady_checks[..] + [reference(3), reference(4)]
   expect label_lenses(sample_plan(), retested, rows, none)["A1"].outcome is :reject
 
   // Batch 1 turns out to have been measured on a bench that had drifted (question 4 of NOTES.md).
@@ -75,7 +60,7 @@ test "a new check leaves a rejection alone, but another reading at an old one ca
   // Drift within its limit widens the range, so the failure is no longer a clear one.
   expect label_lenses(
     sample_plan(),
-    checks[..] + [reference(1, 20.1)],
+    steady_checks[..] + [reference(1, 20.1)],
     rows[..1],
     none,
   )["A1"].outcome is :remeasure
@@ -110,68 +95,10 @@ test "a slope at one check and an offset at the other can excuse the drift limit
   expect label_lenses(plan, references, further, none)["A1"].outcome is :reject
 }
 
-test "a retest can't escape its record by another spelling" {
-  expect outcomes([lens(22, serial: "A1"), lens(20, serial: "a1")]) fails AmbiguousSerials {
-    first: "A1",
-    second: "a1",
-  }
-
-  expect Serial.of(each("", "A1 ", "A 1", "A1\u{200b}", "=A1")) is none
-  expect Serial.of("27-0109/a.1") is not none
-}
-
-test "two serials are refused just when they're one number, or one text in any case" {
-  characters = ["0", "7", "A", "a"]
-  var serials = List<Text>()
-  for first in characters {
-    for second in ["", "0", "7", "A"] {
-      for third in ["", "0", "7"] { serials.push_unique("{first}{second}{third}") }
-    }
-  }
-
-  for a in serials {
-    for b in serials {
-      is_one_number = a.to_int() is some(number) and b.to_int() == number
-      if a != b and (is_one_number or a.lower_ascii() == b.lower_ascii()) {
-        expect outcomes([lens(22, serial: a), lens(20, serial: b)]) fails AmbiguousSerials(_)
-      } else {
-        expect outcomes([lens(20, serial: a), lens(20, serial: b)]).ends_with("{b}=20")
-      }
-    }
-  }
-}
-
-test "serials too long for a number are compared digit by digit" {
-  long = "9".repeat(40)
-  expect outcomes([lens(22, serial: "00{long}"), lens(20, serial: long)]) fails AmbiguousSerials(_)
-  expect outcomes([lens(20, serial: "{long}1"), lens(20, serial: "{long}2")])
-    == "{long}1=20 {long}2=20"
-}
-
-test "a serial is refused as rounded only if the whole of it has that form" {
-  for serial in [
-    "1E+1",
-    "0e+0",
-    "12.50E+011",
-    "1.23457e+11",
-    "{"9".repeat(40)}E+{"9".repeat(40)}",
-  ] {
-    expect outcomes([lens(20), lens(20, serial: serial)]) fails RoundedSerial(e)
-      and e.serial == serial
-  }
-
-  for serial in [
-    "E+11", "1E+", "1.E+11", "1.2.3E+11", "1,2E+11", "1E-11", "1E11", "1+11", "1EE+11", "1eE+11",
-    "1E++11", "1E+1.1", "1E+1E+1", "1.2AE+11", "1D+11",
-  ] {
-    expect outcomes([lens(20, serial: serial)]) == "{serial}=20"
-  }
-}
-
 test "a bad plan decides nothing" {
   expect label_lenses(
     Plan { ..sample_plan(), catalog: [] },
-    checks,
+    steady_checks,
     [lens(20)],
     none,
   ) fails plans.BadPlan.empty_catalog
@@ -191,14 +118,18 @@ test "the largest numbers that may be supplied are decided exactly" {
 
   uncertainty = plans.Uncertainty { power: 1000, cylinder: 1000, marker: 900, sharpness: 0.5 }
   plan = Plan { ..sample_plan(), uncertainty, catalog: [label] }
-  decided =
-    label_lenses(plan, checks, [LensReading { ..lens(1000), power_1: 0, marker: -360 }], none)
+  decided = label_lenses(
+    plan,
+    steady_checks,
+    [LensReading { ..lens(1000), power_1: 0, marker: -360 }],
+    none,
+  )
   expect decided["A1"].outcome is :remeasure
 
   perfect = Plan { ..plan, catalog: [plans.Label { ..label, cylinder: 0 }] }
   expect label_lenses(
     perfect,
-    checks,
+    steady_checks,
     [LensReading { ..lens(1000), marker: 360 }],
     none,
   )["A1"].outcome is :label(_)
@@ -234,7 +165,7 @@ test "any readings at all give one outcome" (
   plan = Plan { ..sample_plan(), max_drift, repeats }
   known = references.map(check => ReferenceReading { ..check, reference: "R20" })
   one_lens = readings.map(reading => LensReading { ..reading, serial: "A1" })
-  expect_one_outcome(plan, known + checks, one_lens)
+  expect_one_outcome(plan, known + steady_checks, one_lens)
 }
 
 test "any readings at all give one outcome with many reference lenses, pooled or not" (

@@ -5,8 +5,9 @@ import ./batches { Batches }
 import ./labeling { label_lenses }
 import ./measures { Measure, Number }
 import ./plans { ByPower, Label, MaxDrift, Plan, Reference, Repeats, Rule, Uncertainty }
-import ./readings { LensReading, ReferenceReading, Serial }
+import ./readings { LensReading, ReferenceReading }
 import ./samples { spherical, toric }
+import ./serials { Serial }
 import ./decisions
 import ./report
 

@@ -1,19 +1,10 @@
 // What the test bench reports, before any correction.
 import csv { Csv }
 import ./measures { Degrees, Diopters, FlawCount, Sharpness }
+import ./serials { Serial }
 
 // Batches are numbered in the order in which they were measured.
 pub type Batch = Int where it >= 1
-
-// A space or an invisible character could make a retest look like another lens, with no failure on
-// its record. A spreadsheet might run a serial that began with a sign.
-pub type Serial = Text
-  where is_serial(it), "must begin with a letter or a digit, and be ASCII with no spaces"
-
-fn is_serial(text: Str) -> Bool {
-  first = text.get(0) else return false
-  (first.is_letter() or first.is_digit()) and text.bytes.all(byte => byte is '!'..='~')
-}
 
 // One measurement of one lens. A value is none if it wasn't measured. One power alone gives neither
 // the mean nor the cylinder, so it's refused, or a retest could erase a failure in that direction.

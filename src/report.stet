@@ -2,8 +2,8 @@
 import csv
 import ./decisions { Decision, Outcome }
 import ./ranges { Amount }
-import ./readings { Serial }
 import ./repeats { Standing }
+import ./serials { Serial }
 
 const header: List<Text> = [
   "serial", "outcome", "label", "measure", "reason", "low", "high", "min", "max", "readings",

@@ -1,8 +1,11 @@
-// Sample values that the tests share.
+// Sample values and helpers that the tests share.
+import ./batches { Batches }
+import ./labeling { label_lenses }
 import ./measures { Diopters }
 import ./plans { Label, MaxDrift, Plan, Reference, Repeats, Uncertainty }
 import ./ranges { Amount, Range }
-import ./readings { Batch, LensReading, ReferenceReading, Serial }
+import ./readings { Batch, LensReading, ReferenceReading }
+import ./serials { Serial }
 
 pub fn span(low: Amount, high: Amount) -> Range { Range { low, high } }
 
@@ -50,4 +53,21 @@ pub fn lens(power: Diopters, batch: Batch = 1, serial: Serial = "A1") -> LensRea
 // A reading of the 20-diopter reference lens.
 pub fn reference(after_batch: Size, power: Diopters = 20) -> ReferenceReading {
   ReferenceReading { reference: "R20", after_batch, power_1: power, power_2: power, sharpness: 0.6 }
+}
+
+// The bench is exact on both sides of batches 1 and 2.
+pub const steady_checks = [reference(0), reference(1), reference(2)]
+
+// Each lens's label or outcome on that bench, as in "A=20 B=reject".
+pub fn outcomes(readings: [LensReading], batches: Batches? = none) -> Text {
+  decided = label_lenses(sample_plan(), steady_checks, readings, batches)
+  decided
+    .map((serial, decision) => {
+      if decision.outcome is :label(label) {
+        "{serial}={label.name}"
+      } else {
+        "{serial}={decision.outcome}"
+      }
+    })
+    .join(" ")
 }
