@@ -5,6 +5,7 @@ pub module
 import csv
 import ./src/batches as choice
 import ./src/bench
+import ./src/csv_input
 import ./src/decisions
 import ./src/labeling
 import ./src/measures
@@ -37,7 +38,7 @@ pub fn label_lenses(
 // it all.
 pub fn from_csv<Reading: csv.Csv + Owned>(text: Str) -> List<Reading>
     fails csv.ParseError | csv.RecordError | HiddenRow {
-  rows.from_csv<Reading>(text)
+  csv_input.from_csv<Reading>(text)
 }
 
 // Writes the report that the command prints.
@@ -90,4 +91,4 @@ pub type UnknownReference = bench.UnknownReference
 pub type FarOffReference = bench.FarOffReference
 pub type RoundedSerial = serials.RoundedSerial
 pub type AmbiguousSerials = serials.AmbiguousSerials
-pub type HiddenRow = rows.HiddenRow
+pub type HiddenRow = csv_input.HiddenRow

@@ -1,3 +1,5 @@
+import ./readings { ReferenceReading }
+
 table Note | written: Str {
   empty    | ""
   plain    | "dust"
@@ -8,7 +10,6 @@ table Note | written: Str {
 }
 
 // The notes are written as they were typed, as by a bench that doesn't know CSV's rules for quotes.
-// No two values are alike, so that rows which are taken for headings repeat no name.
 fn with_notes(headings: (Note, Note), notes: [(Note, Note)]) -> Text {
   var text =
     "{headings.0.written},reference,after_batch,power_1,power_2,sharpness,{headings.1.written}\n"
@@ -86,6 +87,17 @@ test "a column that's read is never repeated, however it's padded or quoted" {
 
   repeated = text.replace("other", each(spellings))
   expect from_csv<ReferenceReading>(repeated) fails csv.ParseError {
+    line: 1,
+    kind: :duplicate_column,
+  }
+}
+
+test "a fault in a row's quotes is named first, then rows in the header, then a repeat" {
+  header = "reference,after_batch,power_1,power_2,sharpness,reference"
+  joined = "{header},\"\n\",R,0,20,20,0.6\n"
+  expect from_csv<ReferenceReading>(joined + "R\nR,\",\n\"\n") fails HiddenRow { line: 4 }
+  expect from_csv<ReferenceReading>(joined + "R\n") fails HiddenRow { line: 1 }
+  expect from_csv<ReferenceReading>(header + "\nR\n") fails csv.ParseError {
     line: 1,
     kind: :duplicate_column,
   }
