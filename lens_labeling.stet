@@ -7,6 +7,7 @@ import ./src/batches as choice
 import ./src/bench
 import ./src/csv_input
 import ./src/decisions
+import ./src/estimates
 import ./src/labeling
 import ./src/measures
 import ./src/plans
@@ -80,7 +81,7 @@ pub type Outcome = decisions.Outcome
 pub type Finding = decisions.Finding
 pub type Measure = measures.Measure
 pub type Standing = repeats.Standing
-pub type Gap = repeats.Gap
+pub type Gap = estimates.Gap
 pub type Range = ranges.Range
 pub type Limits = ranges.Limits
 pub type Amount = ranges.Amount

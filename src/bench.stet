@@ -1,6 +1,7 @@
 // Turns a reading into the range of true values that it allows, given the bench's drift and
 // uncertainty.
 import ./curves { Curve, ends, error_is_exact }
+import ./estimates { Estimate }
 import ./measures { Degrees, Diopters, Measure, amount }
 import ./physics {
   RowErrors, bench_error, could_be, could_roughly_be, could_stretch_by, counts, drift_limit,
@@ -11,25 +12,6 @@ import ./plans { ByPower, MaxDrift, Plan, Reference, Uncertainty }
 import ./point_laws { drift_near_is_drift, row_errors_are_among_pooled, row_errors_are_kept }
 import ./ranges { Amount, Range }
 import ./readings { LensReading, ReferenceReading }
-
-// What one reading says about the true value of one measure. On a drifted or unchecked bench, or
-// beyond the reference lenses, it doesn't count, but has a wide range, which can only tell against
-// its lens.
-pub type Estimate = known(Range) | drifted(Range) | unchecked(Range) | beyond(Range) | not_measured
-
-// The range of a reading that counts.
-pub fn Estimate.range(self) -> Range? {
-  if self is :known(range) { range } else { none }
-}
-
-// The wide range of a reading whose batch has both checks, so that no later check can explain it.
-pub fn Estimate.doubtful_range(self) -> Range? {
-  if self is :drifted(wide) | :beyond(wide) { wide } else { none }
-}
-
-pub fn Estimate.unchecked_range(self) -> Range? {
-  if self is :unchecked(wide) { wide } else { none }
-}
 
 // The errors (reading minus certificate) on all the reference lenses between two batches. The
 // cylinder's has a sign, so that drift in both directions alike adds nothing to it.
@@ -229,9 +211,7 @@ pub fn Bench.estimate(self, reading: LensReading, measure: Measure) -> Estimate 
   margin = @uncertainty.of(measure)
   match corrected {
     :known(range) => :known(within_scale(range.widened(margin), measure))
-    :drifted(wide) => :drifted(within_scale(wide.widened(margin), measure))
-    :unchecked(wide) => :unchecked(within_scale(wide.widened(margin), measure))
-    :beyond(wide) => :beyond(within_scale(wide.widened(margin), measure))
+    :wide(range, gap) => :wide(within_scale(range.widened(margin), measure), gap)
     :not_measured => :not_measured
   }
 }
@@ -257,14 +237,14 @@ pub proof fn counts_on_a_good_bench(
   }
 
   claim if bench.estimate(reading, measure) returns estimate {
-    (estimate is :unchecked(_))
+    (estimate is :wide(_, :bench_unchecked))
       == (shown(reading, measure) is not none
         and drift_limit(plan, measure) is not none
         and not is_checked(checks, reading.batch))
   }
 
   claim if bench.estimate(reading, measure) returns estimate {
-    (estimate is :beyond(_))
+    (estimate is :wide(_, :beyond_references))
       == (shown(reading, measure) is not none
         and is_by_power(plan, measure)
         and is_checked(checks, reading.batch)
@@ -330,8 +310,7 @@ pub proof fn wide_range_is_exact(
 ) {
   require bench.is_from(plan, checks)
 
-  claim if bench.estimate(reading, measure) returns estimate
-      and estimate is :drifted(wide) | :unchecked(wide) | :beyond(wide) {
+  claim if bench.estimate(reading, measure) returns estimate and estimate is :wide(wide, _) {
     wide.has(truth) == could_roughly_be(plan, checks, reading, measure, truth.units)
   } by {
     cases measure
@@ -393,7 +372,7 @@ pub proof fn estimate_is_kept(
 
   claim if bench.estimate(reading, measure) returns was
       and later.estimate(reading, measure) returns now {
-    if was is :known(_) | :drifted(_) | :beyond(_) { now == was }
+    if was.is_final() { now == was }
   }
 
   errors_are_kept(
@@ -568,7 +547,7 @@ fn Bench.nearby_errors(self, reading: LensReading) -> NearbyErrors? {
 // every error from the lowest to the highest is allowed for.
 fn correct(value: Amount, before: Range?, after: Range?, max_drift: Amount) -> Estimate {
   // A reading counts just when both checks were made, and neither was beyond the drift limit.
-  claim (result is :unchecked(_)) == (before is none or after is none)
+  claim (result is :wide(_, :bench_unchecked)) == (before is none or after is none)
   claim if before is some(first) and after is some(last) {
     (result is :known(_))
       == (max(first.high, last.high) <= max_drift and min(first.low, last.low) >= -max_drift)
@@ -582,9 +561,12 @@ fn correct(value: Amount, before: Range?, after: Range?, max_drift: Amount) -> E
   }
 
   wide = wide_range(value, before, after, max_drift)
-  opening = before else return :unchecked(wide)
-  closing = after else return :unchecked(wide)
-  if max(largest_size(before), largest_size(after)) > max_drift { return :drifted(wide) }
+  opening = before else return :wide(wide, :bench_unchecked)
+  closing = after else return :wide(wide, :bench_unchecked)
+  if max(largest_size(before), largest_size(after)) > max_drift {
+    return :wide(wide, :bench_drifted)
+  }
+
   :known(Range.exactly(value).minus(Range.covering([opening, closing])))
 }
 
@@ -597,9 +579,9 @@ fn correct_by_power(
   max_drift: Amount,
 ) -> Estimate {
   wide = wide_range(power, before, after, max_drift)
-  if before is none or after is none { return :unchecked(wide) }
-  errors = nearby else return :beyond(wide)
-  if errors.worst > max_drift { return :drifted(wide) }
+  if before is none or after is none { return :wide(wide, :bench_unchecked) }
+  errors = nearby else return :wide(wide, :beyond_references)
+  if errors.worst > max_drift { return :wide(wide, :bench_drifted) }
   :known(Range.exactly(power).minus(errors.power))
 }
 

@@ -50,9 +50,9 @@ test "every reference reading beside the batch counts, and no other" {
 
 test "a batch needs a check on both sides" {
   checks = [reference(each(0, 1))]
-  expect estimate(checks, lens(20), :power) == :unchecked(span(19.7, 20.3))
-  expect estimate(checks, lens(20), :cylinder) == :unchecked(span(0, 0.2))
-  expect estimate(checks, lens(20), :sharpness) == :unchecked(span(0.48, 0.62))
+  expect estimate(checks, lens(20), :power) == :wide(span(19.7, 20.3), :bench_unchecked)
+  expect estimate(checks, lens(20), :cylinder) == :wide(span(0, 0.2), :bench_unchecked)
+  expect estimate(checks, lens(20), :sharpness) == :wide(span(0.48, 0.62), :bench_unchecked)
   expect estimate(checks, lens(20), :flaws) == :known(span(0, 0))
 }
 
@@ -60,16 +60,17 @@ test "drift beyond its limit isn't corrected, even if a second reference reading
   expect estimate([reference(0, 19.8), reference(1, 20.2)], lens(20), :power) is :known(_)
 
   checks = [reference(each(0, 1), each(19.799, 20.201)), reference(0), reference(1)]
-  expect estimate(checks, lens(20), :power) == :drifted(span(19.499, 20.501))
+  expect estimate(checks, lens(20), :power) == :wide(span(19.499, 20.501), :bench_drifted)
   expect estimate(checks, lens(20), :sharpness) is :known(_)
 }
 
 test "a wide range allows for the largest error beside the batch, either way" {
-  expect estimate([reference(2, 21.2)], lens(20), :power) == :unchecked(span(19.7, 20.3))
+  expect estimate([reference(2, 21.2)], lens(20), :power)
+    == :wide(span(19.7, 20.3), :bench_unchecked)
   expect estimate([reference(each(0, 1), each(19, 21))], lens(20), :power)
-    == :unchecked(span(18.7, 21.3))
+    == :wide(span(18.7, 21.3), :bench_unchecked)
   expect estimate([reference(0, 20.3), reference(1, 19.5), reference(2, 21.2)], lens(20), :power)
-    == :drifted(span(19.2, 20.8))
+    == :wide(span(19.2, 20.8), :bench_drifted)
 }
 
 test "marks are the same half a turn later" {
@@ -145,16 +146,16 @@ test "the stretch in a cylinder spans the lows' and the highs' slopes at both ch
 
 test "a cylinder is corrected for slope only if it and the power both count" {
   drifted = [weak(0), reference(0, 20.201), weak(1), reference(1, 20.201)]
-  expect by_power(drifted, toric_15, :power) == :drifted(span(14.499, 15.501))
+  expect by_power(drifted, toric_15, :power) == :wide(span(14.499, 15.501), :bench_drifted)
   expect by_power(drifted, toric_15, :cylinder) == :known(span(1.9, 2.1))
 
   uncovered = [weak(0), reference(0, 20.2), reference(1, 20.2)]
-  expect by_power(uncovered, toric_15, :power) == :beyond(span(14.5, 15.5))
+  expect by_power(uncovered, toric_15, :power) == :wide(span(14.5, 15.5), :beyond_references)
   expect by_power(uncovered, toric_15, :cylinder) == :known(span(1.9, 2.1))
 
   skewed = [weak(0), reference(0), weak(1), ReferenceReading { ..reference(1), power_2: 20.2 }]
   expect by_power(skewed, toric_15, :power) == :known(span(14.85, 15.1))
-  expect by_power(skewed, toric_15, :cylinder) == :drifted(span(1.6, 2.4))
+  expect by_power(skewed, toric_15, :cylinder) == :wide(span(1.6, 2.4), :bench_drifted)
 }
 
 test "without by_power, drift on a far reference lens leaves the slope in a cylinder" {

@@ -25,14 +25,14 @@ pub spec fn Lens.is_from(self, bench: Bench, repeats: Repeats, readings: [LensRe
         == readings
           .map(reading => bench.estimate(reading, measure))
           .filter_map(estimate => estimate.range())
-      and @evidence(measure).doubtful
+      and @evidence(measure).checked_wide
         == readings
           .map(reading => bench.estimate(reading, measure))
-          .filter_map(estimate => estimate.doubtful_range())
-      and @evidence(measure).unchecked
+          .filter_map(estimate => estimate.checked_wide())
+      and @evidence(measure).unchecked_wide
         == readings
           .map(reading => bench.estimate(reading, measure))
-          .filter_map(estimate => estimate.unchecked_range())
+          .filter_map(estimate => estimate.unchecked_wide())
   }
 }
 

@@ -2,10 +2,11 @@
 // None of this runs.
 import ./batches { Batches }
 import ./bench {
-  Bench, Estimate, counts_on_a_good_bench, estimate_is_kept, nearby_errors_are_within_drift,
-  range_is_exact, wide_range_is_exact,
+  Bench, counts_on_a_good_bench, estimate_is_kept, nearby_errors_are_within_drift, range_is_exact,
+  wide_range_is_exact,
 }
 import ./decisions { Lens, decide, rejection_is_final }
+import ./estimates { Estimate }
 import ./labeling { is_chosen, label_lenses, rows_of }
 import ./measures { Diopters, Measure, amount }
 import ./physics {
@@ -408,7 +409,7 @@ proof fn estimates_hold_truth(
 }
 
 spec fn is_no_failure(estimate: Estimate, label: Label, measure: Measure) -> Bool {
-  estimate is :known(range) | :beyond(range)
+  estimate is :known(range) | :wide(range, :beyond_references)
     and label.limits(measure) is some(limits)
     and not range.is_outside(limits)
 }
@@ -434,7 +435,7 @@ proof fn row_could_show(
   // Each measure's range reaches the label's limits, and goes only so far from what was read.
   drift = amount(plan.max_drift.power).units
   if shown(row, :power) is some(mean) and shown(row, :cylinder) is some(difference) {
-    is_beyond = bench.estimate(row, :power) is :beyond(_)
+    is_beyond = bench.estimate(row, :power) is :wide(_, :beyond_references)
     power_slack = fine(label.power_tolerance)
       + fine(plan.uncertainty.power)
       + drift
@@ -463,10 +464,7 @@ proof fn row_is_outside(
     }
   }
 
-  claim bench.estimate(row, measure) is :known(range)
-      | :drifted(range)
-      | :unchecked(range)
-      | :beyond(range)
+  claim bench.estimate(row, measure) is :known(range) | :wide(range, _)
     and label.limits(measure) is some(limits)
     and range.is_outside(limits)
 
@@ -479,10 +477,7 @@ proof fn row_is_outside(
   }
 
   prove keeps_promise(label, measure, ideal.units)
-  if bench.estimate(row, measure) is :known(range)
-      | :drifted(range)
-      | :unchecked(range)
-      | :beyond(range) {
+  if bench.estimate(row, measure) is :known(range) | :wide(range, _) {
     nearest = min(max(ideal, range.low), range.high)
     counts_on_a_good_bench(bench, plan, checks, row, measure)
     range_is_exact(bench, plan, checks, row, measure, nearest)
@@ -506,7 +501,7 @@ proof fn estimates_are_kept(
   }
 
   claim every row in history {
-    if bench.estimate(row, measure) is :known(_) | :drifted(_) | :beyond(_) {
+    if bench.estimate(row, measure).is_final() {
       later.estimate(row, measure) == bench.estimate(row, measure)
     }
   } by {
@@ -540,22 +535,24 @@ proof fn known_has(
   claim if estimate(row) is :known(range) { known(history.map(estimate)).has(range) }
 }
 
-spec fn doubtful(estimates: [Estimate]) -> [Range] {
-  estimates.filter_map(estimate => estimate.doubtful_range())
+spec fn checked_wide(estimates: [Estimate]) -> [Range] {
+  estimates.filter_map(estimate => estimate.checked_wide())
 }
 
-spec fn unchecked(estimates: [Estimate]) -> [Range] {
-  estimates.filter_map(estimate => estimate.unchecked_range())
+spec fn unchecked_wide(estimates: [Estimate]) -> [Range] {
+  estimates.filter_map(estimate => estimate.unchecked_wide())
 }
 
 proof fn wide_has(history: [LensReading], estimate: fn(LensReading) -> Estimate, row: LensReading) {
   require history.has(row)
 
-  claim if estimate(row) is :drifted(wide) | :beyond(wide) {
-    doubtful(history.map(estimate)).has(wide)
+  claim if estimate(row).checked_wide() is some(wide) {
+    checked_wide(history.map(estimate)).has(wide)
   }
 
-  claim if estimate(row) is :unchecked(wide) { unchecked(history.map(estimate)).has(wide) }
+  claim if estimate(row).unchecked_wide() is some(wide) {
+    unchecked_wide(history.map(estimate)).has(wide)
+  }
 }
 
 // `was` and `now` give what a row says in the earlier run and in the later one.
@@ -568,31 +565,37 @@ proof fn record_grows(
 ) {
   require is_permutation(later_history, history + retests)
   require every row in history {
-    if was(row) is :known(_) | :drifted(_) | :beyond(_) { now(row) == was(row) }
+    if was(row).is_final() { now(row) == was(row) }
   }
 
-  claim every wide in doubtful(history.map(was)) { doubtful(later_history.map(now)).has(wide) }
+  claim every wide in checked_wide(history.map(was)) {
+    checked_wide(later_history.map(now)).has(wide)
+  }
+
   claim is_permutation(known(later_history.map(now)), known(history.map(was)))
     or (known(later_history.map(now)).size > known(history.map(was)).size
       and every range in known(history.map(was)) { known(later_history.map(now)).has(range) })
 
-  doubtful_kept(history.map(was), history.map(now), retests.map(now), later_history.map(now))
+  checked_wide_kept(history.map(was), history.map(now), retests.map(now), later_history.map(now))
   known_reordered(later_history.map(now), history.map(now) + retests.map(now))
   known_kept(history.map(was), history.map(now))
 }
 
-proof fn doubtful_kept(was: [Estimate], now: [Estimate], added: [Estimate], later: [Estimate]) {
+proof fn checked_wide_kept(was: [Estimate], now: [Estimate], added: [Estimate], later: [Estimate]) {
   require was.size == now.size, is_permutation(later, now + added)
   require every at in 0..was.size {
-    if was[at] is :drifted(_) | :beyond(_) { now[at] == was[at] }
+    if was[at].is_final() { now[at] == was[at] }
   }
 
-  claim every wide in doubtful(was) { doubtful(later).has(wide) } by { doubtful_has(was, wide) }
+  claim every wide in checked_wide(was) { checked_wide(later).has(wide) } by {
+    checked_wide_has(was, wide)
+    checked_wide_has(later, wide)
+  }
 }
 
-proof fn doubtful_has(estimates: [Estimate], wide: Range) {
-  claim doubtful(estimates).has(wide)
-    == (estimates.has(:drifted(wide)) or estimates.has(:beyond(wide)))
+proof fn checked_wide_has(estimates: [Estimate], wide: Range) {
+  claim checked_wide(estimates).has(wide)
+    == any estimate in estimates { estimate.checked_wide() == wide }
 }
 
 proof fn known_reordered(a: [Estimate], b: [Estimate]) {

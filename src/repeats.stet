@@ -1,11 +1,8 @@
 // Combines a lens's repeated readings of one measure, so that a retest can settle a doubt but can't
 // erase a failure.
-import ./bench { Estimate }
+import ./estimates { Estimate, Gap, main_gap }
 import ./plans { Repeats, Rule }
 import ./ranges { Amount, Limits, Range }
-
-// Why no reading of a measure counts.
-pub type Gap = not_measured | beyond_references | bench_unchecked | bench_drifted
 
 // How a lens stands against one of a label's limits.
 pub type Standing =
@@ -29,10 +26,10 @@ pub fn Standing.is_failure(self) -> Bool {
 // All that's known about one measure of one lens.
 pub type Evidence {
   pub readonly repeats: Repeats,
-  pub readonly ranges: List<Range>,     // one for each reading that counts
-  pub readonly doubtful: List<Range>,   // the wide ranges from a batch with both checks
-  pub readonly unchecked: List<Range>,  // and those from a batch that's missing one
-  pub readonly combined: Range?,        // of the readings that count
+  pub readonly ranges: List<Range>,          // one for each reading that counts
+  pub readonly checked_wide: List<Range>,    // the wide ranges from a batch with both checks
+  pub readonly unchecked_wide: List<Range>,  // and those from a batch that's missing one
+  pub readonly combined: Range?,             // of the readings that count
   pub readonly is_consistent: Bool,
   pub readonly best_guess: Range?,  // `combined`, or else the span of the wide ranges
   pub readonly gap: Gap,            // the reason to give if no reading counts
@@ -100,23 +97,26 @@ spec fn twice_median(values: [Amount]) -> Int {
   }
 }
 
+spec fn has_gap(estimates: [Estimate], gap: Gap) -> Bool {
+  any estimate in estimates { estimate is :wide(_, its_gap) and its_gap == gap }
+}
+
 pub fn Evidence.new(repeats: Repeats, estimates: [Estimate]) -> Evidence {
   // No reading is dropped, and none is made up.
   claim result.repeats == repeats
   claim result.ranges == estimates.filter_map(estimate => estimate.range())
-  claim result.doubtful == estimates.filter_map(estimate => estimate.doubtful_range())
-  claim result.unchecked == estimates.filter_map(estimate => estimate.unchecked_range())
+  claim result.checked_wide == estimates.filter_map(estimate => estimate.checked_wide())
+  claim result.unchecked_wide == estimates.filter_map(estimate => estimate.unchecked_wide())
 
   // The reason is the first of these that any reading has.
-  claim (result.gap is :bench_drifted) == any estimate in estimates { estimate is :drifted(_) }
-  claim (result.gap is :bench_drifted | :bench_unchecked)
-    == any estimate in estimates { estimate is :drifted(_) | :unchecked(_) }
-  claim (result.gap is not :not_measured)
-    == any estimate in estimates { estimate is :drifted(_) | :unchecked(_) | :beyond(_) }
+  claim (result.gap is :bench_drifted) == has_gap(estimates, :bench_drifted)
+  claim (result.gap is :bench_unchecked)
+    == (has_gap(estimates, :bench_unchecked) and result.gap is not :bench_drifted)
+  claim (result.gap is :not_measured) == every estimate in estimates { estimate is not :wide(_, _) }
 
   ranges = estimates.filter_map(estimate => estimate.range())
-  doubtful = estimates.filter_map(estimate => estimate.doubtful_range())
-  unchecked = estimates.filter_map(estimate => estimate.unchecked_range())
+  checked_wide = estimates.filter_map(estimate => estimate.checked_wide())
+  unchecked_wide = estimates.filter_map(estimate => estimate.unchecked_wide())
   is_consistent = overlap(ranges)
 
   // Averaging readings that contradict each other would hide that one of them is wrong. Averaging
@@ -128,9 +128,18 @@ pub fn Evidence.new(repeats: Repeats, estimates: [Estimate]) -> Evidence {
   }
 
   combined: Range? = if ranges.is_empty() { none } else { combine(rule, ranges) }
-  best_guess = combined else span_of(doubtful + unchecked)
+  best_guess = combined else span_of(checked_wide + unchecked_wide)
   gap = main_gap(estimates)
-  Evidence { repeats, ranges, doubtful, unchecked, combined, is_consistent, best_guess, gap }
+  Evidence {
+    repeats,
+    ranges,
+    checked_wide,
+    unchecked_wide,
+    combined,
+    is_consistent,
+    best_guess,
+    gap,
+  }
 }
 
 fn span_of(ranges: [Range]) -> Range? {
@@ -139,8 +148,8 @@ fn span_of(ranges: [Range]) -> Range? {
 
 // Whether a reading that doesn't count is wholly outside the limits, even by its wide range.
 pub spec fn Evidence.is_far_from(self, limits: Limits) -> Bool {
-  (any wide in @doubtful { wide.is_outside(limits) })
-    or (any wide in @unchecked { wide.is_outside(limits) })
+  (any wide in @checked_wide { wide.is_outside(limits) })
+    or (any wide in @unchecked_wide { wide.is_outside(limits) })
 }
 
 pub fn Evidence.standing(self, limits: Limits) -> Standing {
@@ -154,14 +163,14 @@ pub fn Evidence.standing(self, limits: Limits) -> Standing {
   // combined range doesn't fit and no retest may count.
   claim result.is_failure()
     == ((any range in @ranges { range.is_outside(limits) })
-      or (any wide in @doubtful { wide.is_outside(limits) })
+      or (any wide in @checked_wide { wide.is_outside(limits) })
       or (@combined is some(range)
         and not range.fits(limits)
         and (each_must_fit(@repeats, @ranges) or @ranges.size == @repeats.max_readings)))
 
   // No retest lifts a hold.
   claim (result is :awaiting_check)
-    == (not result.is_failure() and any wide in @unchecked { wide.is_outside(limits) })
+    == (not result.is_failure() and any wide in @unchecked_wide { wide.is_outside(limits) })
 
   // Whichever way the readings are combined, it fits if all of them do.
   claim if not @ranges.is_empty() and every range in @ranges { range.fits(limits) } {
@@ -170,8 +179,8 @@ pub fn Evidence.standing(self, limits: Limits) -> Standing {
 
   counted = @counted_standing(limits)
   if counted.is_failure() { return counted }
-  if @doubtful.any(wide => wide.is_outside(limits)) { return :far_outside }
-  if @unchecked.any(wide => wide.is_outside(limits)) { return :awaiting_check }
+  if @checked_wide.any(wide => wide.is_outside(limits)) { return :far_outside }
+  if @unchecked_wide.any(wide => wide.is_outside(limits)) { return :awaiting_check }
   counted
 }
 
@@ -191,8 +200,8 @@ fn Evidence.counted_standing(self, limits: Limits) -> Standing {
 pub fn Evidence.deciding_range(self, limits: Limits) -> Range? {
   match @standing(limits) {
     :outside_limits => lowest_outside(@ranges, limits)
-    :far_outside => lowest_outside(@doubtful, limits)
-    :awaiting_check => lowest_outside(@unchecked, limits)
+    :far_outside => lowest_outside(@checked_wide, limits)
+    :awaiting_check => lowest_outside(@unchecked_wide, limits)
     :fits | :readings_disagree | :still_borderline | :borderline | :unknown(_) => @combined
   }
 }
@@ -202,10 +211,10 @@ fn lowest_outside(ranges: [Range], limits: Limits) -> Range? {
 }
 
 // Whether this has the same readings as `earlier` in any order, or has those and more. That leaves
-// out the unchecked ones, which a check may have explained since.
+// out `unchecked_wide`, which a check may have explained since.
 pub spec fn Evidence.extends(self, earlier: Evidence) -> Bool {
   @repeats == earlier.repeats
-    and (every wide in earlier.doubtful { @doubtful.has(wide) })
+    and (every wide in earlier.checked_wide { @checked_wide.has(wide) })
     and (is_permutation(@ranges, earlier.ranges)
       or (@ranges.size > earlier.ranges.size
         and every range in earlier.ranges { @ranges.has(range) }))
@@ -259,14 +268,6 @@ fn overlap(ranges: [Range]) -> Bool {
 
   highest = ranges.max_by(range => range.low) else return true
   ranges.all(range => range.high >= highest.low)
-}
-
-// A fault of the bench is named first, since measuring again is no use until that's mended.
-fn main_gap(estimates: [Estimate]) -> Gap {
-  if estimates.any(estimate => estimate is :drifted(_)) { return :bench_drifted }
-  if estimates.any(estimate => estimate is :unchecked(_)) { return :bench_unchecked }
-  if estimates.any(estimate => estimate is :beyond(_)) { return :beyond_references }
-  :not_measured
 }
 
 fn combine(rule: Rule, ranges: [Range]) -> Range {

@@ -55,7 +55,11 @@ test "beyond the plan's number of readings, every one has to fit" {
 
 test "readings that don't count use up no retests" {
   repeats = Repeats { rule: :mean, max_readings: 2 }
-  void: List<Estimate> = [:not_measured, :drifted(span(19.5, 20.5)), :unchecked(span(19.5, 20.5))]
+  void: List<Estimate> = [
+    :not_measured,
+    :wide(span(19.5, 20.5), :bench_drifted),
+    :wide(span(19.5, 20.5), :bench_unchecked),
+  ]
   expect Evidence(repeats, void).standing(limits) == :unknown(:bench_drifted)
   expect Evidence(repeats, void + [:known(span(20.2, 20.4))]).standing(limits) == :borderline
   expect Evidence(repeats, []).standing(limits) == :unknown(:not_measured)
@@ -63,11 +67,19 @@ test "readings that don't count use up no retests" {
 
 test "the lowest wide range that gives the reason is the one shown" {
   repeats = Repeats { rule: :mean, max_readings: 3 }
-  held: List<Estimate> = [:known(span(20, 20.2)), :unchecked(span(30, 31)), :unchecked(span(1, 2))]
+  held: List<Estimate> = [
+    :known(span(20, 20.2)),
+    :wide(span(30, 31), :bench_unchecked),
+    :wide(span(1, 2), :bench_unchecked),
+  ]
   expect Evidence(repeats, held).standing(limits) == :awaiting_check
   expect Evidence(repeats, held).deciding_range(limits) == span(1, 2)
 
-  lost = held + [:drifted(span(35, 36)), :drifted(span(25, 26)), :drifted(span(19, 19.7))]
+  lost = held + [
+    :wide(span(35, 36), :bench_drifted),
+    :wide(span(25, 26), :bench_drifted),
+    :wide(span(19, 19.7), :bench_drifted),
+  ]
   expect Evidence(repeats, lost).standing(limits) == :far_outside
   expect Evidence(repeats, lost).deciding_range(limits) == span(25, 26)
 }
@@ -75,13 +87,18 @@ test "the lowest wide range that gives the reason is the one shown" {
 test "a power beyond the references loses labels as a drifted one does, and is named last" {
   repeats = Repeats { rule: :mean, max_readings: 3 }
   wide = span(19.5, 20.5)
-  beyond: List<Estimate> = [:not_measured, :beyond(wide)]
+  beyond: List<Estimate> = [:not_measured, :wide(wide, :beyond_references)]
   expect Evidence(repeats, beyond).standing(limits) == :unknown(:beyond_references)
-  expect Evidence(repeats, beyond + [:unchecked(wide)]).standing(limits)
+  expect Evidence(repeats, beyond + [:wide(wide, :bench_unchecked)]).standing(limits)
     == :unknown(:bench_unchecked)
-  expect Evidence(repeats, beyond + [:drifted(wide)]).standing(limits) == :unknown(:bench_drifted)
+  expect Evidence(repeats, beyond + [:wide(wide, :bench_drifted)]).standing(limits)
+    == :unknown(:bench_drifted)
 
-  lost = Evidence(repeats, [:drifted(span(35, 36)), :beyond(span(25, 26)), :known(span(20, 20.2))])
+  lost = Evidence(repeats, [
+    :wide(span(35, 36), :bench_drifted),
+    :wide(span(25, 26), :beyond_references),
+    :known(span(20, 20.2)),
+  ])
   expect lost.standing(limits) == :far_outside
   expect lost.deciding_range(limits) == span(25, 26)
 }
