@@ -4,7 +4,7 @@ import ./curves { Curve, ends, error_is_exact }
 import ./estimates { Estimate }
 import ./measures { Degrees, Diopters, Measure, amount }
 import ./physics {
-  RowErrors, bench_error, could_be, could_roughly_be, could_stretch_by, counts, drift_limit,
+  RowErrors, bench_error, could_be, could_roughly_be, could_cylinder_err_by, counts, drift_limit,
   has_drifted, is_by_power, is_checked, is_near_certificate, only_adds_checks, reach_of, row_errors,
   row_errors_at, shown,
 }
@@ -35,9 +35,9 @@ fn Errors.and_also(self, other: Errors) -> Errors {
 
 // What the reference lenses nearest to a row's two powers say about the bench.
 data NearbyErrors {
-  power: Range,    // the error in the mean of the two
-  stretch: Range,  // how much more of an error there is at `power_2` than at `power_1`
-  worst: Amount,   // the size of the largest error at the points that were used
+  power: Range,   // the error in the mean of the two
+  slope: Range,   // how much more of an error there is at `power_2` than at `power_1`
+  worst: Amount,  // the size of the largest error at the points that were used
 }
 
 // Returns none if this check doesn't cover both powers.
@@ -51,7 +51,7 @@ fn NearbyErrors.of(curve: Curve, reading: LensReading, reach: Amount?) -> Nearby
       low: (first.range.low + second.range.low).div(2, :floor),
       high: (first.range.high + second.range.high).div(2, :ceiling),
     },
-    stretch: Range { low: min(lows, highs), high: max(lows, highs) },
+    slope: Range { low: min(lows, highs), high: max(lows, highs) },
     worst: max(first.worst, second.worst),
   }
 }
@@ -59,7 +59,7 @@ fn NearbyErrors.of(curve: Curve, reading: LensReading, reach: Amount?) -> Nearby
 fn NearbyErrors.and_also(self, other: NearbyErrors) -> NearbyErrors {
   NearbyErrors {
     power: Range.covering([@power, other.power]),
-    stretch: Range.covering([@stretch, other.stretch]),
+    slope: Range.covering([@slope, other.slope]),
     worst: max(@worst, other.worst),
   }
 }
@@ -293,7 +293,7 @@ proof fn signed_cylinder_is_exact(
   claim if bench.corrected(reading, :cylinder, nearby) returns corrected
       and corrected is some(:known(range)) {
     shown(reading, :cylinder) is some(value)
-      and could_stretch_by(plan, checks, reading, value - truth)
+      and could_cylinder_err_by(plan, checks, reading, value - truth)
         == (range.low.units - margin <= truth <= range.high.units + margin)
   }
 }
@@ -398,7 +398,7 @@ spec fn are_same(found: NearbyErrors?, expected: RowErrors?, plan: Plan) -> Bool
     none => expected is none
     some(nearby) => expected is some(errors)
       and errors.power == ends(nearby.power)
-      and errors.stretch == ends(nearby.stretch)
+      and errors.slope == ends(nearby.slope)
       and errors.has_drifted == (nearby.worst > amount(plan.max_drift.power))
   }
 }
@@ -494,7 +494,7 @@ fn Bench.corrected(
       if pooled is :known(range)
           and nearby is some(errors)
           and @corrected_power(reading, before?.power, after?.power, nearby) is some(:known(_)) {
-        :known(range.minus(errors.stretch))
+        :known(range.minus(errors.slope))
       } else {
         pooled
       }
@@ -532,8 +532,8 @@ fn Bench.nearby_errors(self, reading: LensReading) -> NearbyErrors? {
   claim if result is some(errors) {
     -errors.worst <= errors.power.low
       and errors.power.high <= errors.worst
-      and -errors.worst * 2 <= errors.stretch.low
-      and errors.stretch.high <= errors.worst * 2
+      and -errors.worst * 2 <= errors.slope.low
+      and errors.slope.high <= errors.worst * 2
   }
 
   reach = @reach()

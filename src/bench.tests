@@ -138,7 +138,7 @@ fn weak(after_batch: Size, power: Diopters = 10) -> ReferenceReading {
 
 const toric_15 = LensReading { ..lens(14), power_2: 16 }
 
-test "the stretch in a cylinder spans the lows' and the highs' slopes at both checks" {
+test "the slope in a cylinder spans that of the lows and of the highs, at both checks" {
   // Over 2 D, the first check's lows rise by 0.01 and its highs by 0.04. The second's fall by 0.02.
   checks = [weak(0), reference(0, 20.05), reference(0, 20.2), weak(1), reference(1, 19.9)]
   expect by_power(checks, toric_15, :cylinder) == :known(span(1.86, 2.12))

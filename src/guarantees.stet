@@ -16,7 +16,7 @@ import ./physics {
 import ./plans { Label, Plan }
 import ./point_laws {
   drift_near_is_drift, reach_changes_no_row_errors, row_errors_are_among_pooled,
-  row_errors_are_kept, row_has_good_points, swapping_reverses_stretch,
+  row_errors_are_kept, row_has_good_points, swapping_reverses_slope,
 }
 import ./ranges { Amount, Range }
 import ./readings { LensReading, ReferenceReading }
@@ -293,7 +293,7 @@ pub proof fn margin_covers_swapped_directions(
     could_be(wider, written_checks, written, :cylinder, truth)
   }
 
-  swapping_reverses_stretch(plan, checks, row)
+  swapping_reverses_slope(plan, checks, row)
   row_errors_are_kept(plan, checks, wider, written_checks, written)
 }
 

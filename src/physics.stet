@@ -229,7 +229,7 @@ pub spec fn has_drifted_near(
 }
 
 // The bench's error in a row's power, and what its slope adds to the error in the row's cylinder.
-pub spec data RowErrors { power: Ends, stretch: Ends, has_drifted: Bool }
+pub spec data RowErrors { power: Ends, slope: Ends, has_drifted: Bool }
 
 // What one check says about a row. It's none if the check doesn't cover both of its powers.
 pub spec fn row_errors_at(
@@ -248,7 +248,7 @@ pub spec fn row_errors_at(
       low: (first.low + second.low).floor_div(2),
       high: (first.high + second.high).ceil_div(2),
     },
-    stretch: Ends {
+    slope: Ends {
       low: min(second.low - first.low, second.high - first.high),
       high: max(second.low - first.low, second.high - first.high),
     },
@@ -264,7 +264,7 @@ pub spec fn row_errors(plan: Plan, checks: [ReferenceReading], reading: LensRead
   closing = try row_errors_at(plan, checks, reading.batch, reading)
   RowErrors {
     power: spanning(opening.power, closing.power),
-    stretch: spanning(opening.stretch, closing.stretch),
+    slope: spanning(opening.slope, closing.slope),
     has_drifted: opening.has_drifted or closing.has_drifted,
   }
 }
@@ -313,8 +313,8 @@ pub spec fn could_be(
     :power => could_err_by(plan, checks, batch, measure, value - truth)
     // Either direction may be the stronger.
     :cylinder => truth >= 0
-      and (could_stretch_by(plan, checks, reading, value - truth)
-        or could_stretch_by(plan, checks, reading, value + truth))
+      and (could_cylinder_err_by(plan, checks, reading, value - truth)
+        or could_cylinder_err_by(plan, checks, reading, value + truth))
     // The marks may be off to either side, and look the same after each half turn.
     :marker => 0 <= truth <= 90 * one and any half_turns in -2..=2 {
       -margin <= value - half_turns * 180 * one - truth <= margin
@@ -329,15 +329,15 @@ pub spec fn could_be(
 }
 
 // A cylinder is corrected for slope only if the row's power counts.
-pub spec fn could_stretch_by(
+pub spec fn could_cylinder_err_by(
   plan: Plan,
   checks: [ReferenceReading],
   reading: LensReading,
   error: Int,
 ) -> Bool {
   if counts(plan, checks, reading, :power) and row_errors(plan, checks, reading) is some(errors) {
-    could_err_up_to(plan, checks, reading.batch, :cylinder, error - errors.stretch.high)
-      and could_err_down_to(plan, checks, reading.batch, :cylinder, error - errors.stretch.low)
+    could_err_up_to(plan, checks, reading.batch, :cylinder, error - errors.slope.high)
+      and could_err_down_to(plan, checks, reading.batch, :cylinder, error - errors.slope.low)
   } else {
     could_err_by(plan, checks, reading.batch, :cylinder, error)
   }

@@ -133,14 +133,14 @@ proof fn error_is_among_pooled(plan: Plan, checks: [ReferenceReading], after: In
   }
 }
 
-pub proof fn swapping_reverses_stretch(plan: Plan, checks: [ReferenceReading], row: LensReading) {
+pub proof fn swapping_reverses_slope(plan: Plan, checks: [ReferenceReading], row: LensReading) {
   spec swapped = LensReading { ..row, power_1: row.power_2, power_2: row.power_1 }
   claim match row_errors(plan, checks, row) {
     none => row_errors(plan, checks, swapped) is none
     some(errors) => row_errors(plan, checks, swapped) is some(reversed)
       and reversed.has_drifted == errors.has_drifted
-      and reversed.stretch.low == -errors.stretch.high
-      and reversed.stretch.high == -errors.stretch.low
+      and reversed.slope.low == -errors.slope.high
+      and reversed.slope.high == -errors.slope.low
   }
 }
 
