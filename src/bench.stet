@@ -1,5 +1,7 @@
 // Turns a reading into the range of true values that it allows, given the bench's drift and
-// uncertainty.
+// uncertainty. What that range is proved to be is in bench_laws.stet.
+part bench_laws
+
 import ./curves { Curve, ends, error_is_exact }
 import ./estimates { Estimate }
 import ./measures { Degrees, Diopters, Measure, amount }
@@ -213,255 +215,6 @@ pub fn Bench.estimate(self, reading: LensReading, measure: Measure) -> Estimate 
     :known(range) => :known(within_scale(range.widened(margin), measure))
     :wide(range, gap) => :wide(within_scale(range.widened(margin), measure), gap)
     :not_measured => :not_measured
-  }
-}
-
-// A reading counts just when it was taken and, if its measure has a reference, the bench was
-// checked on both sides of the batch and no reference reading there was past that measure's own
-// limit. With `by_power`, a power has to be covered too, and only the points that it uses matter.
-pub proof fn counts_on_a_good_bench(
-  bench: Bench,
-  plan: Plan,
-  checks: [ReferenceReading],
-  reading: LensReading,
-  measure: Measure,
-) {
-  require bench.is_from(plan, checks)
-
-  claim if bench.estimate(reading, measure) returns estimate {
-    (estimate is :known(_)) == counts(plan, checks, reading, measure)
-  }
-
-  claim if bench.estimate(reading, measure) returns estimate {
-    (estimate is :not_measured) == (shown(reading, measure) is none)
-  }
-
-  claim if bench.estimate(reading, measure) returns estimate {
-    (estimate is :wide(_, :bench_unchecked))
-      == (shown(reading, measure) is not none
-        and drift_limit(plan, measure) is not none
-        and not is_checked(checks, reading.batch))
-  }
-
-  claim if bench.estimate(reading, measure) returns estimate {
-    (estimate is :wide(_, :beyond_references))
-      == (shown(reading, measure) is not none
-        and is_by_power(plan, measure)
-        and is_checked(checks, reading.batch)
-        and row_errors(plan, checks, reading) is none)
-  }
-
-  nearby_errors_are_exact(bench, plan, checks, reading)
-}
-
-// In every measure, a reading's range has all the true values that could have given it, and no
-// others.
-pub proof fn range_is_exact(
-  bench: Bench,
-  plan: Plan,
-  checks: [ReferenceReading],
-  reading: LensReading,
-  measure: Measure,
-  truth: Amount,
-) {
-  require bench.is_from(plan, checks)
-
-  claim if bench.estimate(reading, measure) returns estimate and estimate is :known(range) {
-    range.has(truth) == could_be(plan, checks, reading, measure, truth.units)
-  } by {
-    cases measure
-  }
-
-  nearby_errors_are_exact(bench, plan, checks, reading)
-  if measure is :cylinder and bench.nearby_errors(reading) returns nearby {
-    signed_cylinder_is_exact(bench, plan, checks, reading, nearby, truth.units)
-    signed_cylinder_is_exact(bench, plan, checks, reading, nearby, -truth.units)
-  }
-}
-
-proof fn signed_cylinder_is_exact(
-  bench: Bench,
-  plan: Plan,
-  checks: [ReferenceReading],
-  reading: LensReading,
-  nearby: NearbyErrors?,
-  truth: Int,
-) {
-  require bench.is_from(plan, checks), are_same(nearby, row_errors(plan, checks, reading), plan)
-
-  spec margin = amount(plan.uncertainty.cylinder).units
-  claim if bench.corrected(reading, :cylinder, nearby) returns corrected
-      and corrected is some(:known(range)) {
-    shown(reading, :cylinder) is some(value)
-      and could_cylinder_err_by(plan, checks, reading, value - truth)
-        == (range.low.units - margin <= truth <= range.high.units + margin)
-  }
-}
-
-// A wide range has all the true values that a bench that can't be trusted could have read so, and
-// no others.
-pub proof fn wide_range_is_exact(
-  bench: Bench,
-  plan: Plan,
-  checks: [ReferenceReading],
-  reading: LensReading,
-  measure: Measure,
-  truth: Amount,
-) {
-  require bench.is_from(plan, checks)
-
-  claim if bench.estimate(reading, measure) returns estimate and estimate is :wide(wide, _) {
-    wide.has(truth) == could_roughly_be(plan, checks, reading, measure, truth.units)
-  } by {
-    cases measure
-  }
-}
-
-// An ordinary range has no values beyond those, unless it's a cylinder's that was corrected for
-// slope.
-pub proof fn range_is_within_wide_range(
-  bench: Bench,
-  plan: Plan,
-  checks: [ReferenceReading],
-  reading: LensReading,
-  measure: Measure,
-  truth: Amount,
-) {
-  require bench.is_from(plan, checks)
-
-  claim if bench.estimate(reading, measure) returns estimate
-      and estimate is :known(range)
-      and range.has(truth) {
-    could_roughly_be(plan, checks, reading, measure, truth.units)
-      or (measure is :cylinder and counts(plan, checks, reading, :power))
-  }
-
-  range_is_exact(bench, plan, checks, reading, measure, truth)
-  row_errors_are_among_pooled(plan, checks, reading)
-}
-
-// If no reference reading beside a batch is past the drift limit, nor is any that a row uses.
-pub proof fn nearby_errors_are_within_drift(
-  bench: Bench,
-  plan: Plan,
-  checks: [ReferenceReading],
-  reading: LensReading,
-) {
-  require bench.is_from(plan, checks), not has_drifted(plan, checks, reading.batch, :power)
-
-  claim if bench.nearby_errors(reading) returns nearby and nearby is some(errors) {
-    errors.worst <= amount(plan.max_drift.power)
-  }
-
-  nearby_errors_are_exact(bench, plan, checks, reading)
-  drift_near_is_drift(plan, checks, reading)
-}
-
-// New checks of the bench change nothing about a reading whose batch already had both.
-pub proof fn estimate_is_kept(
-  plan: Plan,
-  bench: Bench,
-  checks: [ReferenceReading],
-  later: Bench,
-  later_checks: [ReferenceReading],
-  reading: LensReading,
-  measure: Measure,
-) {
-  require bench.is_from(plan, checks), later.is_from(plan, later_checks)
-  require only_adds_checks(checks, later_checks)
-
-  claim if bench.estimate(reading, measure) returns was
-      and later.estimate(reading, measure) returns now {
-    if was.is_final() { now == was }
-  }
-
-  errors_are_kept(
-    plan,
-    bench.errors_after_batch,
-    checks,
-    later.errors_after_batch,
-    later_checks,
-    reading.batch - 1,
-  )
-  errors_are_kept(
-    plan, bench.errors_after_batch, checks, later.errors_after_batch, later_checks, reading.batch,
-  )
-  nearby_errors_are_exact(bench, plan, checks, reading)
-  nearby_errors_are_exact(later, plan, later_checks, reading)
-  if is_checked(checks, reading.batch) {
-    row_errors_are_kept(plan, checks, plan, later_checks, reading)
-  }
-}
-
-spec fn are_same(found: NearbyErrors?, expected: RowErrors?, plan: Plan) -> Bool {
-  match found {
-    none => expected is none
-    some(nearby) => expected is some(errors)
-      and errors.power == ends(nearby.power)
-      and errors.slope == ends(nearby.slope)
-      and errors.has_drifted == (nearby.worst > amount(plan.max_drift.power))
-  }
-}
-
-proof fn nearby_errors_are_exact(
-  bench: Bench,
-  plan: Plan,
-  checks: [ReferenceReading],
-  reading: LensReading,
-) {
-  require bench.is_from(plan, checks)
-
-  claim if bench.nearby_errors(reading) returns nearby {
-    are_same(nearby, row_errors(plan, checks, reading), plan)
-  }
-
-  unfold row_errors(plan, checks, reading)
-  if bench.curve_after_batch.get(reading.batch - 1) is some(curve) {
-    one_check_is_exact(curve, plan, checks, reading.batch - 1, reading, bench.reach())
-  }
-
-  if bench.curve_after_batch.get(reading.batch) is some(curve) {
-    one_check_is_exact(curve, plan, checks, reading.batch, reading, bench.reach())
-  }
-}
-
-proof fn one_check_is_exact(
-  curve: Curve,
-  plan: Plan,
-  checks: [ReferenceReading],
-  after: Int,
-  reading: LensReading,
-  reach: Amount?,
-) {
-  require curve.is_from(plan, checks, after), reach?.units == reach_of(plan)
-
-  claim if NearbyErrors.of(curve, reading, reach) returns nearby {
-    are_same(nearby, row_errors_at(plan, checks, after, reading), plan)
-  }
-
-  if reading.power_1 is some(first) and reading.power_2 is some(second) {
-    error_is_exact(curve, plan, checks, after, amount(first), reach)
-    error_is_exact(curve, plan, checks, after, amount(second), reach)
-  }
-}
-
-proof fn errors_are_kept(
-  plan: Plan,
-  found: Map<Int, Errors>,
-  checks: [ReferenceReading],
-  later: Map<Int, Errors>,
-  later_checks: [ReferenceReading],
-  batch: Int,
-) {
-  require are_errors_of(found, plan, checks), are_errors_of(later, plan, later_checks)
-  require only_adds_checks(checks, later_checks)
-
-  claim if found.has(batch) { later.get(batch) == found.get(batch) }
-
-  if found.get(batch) is some(was) {
-    prove is_error_at(plan, checks, batch, :power, was.range(:power).low.units)
-    prove later.has(batch)
-    prove every measure: Measure { later[batch].range(measure) == was.range(measure) }
   }
 }
 
