@@ -222,6 +222,8 @@ and the promises that span the whole library are in src/guarantees.stet.
   includes the slope, as NOTES.md finds it. A sharpness beyond 0 or 1 is taken as that end.
 - A power, cylinder or sharpness that was measured but doesn't count has a wide range, with all the
   true values that the wider error allows, and no others. It's never combined with other readings.
+- The wide range of a reading that counts would take in all of its ordinary range, unless it's a
+  cylinder that was corrected for slope.
 - Twice `max_drift.cylinder` more uncertainty is enough to keep the true cylinder in the range, if
   the two directions were swapped in any rows.
 

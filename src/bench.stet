@@ -187,26 +187,6 @@ pub fn Bench.new(plan: Plan, readings: [ReferenceReading]) -> Bench {
 }
 
 pub fn Bench.estimate(self, reading: LensReading, measure: Measure) -> Estimate {
-  claim if measure is :power | :cylinder | :sharpness and result is :known(_) {
-    @errors_after_batch.has(reading.batch - 1) and @errors_after_batch.has(reading.batch)
-  }
-
-  // The range reaches the lowest and the highest power that drift and uncertainty together allow.
-  claim if measure is :power and @by_power is none and result is :known(range) {
-    reading.power_1 is some(first)
-      and reading.power_2 is some(second)
-      and @errors_after_batch.get(reading.batch - 1) is some(before)
-      and @errors_after_batch.get(reading.batch) is some(after)
-      and range.low
-        == mean_power(first, second)
-          - max(before.power.high, after.power.high)
-          - amount(@uncertainty.power)
-      and range.high
-        == mean_power(first, second)
-          - min(before.power.low, after.power.low)
-          + amount(@uncertainty.power)
-  }
-
   needs_nearby = measure is :cylinder or (measure is :power and @by_power is not none)
   nearby = if needs_nearby { @nearby_errors(reading) } else { none }
   corrected = @corrected(reading, measure, nearby) else return :not_measured

@@ -83,8 +83,10 @@ pub proof fn wide_range_is_exact(
   }
 }
 
-// An ordinary range has no values beyond those, unless it's a cylinder's that was corrected for
-// slope.
+// A wide range really is the wider one: it would have every value in a reading's ordinary range,
+// unless that's a cylinder's that was corrected for slope. No other proof uses this. It's one of
+// README.md's promises, and holds `could_roughly_be` to `could_be`, so that a slip which narrowed
+// wide ranges in both the code and physics.stet couldn't scrap good lenses unseen.
 pub proof fn range_is_within_wide_range(
   bench: Bench,
   plan: Plan,
