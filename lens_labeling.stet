@@ -4,7 +4,7 @@ pub module
 
 import csv
 import ./src/batches as choice
-import ./src/bench
+import ./src/checks
 import ./src/csv_input
 import ./src/decisions
 import ./src/estimates
@@ -88,8 +88,8 @@ pub type Amount = ranges.Amount
 
 // Why input is refused.
 pub type BadPlan = plans.BadPlan
-pub type UnknownReference = bench.UnknownReference
-pub type FarOffReference = bench.FarOffReference
+pub type UnknownReference = checks.UnknownReference
+pub type FarOffReference = checks.FarOffReference
 pub type RoundedSerial = serials.RoundedSerial
 pub type AmbiguousSerials = serials.AmbiguousSerials
 pub type HiddenRow = csv_input.HiddenRow

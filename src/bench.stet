@@ -2,144 +2,26 @@
 // uncertainty. What that range is proved to be is in bench_laws.stet.
 part bench_laws
 
-import ./curves { Curve, ends, error_is_exact }
+import ./checks { Check, NearbyErrors, are_checks_of, gather_checks }
 import ./estimates { Estimate }
-import ./measures { Degrees, Diopters, Measure, amount }
-import ./physics {
-  RowErrors, bench_error, could_be, could_roughly_be, could_cylinder_err_by, counts, drift_limit,
-  has_drifted, is_by_power, is_checked, is_near_certificate, only_adds_checks, reach_of, row_errors,
-  row_errors_at, shown,
-}
-import ./plans { ByPower, MaxDrift, Plan, Reference, Uncertainty }
-import ./point_laws { drift_near_is_drift, row_errors_are_among_pooled, row_errors_are_kept }
+import ./measures { Degrees, Measure, amount, mean_power }
+import ./physics { is_near_certificate }
+import ./plans { ByPower, MaxDrift, Plan, Uncertainty }
 import ./ranges { Amount, Range }
 import ./readings { LensReading, ReferenceReading }
-
-// The errors (reading minus certificate) on all the reference lenses between two batches. The
-// cylinder's has a sign, so that drift in both directions alike adds nothing to it.
-data Errors { power: Range, cylinder: Range, sharpness: Range }
-
-fn Errors.of(reading: ReferenceReading, certified: Reference) -> Errors {
-  Errors {
-    power: Range.exactly(mean_power(reading.power_1, reading.power_2) - amount(certified.power)),
-    cylinder: Range.exactly(amount(reading.power_2) - amount(reading.power_1)),
-    sharpness: Range.exactly(amount(reading.sharpness) - amount(certified.sharpness)),
-  }
-}
-
-fn Errors.and_also(self, other: Errors) -> Errors {
-  Errors {
-    power: Range.covering([@power, other.power]),
-    cylinder: Range.covering([@cylinder, other.cylinder]),
-    sharpness: Range.covering([@sharpness, other.sharpness]),
-  }
-}
-
-// What the reference lenses nearest to a row's two powers say about the bench.
-data NearbyErrors {
-  power: Range,   // the error in the mean of the two
-  slope: Range,   // how much more of an error there is at `power_2` than at `power_1`
-  worst: Amount,  // the size of the largest error at the points that were used
-}
-
-// Returns none if this check doesn't cover both powers.
-fn NearbyErrors.of(curve: Curve, reading: LensReading, reach: Amount?) -> NearbyErrors? {
-  first = try curve.error_at(amount(try reading.power_1), reach)
-  second = try curve.error_at(amount(try reading.power_2), reach)
-  lows = second.range.low - first.range.low
-  highs = second.range.high - first.range.high
-  NearbyErrors {
-    power: Range {
-      low: (first.range.low + second.range.low).div(2, :floor),
-      high: (first.range.high + second.range.high).div(2, :ceiling),
-    },
-    slope: Range { low: min(lows, highs), high: max(lows, highs) },
-    worst: max(first.worst, second.worst),
-  }
-}
-
-fn NearbyErrors.and_also(self, other: NearbyErrors) -> NearbyErrors {
-  NearbyErrors {
-    power: Range.covering([@power, other.power]),
-    slope: Range.covering([@slope, other.slope]),
-    worst: max(@worst, other.worst),
-  }
-}
-
-pub data UnknownReference { name: Text }
-
-pub UnknownReference is Shown {
-  fn text(self) -> Text { "the plan has no reference lens named \"{@name}\"" }
-}
-
-// Such a reading is likelier a slip than drift, and as drift it would widen the wide ranges beside
-// it enough to excuse any failure.
-pub data FarOffReference { name: Text, after_batch: Int }
-
-pub FarOffReference is Shown {
-  fn text(self) -> Text {
-    "reference lens \"{@name}\" with after_batch {@after_batch} was read more than "
-      + "max_drift.power plus 1 D from its certified power"
-  }
-}
 
 pub type Bench {
   uncertainty: Uncertainty,
   max_drift: MaxDrift,
   by_power: ByPower?,
-  errors_after_batch: Map<Int, Errors>,
-  curve_after_batch: Map<Int, Curve>,
-}
-
-// Whether the errors at each check run from the lowest to the highest of its reference readings.
-spec fn are_errors_of(found: Map<Int, Errors>, plan: Plan, checks: [ReferenceReading]) -> Bool {
-  (every check in checks {
-    found.get(check.after_batch) is some(errors) and every measure: Measure {
-      errors.range(measure).low.units
-        <= bench_error(plan, check, measure)
-        <= errors.range(measure).high.units
-    }
-  })
-    and every batch, errors in found {
-      every measure: Measure {
-        is_error_at(plan, checks, batch, measure, errors.range(measure).low.units)
-          and is_error_at(plan, checks, batch, measure, errors.range(measure).high.units)
-      }
-    }
-}
-
-spec fn is_error_at(
-  plan: Plan,
-  checks: [ReferenceReading],
-  batch: Int,
-  measure: Measure,
-  error: Int,
-) -> Bool {
-  any check in checks {
-    check.after_batch == batch and bench_error(plan, check, measure) == error
-  }
-}
-
-spec fn Errors.range(self, measure: Measure) -> Range {
-  match measure {
-    :power => @power
-    :cylinder => @cylinder
-    :sharpness => @sharpness
-    :marker | :flaws => Range { low: 0, high: 0 }
-  }
+  check_after_batch: Map<Int, Check>,
 }
 
 pub spec fn Bench.is_from(self, plan: Plan, checks: [ReferenceReading]) -> Bool {
   @uncertainty == plan.uncertainty
     and @max_drift == plan.max_drift
     and @by_power == plan.by_power
-    and are_errors_of(@errors_after_batch, plan, checks)
-    and are_curves_of(@curve_after_batch, plan, checks)
-}
-
-spec fn are_curves_of(found: Map<Int, Curve>, plan: Plan, checks: [ReferenceReading]) -> Bool {
-  (every check in checks { found.has(check.after_batch) })
-    and every batch, curve in found { curve.is_from(plan, checks, batch) }
+    and are_checks_of(@check_after_batch, plan, checks)
 }
 
 pub fn Bench.new(plan: Plan, readings: [ReferenceReading]) -> Bench {
@@ -153,36 +35,16 @@ pub fn Bench.new(plan: Plan, readings: [ReferenceReading]) -> Bench {
   // The bench counts as checked just where a reference lens was read.
   claim if succeeds {
     every batch: Int {
-      result.errors_after_batch.has(batch)
+      result.check_after_batch.has(batch)
         == any reading in readings { reading.after_batch == batch }
     }
-  }
-
-  var errors_after_batch = Map<Int, Errors>(), curve_after_batch = Map<Int, Curve>()
-  for at, reading in readings {
-    invariant are_errors_of(errors_after_batch, plan, readings[..at])
-    invariant are_curves_of(curve_after_batch, plan, readings[..at])
-
-    certified = plan.references.first_where(lens => lens.name == reading.reference)
-      else fail UnknownReference { name: reading.reference }
-    off = max((reading.power_1 - certified.power).abs(), (reading.power_2 - certified.power).abs())
-    if off > plan.max_drift.power + 1 {
-      fail FarOffReference { name: reading.reference, after_batch: reading.after_batch }
-    }
-
-    errors = Errors.of(reading, certified)
-    edit so_far = errors_after_batch.get_or_insert(reading.after_batch, errors)
-    so_far = so_far.and_also(errors)
-    edit curve = curve_after_batch.get_or_insert(reading.after_batch, Curve())
-    curve.add(amount(certified.power), errors.power)
   }
 
   Bench {
     uncertainty: plan.uncertainty,
     max_drift: plan.max_drift,
     by_power: plan.by_power,
-    errors_after_batch,
-    curve_after_batch,
+    check_after_batch: gather_checks(plan, readings),
   }
 }
 
@@ -215,8 +77,8 @@ fn Bench.corrected(
   measure: Measure,
   nearby: NearbyErrors?,
 ) -> Estimate? {
-  before = @errors_after_batch.get(reading.batch - 1)
-  after = @errors_after_batch.get(reading.batch)
+  before = @check_after_batch.get(reading.batch - 1)?.errors
+  after = @check_after_batch.get(reading.batch)?.errors
   match measure {
     :power => @corrected_power(reading, before?.power, after?.power, nearby)
     :cylinder => {
@@ -270,8 +132,8 @@ fn Bench.nearby_errors(self, reading: LensReading) -> NearbyErrors? {
   }
 
   reach = @reach()
-  before = try NearbyErrors.of(try @curve_after_batch.get(reading.batch - 1), reading, reach)
-  after = try NearbyErrors.of(try @curve_after_batch.get(reading.batch), reading, reach)
+  before = try (try @check_after_batch.get(reading.batch - 1)).errors_near(reading, reach)
+  after = try (try @check_after_batch.get(reading.batch)).errors_near(reading, reach)
   before.and_also(after)
 }
 
@@ -326,12 +188,6 @@ fn wide_range(value: Amount, before: Range?, after: Range?, max_drift: Amount) -
 
 fn largest_size(errors: Range?) -> Amount {
   if errors is some(range) { range.magnitude().high } else { 0 }
-}
-
-fn mean_power(first: Diopters, second: Diopters) -> Amount {
-  claim result * 2 == amount(first) + amount(second)
-
-  (amount(first) + amount(second)).div(2, :half_even)
 }
 
 // An axis has no direction, so marks at 178 degrees are 2 degrees off.

@@ -1,3 +1,6 @@
+import ./checks { FarOffReference, UnknownReference }
+import ./measures { Diopters }
+import ./plans { Reference }
 import ./samples { lens, reference, sample_plan, span }
 
 const steady = [reference(0), reference(1)]

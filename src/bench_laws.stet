@@ -1,6 +1,14 @@
 // What `Bench.estimate` promises, in the terms of physics.stet. None of this runs.
 part of bench
 
+import ./checks { is_error_at }
+import ./curves { ends, error_is_exact }
+import ./physics {
+  RowErrors, could_be, could_cylinder_err_by, could_roughly_be, counts, drift_limit, has_drifted,
+  is_by_power, is_checked, only_adds_checks, reach_of, row_errors, row_errors_at, shown,
+}
+import ./point_laws { drift_near_is_drift, row_errors_are_among_pooled, row_errors_are_kept }
+
 // A reading counts just when it was taken and, if its measure has a reference, the bench was
 // checked on both sides of the batch and no reference reading there was past that measure's own
 // limit. With `by_power`, a power has to be covered too, and only the points that it uses matter.
@@ -145,14 +153,14 @@ pub proof fn estimate_is_kept(
 
   errors_are_kept(
     plan,
-    bench.errors_after_batch,
+    bench.check_after_batch,
     checks,
-    later.errors_after_batch,
+    later.check_after_batch,
     later_checks,
     reading.batch - 1,
   )
   errors_are_kept(
-    plan, bench.errors_after_batch, checks, later.errors_after_batch, later_checks, reading.batch,
+    plan, bench.check_after_batch, checks, later.check_after_batch, later_checks, reading.batch,
   )
   nearby_errors_are_exact(bench, plan, checks, reading)
   nearby_errors_are_exact(later, plan, later_checks, reading)
@@ -205,51 +213,51 @@ proof fn nearby_errors_are_exact(
   }
 
   unfold row_errors(plan, checks, reading)
-  if bench.curve_after_batch.get(reading.batch - 1) is some(curve) {
-    one_check_is_exact(curve, plan, checks, reading.batch - 1, reading, bench.reach())
+  if bench.check_after_batch.get(reading.batch - 1) is some(check) {
+    one_check_is_exact(check, plan, checks, reading.batch - 1, reading, bench.reach())
   }
 
-  if bench.curve_after_batch.get(reading.batch) is some(curve) {
-    one_check_is_exact(curve, plan, checks, reading.batch, reading, bench.reach())
+  if bench.check_after_batch.get(reading.batch) is some(check) {
+    one_check_is_exact(check, plan, checks, reading.batch, reading, bench.reach())
   }
 }
 
 proof fn one_check_is_exact(
-  curve: Curve,
+  check: Check,
   plan: Plan,
   checks: [ReferenceReading],
   after: Int,
   reading: LensReading,
   reach: Amount?,
 ) {
-  require curve.is_from(plan, checks, after), reach?.units == reach_of(plan)
+  require check.curve.is_from(plan, checks, after), reach?.units == reach_of(plan)
 
-  claim if NearbyErrors.of(curve, reading, reach) returns nearby {
+  claim if check.errors_near(reading, reach) returns nearby {
     are_same(nearby, row_errors_at(plan, checks, after, reading), plan)
   }
 
   if reading.power_1 is some(first) and reading.power_2 is some(second) {
-    error_is_exact(curve, plan, checks, after, amount(first), reach)
-    error_is_exact(curve, plan, checks, after, amount(second), reach)
+    error_is_exact(check.curve, plan, checks, after, amount(first), reach)
+    error_is_exact(check.curve, plan, checks, after, amount(second), reach)
   }
 }
 
 proof fn errors_are_kept(
   plan: Plan,
-  found: Map<Int, Errors>,
+  found: Map<Int, Check>,
   checks: [ReferenceReading],
-  later: Map<Int, Errors>,
+  later: Map<Int, Check>,
   later_checks: [ReferenceReading],
   batch: Int,
 ) {
-  require are_errors_of(found, plan, checks), are_errors_of(later, plan, later_checks)
+  require are_checks_of(found, plan, checks), are_checks_of(later, plan, later_checks)
   require only_adds_checks(checks, later_checks)
 
-  claim if found.has(batch) { later.get(batch) == found.get(batch) }
+  claim if found.has(batch) { later.get(batch)?.errors == found.get(batch)?.errors }
 
-  if found.get(batch) is some(was) {
+  if found.get(batch)?.errors is some(was) {
     prove is_error_at(plan, checks, batch, :power, was.range(:power).low.units)
     prove later.has(batch)
-    prove every measure: Measure { later[batch].range(measure) == was.range(measure) }
+    prove every measure: Measure { later[batch].errors.range(measure) == was.range(measure) }
   }
 }

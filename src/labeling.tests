@@ -1,3 +1,4 @@
+import ./checks { FarOffReference }
 import ./measures { Diopters, Margin }
 import ./samples { lens, outcomes, reference, sample_plan, steady_checks }
 
@@ -150,7 +151,7 @@ fn pulled_in(plan: Plan, check: ReferenceReading) -> ReferenceReading {
 fn expect_one_outcome(plan: Plan, references: [ReferenceReading], one_lens: [LensReading]) {
   near = references.map(check => pulled_in(plan, check))
   if near != references {
-    expect label_lenses(plan, references, one_lens, none) fails bench.FarOffReference(_)
+    expect label_lenses(plan, references, one_lens, none) fails FarOffReference(_)
   }
 
   expect label_lenses(plan, near, one_lens, none).size == min(one_lens.size, 1)

@@ -22,3 +22,9 @@ pub type Margin = Number where 0 <= it <= 1000
 pub fn amount(number: Number) -> Amount { Amount.units(number.units * 10) }
 
 expect amount(-20.125) == -20.125
+
+pub fn mean_power(first: Diopters, second: Diopters) -> Amount {
+  claim result * 2 == amount(first) + amount(second)
+
+  (amount(first) + amount(second)).div(2, :half_even)
+}
