@@ -3,12 +3,13 @@
 part bench_laws
 
 import ./checks { Check, NearbyErrors, are_checks_of, gather_checks }
-import ./estimates { Estimate }
+import ./curves { FoundError }
+import ./estimates { BenchGap, Estimate }
 import ./measures { Degrees, Measure, amount, mean_power }
 import ./physics { is_near_certificate }
 import ./plans { ByPower, MaxDrift, Plan, Uncertainty }
 import ./ranges { Amount, Range }
-import ./readings { LensReading, ReferenceReading }
+import ./readings { Batch, LensReading, ReferenceReading }
 
 pub type Bench {
   uncertainty: Uncertainty,
@@ -49,145 +50,29 @@ pub fn Bench.new(plan: Plan, readings: [ReferenceReading]) -> Bench {
 }
 
 pub fn Bench.estimate(self, reading: LensReading, measure: Measure) -> Estimate {
-  needs_nearby = measure is :cylinder or (measure is :power and @by_power is not none)
-  nearby = if needs_nearby { @nearby_errors(reading) } else { none }
-  corrected = @corrected(reading, measure, nearby) else return :not_measured
-  margin = @uncertainty.of(measure)
-  match corrected {
-    :known(range) => :known(within_scale(range.widened(margin), measure))
-    :wide(range, gap) => :wide(within_scale(range.widened(margin), measure), gap)
-    :not_measured => :not_measured
+  value = as_read(reading, measure) else return :not_measured
+  max_drift =
+    @max_drift_in(measure) else return :known(@true_values(value, Range.exactly(0), measure))
+  match @correction(reading, measure, max_drift) {
+    :by(error) => :known(@true_values(value, error, measure))
+    :impossible(gap) => {
+      // A bench that can't be trusted may have been off either way, by `max_drift` more than any
+      // error that was seen.
+      error = Range.exactly(0).widened(max_drift + @largest_error(reading.batch, measure))
+      :wide(@true_values(value, error, measure), gap)
+    }
   }
 }
 
-// Keeps a range to the values that the measure can have.
-fn within_scale(range: Range, measure: Measure) -> Range {
+// What the bench showed, before any correction. A cylinder still has its sign, as its errors do.
+fn as_read(reading: LensReading, measure: Measure) -> Amount? {
   match measure {
-    :power | :flaws => range
-    :cylinder => range.magnitude()
-    :marker => range.clamped(0, 90)
-    :sharpness => range.clamped(0, 1)
+    :power => mean_power(try reading.power_1, try reading.power_2)
+    :cylinder => amount(try reading.power_2) - amount(try reading.power_1)
+    :marker => misalignment(try reading.marker)
+    :sharpness => amount(try reading.sharpness)
+    :flaws => Amount(try reading.flaws)
   }
-}
-
-// Allows for drift alone. Returns none if the reading doesn't have that measure.
-fn Bench.corrected(
-  self,
-  reading: LensReading,
-  measure: Measure,
-  nearby: NearbyErrors?,
-) -> Estimate? {
-  before = @check_after_batch.get(reading.batch - 1)?.errors
-  after = @check_after_batch.get(reading.batch)?.errors
-  match measure {
-    :power => @corrected_power(reading, before?.power, after?.power, nearby)
-    :cylinder => {
-      cylinder = amount(try reading.power_2) - amount(try reading.power_1)
-      pooled = correct(cylinder, before?.cylinder, after?.cylinder, amount(@max_drift.cylinder))
-
-      // The slope is known only if the power counts too.
-      if pooled is :known(range)
-          and nearby is some(errors)
-          and @corrected_power(reading, before?.power, after?.power, nearby) is some(:known(_)) {
-        :known(range.minus(errors.slope))
-      } else {
-        pooled
-      }
-    }
-    :sharpness => {
-      sharpness = amount(try reading.sharpness)
-      correct(sharpness, before?.sharpness, after?.sharpness, amount(@max_drift.sharpness))
-    }
-    :marker => :known(Range.exactly(misalignment(try reading.marker)))
-    :flaws => :known(Range.exactly(Amount(try reading.flaws)))
-  }
-}
-
-fn Bench.corrected_power(
-  self,
-  reading: LensReading,
-  before: Range?,
-  after: Range?,
-  nearby: NearbyErrors?,
-) -> Estimate? {
-  power = mean_power(try reading.power_1, try reading.power_2)
-  max_drift = amount(@max_drift.power)
-  if @by_power is none {
-    correct(power, before, after, max_drift)
-  } else {
-    correct_by_power(power, before, after, nearby, max_drift)
-  }
-}
-
-// Without `by_power`, there's no limit.
-fn Bench.reach(self) -> Amount? { amount(try @by_power?.reach) }
-
-// Returns none unless both checks cover both of the row's powers.
-fn Bench.nearby_errors(self, reading: LensReading) -> NearbyErrors? {
-  claim if result is some(errors) {
-    -errors.worst <= errors.power.low
-      and errors.power.high <= errors.worst
-      and -errors.worst * 2 <= errors.slope.low
-      and errors.slope.high <= errors.worst * 2
-  }
-
-  reach = @reach()
-  before = try (try @check_after_batch.get(reading.batch - 1)).errors_near(reading, reach)
-  after = try (try @check_after_batch.get(reading.batch)).errors_near(reading, reach)
-  before.and_also(after)
-}
-
-// Corrects a value that the bench read during a batch. `before` and `after` cover the errors that
-// it made on reference lenses on either side of that batch. Nobody saw how it moved in between, so
-// every error from the lowest to the highest is allowed for.
-fn correct(value: Amount, before: Range?, after: Range?, max_drift: Amount) -> Estimate {
-  // A reading counts just when both checks were made, and neither was beyond the drift limit.
-  claim (result is :wide(_, :bench_unchecked)) == (before is none or after is none)
-  claim if before is some(first) and after is some(last) {
-    (result is :known(_))
-      == (max(first.high, last.high) <= max_drift and min(first.low, last.low) >= -max_drift)
-  }
-
-  // The range holds just those true values that such an error could explain.
-  claim if result is :known(range) and before is some(first) and after is some(last) {
-    every truth: Amount {
-      range.has(truth) == (min(first.low, last.low) <= value - truth <= max(first.high, last.high))
-    }
-  }
-
-  wide = wide_range(value, before, after, max_drift)
-  opening = before else return :wide(wide, :bench_unchecked)
-  closing = after else return :wide(wide, :bench_unchecked)
-  if max(largest_size(before), largest_size(after)) > max_drift {
-    return :wide(wide, :bench_drifted)
-  }
-
-  :known(Range.exactly(value).minus(Range.covering([opening, closing])))
-}
-
-// Like `correct`, but only a wide range comes from all the reference lenses.
-fn correct_by_power(
-  power: Amount,
-  before: Range?,
-  after: Range?,
-  nearby: NearbyErrors?,
-  max_drift: Amount,
-) -> Estimate {
-  wide = wide_range(power, before, after, max_drift)
-  if before is none or after is none { return :wide(wide, :bench_unchecked) }
-  errors = nearby else return :wide(wide, :beyond_references)
-  if errors.worst > max_drift { return :wide(wide, :bench_drifted) }
-  :known(Range.exactly(power).minus(errors.power))
-}
-
-// A bench that can't be trusted may have been off either way, by `max_drift` more than any error
-// that was seen.
-fn wide_range(value: Amount, before: Range?, after: Range?, max_drift: Amount) -> Range {
-  Range.exactly(value).widened(max_drift + max(largest_size(before), largest_size(after)))
-}
-
-fn largest_size(errors: Range?) -> Amount {
-  if errors is some(range) { range.magnitude().high } else { 0 }
 }
 
 // An axis has no direction, so marks at 178 degrees are 2 degrees off.
@@ -196,4 +81,82 @@ fn misalignment(angle: Degrees) -> Amount {
 
   turned = amount(angle).abs() % 180
   min(turned, 180 - turned)
+}
+
+// Returns none for a measure that has no reference, and so always counts as it was read.
+fn Bench.max_drift_in(self, measure: Measure) -> Amount? {
+  match measure {
+    :power => amount(@max_drift.power)
+    :cylinder => amount(@max_drift.cylinder)
+    :sharpness => amount(@max_drift.sharpness)
+    :marker | :flaws => none
+  }
+}
+
+// The values that a bench with this error could have read as `value`, of those that the measure can
+// have.
+fn Bench.true_values(self, value: Amount, error: Range, measure: Measure) -> Range {
+  range = Range.exactly(value).minus(error).widened(@uncertainty.of(measure))
+  match measure {
+    :power | :flaws => range
+    :cylinder => range.magnitude()
+    :marker => range.clamped(0, 90)
+    :sharpness => range.clamped(0, 1)
+  }
+}
+
+// The errors that a reading is corrected for, or why it doesn't count.
+type Correction = by(Range) | impossible(BenchGap)
+
+fn Bench.correction(self, reading: LensReading, measure: Measure, max_drift: Amount) -> Correction {
+  var error = @pooled_error(reading.batch, measure) else return :impossible(:bench_unchecked)
+  if measure is :power and @by_power is not none {
+    error = @nearby_errors(reading)?.power else return :impossible(:beyond_references)
+  }
+
+  if error.worst > max_drift { return :impossible(:bench_drifted) }
+  if measure is :cylinder and @known_slope(reading) is some(slope) {
+    :by(error.range.plus(slope))
+  } else {
+    :by(error.range)
+  }
+}
+
+// What the bench's slope adds to a row's cylinder. It's known only if the row's power counts.
+fn Bench.known_slope(self, reading: LensReading) -> Range? {
+  nearby = try @nearby_errors(reading)
+  power = if @by_power is none { try @pooled_error(reading.batch, :power) } else { nearby.power }
+  if power.worst > amount(@max_drift.power) { none } else { nearby.slope }
+}
+
+// The error on all the reference lenses beside a batch. Nobody saw how the bench moved between its
+// checks, so this runs from the lowest error to the highest. Returns none if a check is missing.
+fn Bench.pooled_error(self, batch: Batch, measure: Measure) -> FoundError? {
+  opening = try @check_after_batch.get(batch - 1)
+  closing = try @check_after_batch.get(batch)
+  opening.error_in(measure).and_also(closing.error_in(measure))
+}
+
+// Returns none unless both checks cover both of the row's powers.
+fn Bench.nearby_errors(self, reading: LensReading) -> NearbyErrors? {
+  claim if result is some(errors) {
+    -errors.power.worst <= errors.power.range.low
+      and errors.power.range.high <= errors.power.worst
+      and -errors.power.worst * 2 <= errors.slope.low
+      and errors.slope.high <= errors.power.worst * 2
+  }
+
+  opening = try @check_after_batch.get(reading.batch - 1)
+  closing = try @check_after_batch.get(reading.batch)
+  (try opening.errors_near(reading, @reach())).and_also(try closing.errors_near(reading, @reach()))
+}
+
+// Without `by_power`, there's no limit.
+fn Bench.reach(self) -> Amount? { amount(try @by_power?.reach) }
+
+// The size of the largest error at whichever of a batch's checks were made.
+fn Bench.largest_error(self, batch: Batch, measure: Measure) -> Amount {
+  opening = @check_after_batch.get(batch - 1).map(check => check.error_in(measure).worst)
+  closing = @check_after_batch.get(batch).map(check => check.error_in(measure).worst)
+  max(opening else 0, closing else 0)
 }

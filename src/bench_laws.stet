@@ -66,9 +66,9 @@ pub proof fn range_is_exact(
   }
 
   nearby_errors_are_exact(bench, plan, checks, reading)
-  if measure is :cylinder and bench.nearby_errors(reading) returns nearby {
-    signed_cylinder_is_exact(bench, plan, checks, reading, nearby, truth.units)
-    signed_cylinder_is_exact(bench, plan, checks, reading, nearby, -truth.units)
+  if measure is :cylinder {
+    signed_cylinder_is_exact(bench, plan, checks, reading, truth.units)
+    signed_cylinder_is_exact(bench, plan, checks, reading, -truth.units)
   }
 }
 
@@ -126,7 +126,7 @@ pub proof fn nearby_errors_are_within_drift(
   require bench.is_from(plan, checks), not has_drifted(plan, checks, reading.batch, :power)
 
   claim if bench.nearby_errors(reading) returns nearby and nearby is some(errors) {
-    errors.worst <= amount(plan.max_drift.power)
+    errors.power.worst <= amount(plan.max_drift.power)
   }
 
   nearby_errors_are_exact(bench, plan, checks, reading)
@@ -176,27 +176,28 @@ proof fn signed_cylinder_is_exact(
   plan: Plan,
   checks: [ReferenceReading],
   reading: LensReading,
-  nearby: NearbyErrors?,
   truth: Int,
 ) {
-  require bench.is_from(plan, checks), are_same(nearby, row_errors(plan, checks, reading), plan)
+  require bench.is_from(plan, checks)
 
   spec margin = amount(plan.uncertainty.cylinder).units
-  claim if bench.corrected(reading, :cylinder, nearby) returns corrected
-      and corrected is some(:known(range)) {
-    shown(reading, :cylinder) is some(value)
-      and could_cylinder_err_by(plan, checks, reading, value - truth)
-        == (range.low.units - margin <= truth <= range.high.units + margin)
+  claim if bench.correction(reading, :cylinder, amount(plan.max_drift.cylinder)) returns correction
+      and correction is :by(error)
+      and shown(reading, :cylinder) is some(value) {
+    could_cylinder_err_by(plan, checks, reading, value - truth)
+      == (error.low.units - margin <= value - truth <= error.high.units + margin)
   }
+
+  nearby_errors_are_exact(bench, plan, checks, reading)
 }
 
 spec fn are_same(found: NearbyErrors?, expected: RowErrors?, plan: Plan) -> Bool {
   match found {
     none => expected is none
     some(nearby) => expected is some(errors)
-      and errors.power == ends(nearby.power)
+      and errors.power == ends(nearby.power.range)
       and errors.slope == ends(nearby.slope)
-      and errors.has_drifted == (nearby.worst > amount(plan.max_drift.power))
+      and errors.has_drifted == (nearby.power.worst > amount(plan.max_drift.power))
   }
 }
 

@@ -1,6 +1,6 @@
 // What the reference lenses say about the bench's errors. A check is all the reference readings
 // that were made between two batches.
-import ./curves { Curve }
+import ./curves { Curve, FoundError }
 import ./measures { Measure, amount, mean_power }
 import ./physics { bench_error, is_near_certificate }
 import ./plans { Plan, Reference }
@@ -78,38 +78,46 @@ fn Errors.and_also(self, other: Errors) -> Errors {
   }
 }
 
+// The error on all of this check's readings. It's 0 in a measure that has no reference.
+pub fn Check.error_in(self, measure: Measure) -> FoundError {
+  range = match measure {
+    :power => @errors.power
+    :cylinder => @errors.cylinder
+    :sharpness => @errors.sharpness
+    :marker | :flaws => Range.exactly(0)
+  }
+
+  FoundError { range, worst: range.magnitude().high }
+}
+
 // What the reference lenses nearest to a row's two powers say about the bench.
 pub data NearbyErrors {
-  power: Range,   // the error in the mean of the two
-  slope: Range,   // how much more of an error there is at `power_2` than at `power_1`
-  worst: Amount,  // the size of the largest error at the points that were used
+  power: FoundError,  // the error in the mean of the two
+  slope: Range,       // how much more of an error there is at `power_2` than at `power_1`
 }
 
 // Returns none if this check doesn't cover both powers.
 pub fn Check.errors_near(self, reading: LensReading, reach: Amount?) -> NearbyErrors? {
   first = try @curve.error_at(amount(try reading.power_1), reach)
   second = try @curve.error_at(amount(try reading.power_2), reach)
+  mean = Range {
+    low: (first.range.low + second.range.low).div(2, :floor),
+    high: (first.range.high + second.range.high).div(2, :ceiling),
+  }
+
   lows = second.range.low - first.range.low
   highs = second.range.high - first.range.high
   NearbyErrors {
-    power: Range {
-      low: (first.range.low + second.range.low).div(2, :floor),
-      high: (first.range.high + second.range.high).div(2, :ceiling),
-    },
+    power: FoundError { range: mean, worst: max(first.worst, second.worst) },
     slope: Range { low: min(lows, highs), high: max(lows, highs) },
-    worst: max(first.worst, second.worst),
   }
 }
 
 pub fn NearbyErrors.and_also(self, other: NearbyErrors) -> NearbyErrors {
-  NearbyErrors {
-    power: Range.covering([@power, other.power]),
-    slope: Range.covering([@slope, other.slope]),
-    worst: max(@worst, other.worst),
-  }
+  NearbyErrors { power: @power.and_also(other.power), slope: Range.covering([@slope, other.slope]) }
 }
 
-// The rest of this file defines the claims' terms.
+// The rest of this file defines the claims' terms, and calls none of the code above.
 
 // Whether there's a check just where a reference lens was read. Its errors run from the lowest to
 // the highest of its readings', and its curve has their points.

@@ -34,16 +34,20 @@ pub fn Curve.add(edit self, certified: Amount, error: Range) {
   so_far = Range.covering([so_far, error])
 }
 
-// What a check says about one power.
-pub data LocalError {
+// The bench's error, as some reference readings show it.
+pub data FoundError {
   range: Range,
-  worst: Amount,  // the size of the largest error at the points that `range` comes from
+  worst: Amount,  // the size of the largest error on any of those readings
+}
+
+pub fn FoundError.and_also(self, other: FoundError) -> FoundError {
+  FoundError { range: Range.covering([@range, other.range]), worst: max(@worst, other.worst) }
 }
 
 // The error is taken to be straight between two points, and level for `reach` beyond the outermost.
 // Returns none further out, where this check doesn't cover the power. With no `reach`, it's level
 // at any distance.
-pub fn Curve.error_at(self, power: Amount, reach: Amount?) -> LocalError? {
+pub fn Curve.error_at(self, power: Amount, reach: Amount?) -> FoundError? {
   claim if result is some(error) {
     -error.worst <= error.range.low and error.range.high <= error.worst
   }
@@ -51,7 +55,7 @@ pub fn Curve.error_at(self, power: Amount, reach: Amount?) -> LocalError? {
   (left, right) = try @points_for(power, reach)
   first = @points[left]
   last = @points[right]
-  LocalError {
+  FoundError {
     range: if left == right { first } else { between(first, last, power - left, right - power) },
     worst: max(first.magnitude().high, last.magnitude().high),
   }

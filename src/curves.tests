@@ -12,12 +12,12 @@ fn uneven() -> Curve {
 }
 
 test "a power at a point uses all of that point's readings, and no others" {
-  expect uneven().error_at(20, 1) == LocalError { range: span(0.02, 0.04), worst: 0.04 }
+  expect uneven().error_at(20, 1) == FoundError { range: span(0.02, 0.04), worst: 0.04 }
 }
 
 test "between two points, the lows and the highs each lie on a line" {
-  expect uneven().error_at(25, 1) == LocalError { range: span(0.035, 0.045), worst: 0.05 }
-  expect uneven().error_at(19, 1) == LocalError { range: span(-0.012, 0.006), worst: 0.3 }
+  expect uneven().error_at(25, 1) == FoundError { range: span(0.035, 0.045), worst: 0.05 }
+  expect uneven().error_at(19, 1) == FoundError { range: span(-0.012, 0.006), worst: 0.3 }
 }
 
 test "the lines are rounded outward, on either side of zero" {
@@ -26,8 +26,8 @@ test "the lines are rounded outward, on either side of zero" {
 }
 
 test "the error is level within reach of the outermost points, and unknown beyond" {
-  expect uneven().error_at(9, 1) == LocalError { range: span(-0.3, -0.3), worst: 0.3 }
-  expect uneven().error_at(31, 1) == LocalError { range: span(0.05, 0.05), worst: 0.05 }
+  expect uneven().error_at(9, 1) == FoundError { range: span(-0.3, -0.3), worst: 0.3 }
+  expect uneven().error_at(31, 1) == FoundError { range: span(0.05, 0.05), worst: 0.05 }
   expect uneven().error_at(each(8.999, 31.001), 1) is none
   expect uneven().error_at(30, 0) is not none
   expect curve([]).error_at(20, 1000) is none

@@ -33,6 +33,11 @@ pub fn Range.widened(self, margin: Amount) -> Range {
   Range { low: @low - margin, high: @high + margin }
 }
 
+// All the sums of a value in this range and one in `other`.
+internal fn Range.plus(self, other: Range) -> Range {
+  Range { low: @low + other.low, high: @high + other.high }
+}
+
 // All that can be left when a value in `other` is taken from one in this range.
 pub fn Range.minus(self, other: Range) -> Range {
   Range { low: @low - other.high, high: @high - other.low }

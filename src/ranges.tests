@@ -30,6 +30,7 @@ test "a magnitude is never negative" {
 
 expect Range.covering([span(2, 3), span(5, 6), span(1, 2)]) == span(1, 6)
 expect Range.exactly(20).widened(0.08) == span(19.92, 20.08)
+expect span(20, 21).plus(span(-0.1, 0.3)) == span(19.9, 21.3)
 expect span(20, 21).minus(span(-0.1, 0.3)) == span(19.7, 21.1)
 expect span(19.8, 20.25).room_within(around_20) == 0.05
 expect span(19.8, 20.25).room_within(Limits { min: 19 }) == 0.8
