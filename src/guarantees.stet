@@ -45,23 +45,20 @@ pub proof fn label_is_true(
     }
   }
 
-  if label_lenses(plan, checks, rows, batches) returns decided and decided.has(serial) {
+  if label_lenses(plan, checks, rows, batches) returns decided
+      and decided.get(serial)?.outcome is some(:label(label)) {
+    label_is_from_history(plan, checks, rows, batches, serial)
     bench = Bench(plan, checks)
     history = rows_of(serial, rows)
     lens = Lens(bench, plan.repeats, history)
-    prove decided[serial] == decide(plan, lens)
-    if decided[serial].outcome is :label(label) {
-      prove lens.meets(label)
-      prove lens.is_from(bench, plan.repeats, history)
-      estimates_hold_truth(plan, bench, checks, history, measure, truth)
-      known_all(
-        history,
-        row => bench.estimate(row, measure),
-        range => holds_truth(range, measure, truth),
-      )
-      prove every range in lens.evidence(measure).ranges { holds_truth(range, measure, truth) }
-      prove keeps_promise(label, measure, truth.units) by { cases measure }
-    }
+    estimates_hold_truth(plan, bench, checks, history, measure, truth)
+    known_all(
+      history,
+      row => bench.estimate(row, measure),
+      range => holds_truth(range, measure, truth),
+    )
+    prove every range in lens.evidence(measure).ranges { holds_truth(range, measure, truth) }
+    prove keeps_promise(label, measure, truth.units) by { cases measure }
   }
 }
 
@@ -84,26 +81,15 @@ pub proof fn no_power_is_overlooked(
     if decided.get(row.serial)?.outcome is some(:label(label)) { could_show(plan, label, power) }
   }
 
-  if label_lenses(plan, checks, rows, batches) returns decided and decided.has(row.serial) {
+  if label_lenses(plan, checks, rows, batches) returns decided
+      and decided.get(row.serial)?.outcome is some(:label(label)) {
+    no_row_is_outside_label(plan, checks, rows, batches, row, :power)
+    no_row_is_outside_label(plan, checks, rows, batches, row, :cylinder)
     bench = Bench(plan, checks)
-    history = rows_of(row.serial, rows)
-    lens = Lens(bench, plan.repeats, history)
-    prove decided[row.serial] == decide(plan, lens)
-    if decided[row.serial].outcome is :label(label) {
-      prove lens.is_from(bench, plan.repeats, history)
-      prove lens.may_have(label)
-      prove history.has(row)
-      drift_near_is_drift(plan, checks, row)
-      prove bench.estimate(row, :power) returns _ and bench.estimate(row, :cylinder) returns _
-      counts_on_a_good_bench(bench, plan, checks, row, :power)
-      counts_on_a_good_bench(bench, plan, checks, row, :cylinder)
-      known_has(history, other => bench.estimate(other, :power), row)
-      known_has(history, other => bench.estimate(other, :cylinder), row)
-      wide_has(history, other => bench.estimate(other, :power), row)
-      prove is_no_failure(bench.estimate(row, :power), label, :power)
-      prove is_no_failure(bench.estimate(row, :cylinder), label, :cylinder)
-      row_could_show(plan, bench, checks, row, label, power)
-    }
+    drift_near_is_drift(plan, checks, row)
+    counts_on_a_good_bench(bench, plan, checks, row, :power)
+    counts_on_a_good_bench(bench, plan, checks, row, :cylinder)
+    row_could_show(plan, bench, checks, row, label, power)
   }
 }
 
@@ -144,18 +130,10 @@ pub proof fn no_reading_is_forgotten(
     if decided.get(row.serial)?.outcome is some(:label(given)) { given != label }
   }
 
-  if label_lenses(plan, checks, rows, batches) returns decided and decided.has(row.serial) {
-    bench = Bench(plan, checks)
-    history = rows_of(row.serial, rows)
-    lens = Lens(bench, plan.repeats, history)
-    prove decided[row.serial] == decide(plan, lens)
-    if decided[row.serial].outcome is :label(given) and given == label {
-      prove lens.is_from(bench, plan.repeats, history)
-      prove history.has(row)
-      known_has(history, other => bench.estimate(other, measure), row)
-      wide_has(history, other => bench.estimate(other, measure), row)
-      row_is_outside(plan, bench, checks, row, measure, label)
-    }
+  if label_lenses(plan, checks, rows, batches) returns decided
+      and decided.get(row.serial)?.outcome is some(:label(_)) {
+    no_row_is_outside_label(plan, checks, rows, batches, row, measure)
+    row_is_outside(plan, Bench(plan, checks), checks, row, measure, label)
   }
 }
 
@@ -382,6 +360,63 @@ pub proof fn batches_change_no_decision(
 
 // The rest of this file holds the steps of those proofs.
 
+// A lens that has a label may have it, by the evidence of all of its rows.
+proof fn label_is_from_history(
+  plan: Plan,
+  checks: [ReferenceReading],
+  rows: [LensReading],
+  batches: Batches?,
+  serial: Serial,
+) {
+  claim if label_lenses(plan, checks, rows, batches) returns decided
+      and decided.get(serial)?.outcome is some(:label(label)) {
+    Bench(plan, checks) returns bench
+      and Lens(bench, plan.repeats, rows_of(serial, rows)) returns _
+      and Lens(bench, plan.repeats, rows_of(serial, rows)).may_have(label)
+  }
+
+  if label_lenses(plan, checks, rows, batches) returns decided and decided.has(serial) {
+    lens = Lens(Bench(plan, checks), plan.repeats, rows_of(serial, rows))
+    prove decided[serial] == decide(plan, lens)
+  }
+}
+
+// Whether it has a range or a wide range that's wholly outside the label's limits.
+spec fn is_outside(estimate: Estimate, label: Label, measure: Measure) -> Bool {
+  estimate is :known(range) | :wide(range, _)
+    and label.limits(measure) is some(limits)
+    and range.is_outside(limits)
+}
+
+proof fn no_row_is_outside_label(
+  plan: Plan,
+  checks: [ReferenceReading],
+  rows: [LensReading],
+  batches: Batches?,
+  row: LensReading,
+  measure: Measure,
+) {
+  require rows.has(row)
+
+  claim if label_lenses(plan, checks, rows, batches) returns decided
+      and decided.get(row.serial)?.outcome is some(:label(label)) {
+    Bench(plan, checks) returns bench
+      and bench.estimate(row, measure) returns _
+      and not is_outside(bench.estimate(row, measure), label, measure)
+  }
+
+  if label_lenses(plan, checks, rows, batches) returns decided
+      and decided.get(row.serial)?.outcome is some(:label(_)) {
+    label_is_from_history(plan, checks, rows, batches, row.serial)
+    bench = Bench(plan, checks)
+    history = rows_of(row.serial, rows)
+    prove Lens(bench, plan.repeats, history).is_from(bench, plan.repeats, history)
+    prove history.has(row)
+    known_has(history, other => bench.estimate(other, measure), row)
+    wide_has(history, other => bench.estimate(other, measure), row)
+  }
+}
+
 spec fn holds_truth(range: Range, measure: Measure, truth: Amount) -> Bool {
   range.has(truth) and (measure is not :cylinder or truth >= 0)
 }
@@ -408,12 +443,6 @@ proof fn estimates_hold_truth(
   }
 }
 
-spec fn is_no_failure(estimate: Estimate, label: Label, measure: Measure) -> Bool {
-  estimate is :known(range) | :wide(range, :beyond_references)
-    and label.limits(measure) is some(limits)
-    and not range.is_outside(limits)
-}
-
 proof fn row_could_show(
   plan: Plan,
   bench: Bench,
@@ -425,8 +454,10 @@ proof fn row_could_show(
   require bench.is_from(plan, checks), row.power_1 == power or row.power_2 == power
   require not has_drifted(plan, checks, row.batch, :power)
   require bench.estimate(row, :power) returns _, bench.estimate(row, :cylinder) returns _
-  require is_no_failure(bench.estimate(row, :power), label, :power)
-  require is_no_failure(bench.estimate(row, :cylinder), label, :cylinder)
+  require bench.estimate(row, :power) is :known(_) | :wide(_, :beyond_references)
+  require bench.estimate(row, :cylinder) is :known(_)
+  require not is_outside(bench.estimate(row, :power), label, :power)
+  require not is_outside(bench.estimate(row, :cylinder), label, :cylinder)
 
   claim could_show(plan, label, power)
 
@@ -464,9 +495,7 @@ proof fn row_is_outside(
     }
   }
 
-  claim bench.estimate(row, measure) is :known(range) | :wide(range, _)
-    and label.limits(measure) is some(limits)
-    and range.is_outside(limits)
+  claim is_outside(bench.estimate(row, measure), label, measure)
 
   // If any value in the row's range would keep the promise, the one nearest to the ideal would.
   ideal: Amount = match measure {
