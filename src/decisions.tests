@@ -72,8 +72,8 @@ test "a bad bench labels no lens, and scraps one only for what its drift can't e
 
 test "a lens that a wide range keeps from one label may still get another" {
   plan = Plan { ..sample_plan(), catalog: [spherical("20", 20), spherical("20.2", 20.2)] }
-  doubted = each(lens(20.901, batch: 2), lens(20.901, batch: 3))
-  expect summary([doubted, lens(20)], plan) == "20.2, power, fits"
+  uncounted = each(lens(20.901, batch: 2), lens(20.901, batch: 3))
+  expect summary([uncounted, lens(20)], plan) == "20.2, power, fits"
 }
 
 test "flaws that were seen on a bad bench still count" {

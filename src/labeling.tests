@@ -54,7 +54,7 @@ test "a new check leaves a rejection alone, but another reading at an old one ca
   retested = steady_checks[..] + [reference(3), reference(4)]
   expect label_lenses(sample_plan(), retested, rows, none)["A1"].outcome is :reject
 
-  // Batch 1 turns out to have been measured on a bench that had drifted (question 4 of NOTES.md).
+  // Batch 1 turns out to have been measured on a bench that had drifted.
   expect label_lenses(sample_plan(), retested + [reference(1, 20.45)], rows, none)["A1"].outcome
     is :label(plans.Label { name: "20.5", .. })
 
@@ -67,8 +67,8 @@ test "a new check leaves a rejection alone, but another reading at an old one ca
   )["A1"].outcome is :remeasure
 }
 
-// This is question 12 of NOTES.md. 22 D is 1 D from the label's steep meridian, where its
-// tolerances, the uncertainties and the drift limits come to 0.85 D.
+// 22 D is 1 D from the label's steep meridian, where its tolerances, the uncertainties and the
+// drift limits come to 0.85 D.
 test "a slope at one check and an offset at the other can excuse the drift limit twice" {
   plan = Plan {
     ..sample_plan(),

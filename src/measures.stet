@@ -2,7 +2,7 @@
 // beyond any real lens, and are there so that no arithmetic on them can overflow.
 import ./ranges { Amount }
 
-// When several measures could explain an outcome, the first of these is named.
+// When several measures explain an outcome equally well, the first of these is named.
 pub type Measure =
   | power      // the mean of the two directions (the spherical equivalent), in diopters
   | cylinder   // the difference between the two directions, in diopters

@@ -143,7 +143,6 @@ fn each_random_lot(seed: u64) -> Lot {
   if each(false, true) { random_lot_by_power(seed) } else { random_lot(seed) }
 }
 
-// The same reference lenses and checks, but pooled.
 fn without_by_power(lot: Lot) -> Lot { Lot { ..lot, plan: Plan { ..lot.plan, by_power: none } } }
 
 fn fine(number: Number) -> Int { number.units * 10 }

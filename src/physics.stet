@@ -277,7 +277,7 @@ pub spec fn is_by_power(plan: Plan, measure: Measure) -> Bool {
   measure is :power and plan.by_power is not none
 }
 
-// Whether a reading is evidence of that measure, for or against its lens.
+// Whether a reading is evidence of that measure for its lens, as well as against it.
 pub spec fn counts(
   plan: Plan,
   checks: [ReferenceReading],

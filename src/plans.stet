@@ -11,7 +11,7 @@ pub data Plan {
   repeats: Repeats,
   references: List<Reference>,
   catalog: List<Label>,
-  by_power: ByPower? = none,  // Without this, all the reference lenses are pooled.
+  by_power: ByPower? = none,  // Without this, a power is corrected by all the references, pooled.
 }
 
 pub Plan is Json
@@ -23,8 +23,9 @@ pub data Uncertainty { power: Margin, cylinder: Margin, marker: Margin, sharpnes
 // The largest error on a reference lens that may still be corrected for.
 pub data MaxDrift { power: Margin, cylinder: Margin, sharpness: Margin }
 
-// Corrects each lens by the reference lenses nearest to its power. `reach` is how far beyond the
-// outermost of them, in diopters, the bench's error is trusted to stay level.
+// Corrects each power by the reference lenses nearest to it. A cylinder's slope comes from those
+// in any plan. `reach` is how far beyond the outermost of them, in diopters, the bench's error is
+// trusted to stay level.
 pub data ByPower { reach: Margin }
 
 pub data Repeats { rule: Rule, max_readings: ReadingCount }

@@ -108,7 +108,7 @@ pub fn Evidence.new(repeats: Repeats, estimates: [Estimate]) -> Evidence {
   claim result.checked_wide == estimates.filter_map(estimate => estimate.checked_wide())
   claim result.unchecked_wide == estimates.filter_map(estimate => estimate.unchecked_wide())
 
-  // The reason is the first of these that any reading has.
+  // The reason is drift if any reading has it, then a missing check, then a power out of reach.
   claim (result.gap is :bench_drifted) == has_gap(estimates, :bench_drifted)
   claim (result.gap is :bench_unchecked)
     == (has_gap(estimates, :bench_unchecked) and result.gap is not :bench_drifted)

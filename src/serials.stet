@@ -75,7 +75,7 @@ fn plain_spelling(serial: Serial) -> Text {
   if is_digits(serial) { serial.trim_start_chars("0") } else { serial.upper_ascii() }
 }
 
-// The rest of this file defines the claims' terms, and shares nothing with the code above.
+// The rest of this file defines the claims' terms, and calls none of the code above.
 
 // Digits, optionally a point and more digits, then `E+` or `e+`, and then digits.
 pub spec fn may_be_rounded(serial: Serial) -> Bool {
