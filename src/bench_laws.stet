@@ -91,6 +91,34 @@ pub proof fn wide_range_is_exact(
   }
 }
 
+// A wide range is final, and can lose a lens a label, just when its batch has both checks. Other
+// claims are worded with these three methods, which the code uses too, so this pins them down.
+pub proof fn wide_range_is_final_once_checked(
+  bench: Bench,
+  plan: Plan,
+  checks: [ReferenceReading],
+  reading: LensReading,
+  measure: Measure,
+) {
+  require bench.is_from(plan, checks)
+
+  claim if bench.estimate(reading, measure) returns estimate {
+    match estimate {
+      :wide(range, _) if is_checked(checks, reading.batch) => estimate.is_final()
+        and estimate.checked_wide() == range
+        and estimate.unchecked_wide() is none
+      :wide(range, _) => not estimate.is_final()
+        and estimate.checked_wide() is none
+        and estimate.unchecked_wide() == range
+      else => estimate.is_final() == (estimate is :known(_))
+        and estimate.checked_wide() is none
+        and estimate.unchecked_wide() is none
+    }
+  }
+
+  counts_on_a_good_bench(bench, plan, checks, reading, measure)
+}
+
 // A wide range really is the wider one: it would have every value in a reading's ordinary range,
 // unless that's a cylinder's that was corrected for slope. No other proof uses this. It's one of
 // README.md's promises, and holds `could_roughly_be` to `could_be`, so that a slip which narrowed
