@@ -38,7 +38,7 @@ weakest along one line, its flat **meridian**, and strongest along its steep one
 - `flaws` is the number of flaws on its surface.
 
 Lenses are measured in numbered **batches**, and the reference readings between two batches are a
-**check**. A power, cylinder or sharpness **counts** only if its batch has a check on each side, and
+**check**. A power, cylinder or sharpness **counts** just when its batch has a check on each side, and
 neither found more drift in that measure than the plan allows. Markers and flaws always count. If a
 reading counts, its **range** is all the true values that could have given it.
 

@@ -86,8 +86,6 @@ pub proof fn wide_range_is_exact(
 
   claim if bench.estimate(reading, measure) returns estimate and estimate is :wide(wide, _) {
     wide.has(truth) == could_roughly_be(plan, checks, reading, measure, truth.units)
-  } by {
-    cases measure
   }
 }
 
@@ -115,8 +113,6 @@ pub proof fn wide_range_is_final_once_checked(
         and estimate.unchecked_wide() is none
     }
   }
-
-  counts_on_a_good_bench(bench, plan, checks, reading, measure)
 }
 
 // A wide range really is the wider one: it would have every value in a reading's ordinary range,

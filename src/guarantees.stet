@@ -195,6 +195,8 @@ pub proof fn by_power_is_never_wider(plan: Plan, checks: [ReferenceReading], row
   if Bench(plan, checks) returns bench and Bench(pooled, checks) returns pooled_bench {
     if bench.estimate(row, :power) returns estimate and estimate is :known(range) {
       row_errors_are_among_pooled(plan, checks, row)
+
+      // Both ends of the narrower range could be true, and so the pooled range has them.
       range_is_exact(bench, plan, checks, row, :power, range.low)
       range_is_exact(bench, plan, checks, row, :power, range.high)
       range_is_exact(pooled_bench, pooled, checks, row, :power, range.low)
@@ -373,11 +375,6 @@ proof fn label_is_from_history(
     Bench(plan, checks) returns bench
       and Lens(bench, plan.repeats, rows_of(serial, rows)) returns _
       and Lens(bench, plan.repeats, rows_of(serial, rows)).may_have(label)
-  }
-
-  if label_lenses(plan, checks, rows, batches) returns decided and decided.has(serial) {
-    lens = Lens(Bench(plan, checks), plan.repeats, rows_of(serial, rows))
-    prove decided[serial] == decide(plan, lens)
   }
 }
 
@@ -618,7 +615,6 @@ proof fn checked_wide_kept(was: [Estimate], now: [Estimate], added: [Estimate], 
 
   claim every wide in checked_wide(was) { checked_wide(later).has(wide) } by {
     checked_wide_has(was, wide)
-    checked_wide_has(later, wide)
   }
 }
 
